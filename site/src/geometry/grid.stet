@@ -1,0 +1,56 @@
+// Outlines lie on a grid of whole numbers, so that every question about them has an exact answer.
+import ./vector { Vector }
+
+pub const steps_per_pixel = 100
+
+// A length in steps of the grid.
+pub type Steps = Int where it >= 0
+
+pub data Point { x: Int, y: Int }
+
+pub fn Point.nearest(place: Vector) -> Point {
+  Point { x: to_steps(place.x), y: to_steps(place.y) }
+}
+
+pub fn Point.place(self) -> Vector { Vector { x: to_pixels(@x), y: to_pixels(@y) } }
+
+pub fn to_pixels(steps: Int) -> F64 { F64(steps) / F64(steps_per_pixel) }
+
+fn to_steps(pixels: F64) -> Int {
+  (pixels * F64(steps_per_pixel)).round().to_int() else panic("a coordinate isn't finite")
+}
+
+// Twice the area of a triangle. It's positive if the corners go clockwise on the screen.
+pub fn turn(a: Point, b: Point, c: Point) -> Int {
+  (b.x - a.x) * (c.y - a.y) - (b.y - a.y) * (c.x - a.x)
+}
+
+// Whether a line passes to the right of a point: 1 if it does so going down, and -1 going up.
+pub fn passing(start: Point, end: Point, point: Point) -> Int {
+  if start.y <= point.y {
+    if point.y < end.y and turn(start, end, point) > 0 { 1 } else { 0 }
+  } else {
+    if end.y <= point.y and turn(start, end, point) < 0 { -1 } else { 0 }
+  }
+}
+
+pub spec fn passings(path: [Point], first: Int, last: Int, point: Point) -> Int {
+  require 0 <= first <= last < path.size
+
+  range_list(first, last).sum(i => passing(path[i], path[i + 1], point))
+}
+
+// What a stretch of a path adds to the number of times that the path winds around a point. A point
+// is inked if an outline's loops, taken together, wind around it.
+pub fn winding_between(path: [Point], first: Int, last: Int, point: Point) -> Int {
+  require 0 <= first <= last < path.size
+  claim result == passings(path, first, last, point)
+
+  var total = 0
+  for i in first..last { total += passing(path[i], path[i + 1], point) }
+  total
+}
+
+pub fn winding(path: [Point], point: Point) -> Int {
+  if path.is_empty() { 0 } else { winding_between(path, 0, path.size - 1, point) }
+}

@@ -27,6 +27,8 @@ pub fn turn(a: Point, b: Point, c: Point) -> Int {
 
 // Whether a line passes to the right of a point: 1 if it does so going down, and -1 going up.
 pub fn passing(start: Point, end: Point, point: Point) -> Int {
+  claim result == exact_passing(start, end, point)
+
   if start.y <= point.y {
     if point.y < end.y and turn(start, end, point) > 0 { 1 } else { 0 }
   } else {
@@ -34,10 +36,16 @@ pub fn passing(start: Point, end: Point, point: Point) -> Int {
   }
 }
 
-pub spec fn passings(path: [Point], first: Int, last: Int, point: Point) -> Int {
-  require 0 <= first <= last < path.size
+spec fn exact_passing(start: Point, end: Point, point: Point) -> Int {
+  side = (end.x - start.x) * (point.y - start.y) - (end.y - start.y) * (point.x - start.x)
+  if start.y <= point.y < end.y and side > 0 { return 1 }
+  if end.y <= point.y < start.y and side < 0 { return -1 }
+  0
+}
 
-  range_list(first, last).sum(i => passing(path[i], path[i + 1], point))
+pub spec fn passings(path: [Point], first: Int, last: Int, point: Point) -> Int {
+  if not (0 <= first <= last < path.size) { return 0 }
+  range_list(first, last).sum(i => exact_passing(path[i], path[i + 1], point))
 }
 
 // What a stretch of a path adds to the number of times that the path winds around a point. A point
@@ -52,5 +60,7 @@ pub fn winding_between(path: [Point], first: Int, last: Int, point: Point) -> In
 }
 
 pub fn winding(path: [Point], point: Point) -> Int {
+  claim result == passings(path, 0, path.size - 1, point)
+
   if path.is_empty() { 0 } else { winding_between(path, 0, path.size - 1, point) }
 }

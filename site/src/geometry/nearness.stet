@@ -17,16 +17,21 @@ spec fn is_spot_near(
     and across * across + down * down <= reach * reach * whole * whole
 }
 
+// A line's nearest spot to a point is one of its ends, or else the foot of the perpendicular.
+spec fn has_spot_near(point: Point, start: Point, end: Point, reach: Int) -> Bool {
+  (dx, dy) = (end.x - start.x, end.y - start.y)
+  foot = dx * (point.x - start.x) + dy * (point.y - start.y)
+  is_spot_near(point, start, end, 0, 1, reach)
+    or is_spot_near(point, start, end, 1, 1, reach)
+    or is_spot_near(point, start, end, foot, dx * dx + dy * dy, reach)
+}
+
 fn dot(origin: Point, a: Point, b: Point) -> Int {
   (a.x - origin.x) * (b.x - origin.x) + (a.y - origin.y) * (b.y - origin.y)
 }
 
 pub fn is_near_line(point: Point, start: Point, end: Point, reach: Steps) -> Bool {
-  claim if result {
-    is_spot_near(point, start, end, 0, 1, reach)
-      or is_spot_near(point, start, end, 1, 1, reach)
-      or is_spot_near(point, start, end, dot(start, end, point), dot(start, end, end), reach)
-  }
+  claim if result { has_spot_near(point, start, end, reach) }
 
   along = dot(start, end, point)
   length_squared = dot(start, end, end)
@@ -54,8 +59,8 @@ proof fn foot_is_near(x: Int, y: Int, dx: Int, dy: Int, reach: Int) {
   prove across * across + down * down == aside * aside * whole
 }
 
-pub spec fn is_near_path(point: Point, path: [Point], reach: Steps) -> Bool {
-  any i in 0..path.size - 1 { is_near_line(point, path[i], path[i + 1], reach) }
+pub spec fn is_near_path(point: Point, path: [Point], reach: Int) -> Bool {
+  any i in 0..path.size - 1 { has_spot_near(point, path[i], path[i + 1], reach) }
 }
 
 // Whether all the points lie within `reach` of the path, and in the order that it passes them.

@@ -1,0 +1,65 @@
+// A stroke's finished outline, and the points that it takes to store.
+import ../geometry/bounds { Bounds }
+import ../geometry/grid { Point, Steps, winding }
+import ./contour { Contour }
+import ./segment { Segment }
+
+// One contour runs clockwise around the ink, and another runs the other way around each hole.
+pub data Outline { contours: List<Contour> }
+
+// How many of a contour's pieces a file spells out. A file closes each contour with a straight
+// line, so a last piece that's straight needs no point of its own.
+pub fn written_count(contour: Contour) -> Size {
+  claim result <= contour.pieces.size
+
+  count = contour.pieces.size
+  if contour.pieces[count - 1].segment.bend is :straight { count - 1 } else { count }
+}
+
+// The segment's control points and its end. Its start is the end of the one before.
+pub fn cost(segment: Segment) -> Size {
+  match segment.bend {
+    :straight => 1
+    :quadratic(_) => 2
+    :cubic(_, _) => 3
+  }
+}
+
+pub spec fn contour_points(contour: Contour) -> Int {
+  1 + contour.pieces[..written_count(contour)].sum(piece => cost(piece.segment))
+}
+
+pub spec fn outline_points(outline: Outline) -> Int { outline.contours.sum(contour_points) }
+
+// Every point that's stored, whether it's on the outline or is a curve's control point.
+pub fn Outline.point_count(self) -> Int {
+  claim result == outline_points(self)
+
+  var count = 0
+  for contour in @contours {
+    count += 1 + contour.pieces[..written_count(contour)].sum(piece => cost(piece.segment))
+  }
+
+  count
+}
+
+// How many points the edge had before it was simplified.
+pub fn Outline.edge_point_count(self) -> Int { @contours.sum(contour => contour.edge.size - 1) }
+
+pub fn Outline.deviation(self) -> Steps {
+  @contours.map(contour => contour.deviation()).max() else 0
+}
+
+pub fn Outline.segments(self) -> List<Segment> {
+  @contours.flat_map(contour => contour.pieces.map(piece => piece.segment))
+}
+
+pub fn Outline.covers(self, point: Point) -> Bool {
+  @contours.sum(contour => contour.pieces.sum(piece => winding(piece.segment.path, point))) != 0
+}
+
+// A box that holds all of the ink, with a little to spare.
+pub fn bounds(outlines: [Outline]) -> Bounds {
+  segments = outlines.flat_map(outline => outline.segments())
+  Bounds.around(segments.flat_map(segment => segment.path)).grown(10)
+}

@@ -1,0 +1,59 @@
+// Writes outlines as SVG. Each point is written "x,y", and nothing else has a comma, so the claims
+// count a file's points by its commas.
+import ../geometry/grid { Point, steps_per_pixel }
+import ./contour { Contour }
+import ./outline { Outline, bounds, contour_points, cost, outline_points, written_count }
+import ./segment { Segment }
+
+pub spec fn points_in(text: [u8]) -> Int { text.count_of(',') }
+
+// A file that's cropped to the ink. It has a path for each outline, and takes the text's color.
+pub fn file(outlines: [Outline]) -> Text {
+  claim points_in(result) == outlines.sum(outline_points)
+
+  box = bounds(outlines)
+  (width, height) = (box.width().ceil_div(steps_per_pixel), box.height().ceil_div(steps_per_pixel))
+  var text = "<svg xmlns=\"http://www.w3.org/2000/svg\" width=\"{width}\" height=\"{height}\""
+  text.add(
+    " viewBox=\"{box.left} {box.top} {box.width()} {box.height()}\" fill=\"currentColor\">\n"
+  )
+  for outline in outlines { text.add("<path d=\"{path_data(outline)}\"/>\n") }
+  text.add("</svg>\n")
+  text
+}
+
+// The `d` of a path, in steps of the grid. The page draws this same text.
+pub fn path_data(outline: Outline) -> Text {
+  claim points_in(result) == outline_points(outline)
+
+  var text = ""
+  for contour in outline.contours { text.add(contour_data(contour)) }
+  text
+}
+
+fn contour_data(contour: Contour) -> Text {
+  claim points_in(result) == contour_points(contour)
+
+  var text = "M{offset(Point { x: 0, y: 0 }, contour.edge[0])}"
+  for piece in contour.pieces[..written_count(contour)] { text.add(segment_data(piece.segment)) }
+  text.add("z")
+  text
+}
+
+// A segment's points are relative to its start, which takes fewer digits.
+fn segment_data(segment: Segment) -> Text {
+  claim points_in(result) == cost(segment)
+
+  (start, end) = (segment.start, offset(segment.start, segment.end))
+  match segment.bend {
+    :straight => "l{end}"
+    :quadratic(control) => "q{offset(start, control)} {end}"
+    :cubic(first, second) => "c{offset(start, first)} {offset(start, second)} {end}"
+  }
+}
+
+fn offset(origin: Point, point: Point) -> Text {
+  claim points_in(result) == 1
+
+  "{point.x - origin.x},{point.y - origin.y}"
+}

@@ -28,6 +28,10 @@ pub fn Bounds.has(self, point: Point) -> Bool {
   @left <= point.x <= @right and @top <= point.y <= @bottom
 }
 
+pub fn Bounds.overlaps(self, other: Bounds) -> Bool {
+  @left <= other.right and other.left <= @right and @top <= other.bottom and other.top <= @bottom
+}
+
 pub fn Bounds.grown(self, by: Int) -> Bounds {
   Bounds { left: @left - by, top: @top - by, right: @right + by, bottom: @bottom + by }
 }

@@ -1,8 +1,8 @@
 // Resolves the track's folds and crossings, leaving only the edge between ink and paper.
 import ../geometry/grid { Point, passing, turn }
+import ../geometry/lines { Line }
 import ../outline/contour { Edge }
 import ./snap { Fragment }
-import ./sweep { Line }
 
 // Fragments are filed in bands this many steps high, so that a ray meets only a few of them.
 const band_height = 800

@@ -1,4 +1,5 @@
 import ../geometry/grid { winding }
+import ../geometry/lines { crossings, lines_of }
 import ../geometry/vector { Vector }
 import ../pen/spine { stations }
 import ../pen/stroke { Nib, Stroke }
@@ -20,12 +21,7 @@ test "the edges go once around just what the nib touched, and never cross" (tang
     }
   }
 
-  lines = found.flat_map(edge => List.filled_by(edge.size - 1, i => Line {
-    start: edge[i],
-    end: edge[i + 1],
-  }))
-
-  expect snap.crossings(lines).is_empty()
+  expect crossings(found.flat_map(edge => lines_of(edge))).is_empty()
 }
 
 test "a figure of eight has an outside and two holes, and is solid where it crosses" {

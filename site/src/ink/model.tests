@@ -32,9 +32,14 @@ pub fn through(places: [(Int, Int)], nib: Nib = Nib {}, angle: Int = 35) -> Stro
   Stroke { nib, knots: places.map(((x, y)) => Knot { x, y, angle }) }
 }
 
-// A figure of eight, which crosses itself at (300, 300).
+// A figure of eight. Its diagonals are straight, so it crosses itself at exactly (300, 300).
 pub fn eight(nib: Nib) -> Stroke {
-  through([(400, 300), (360, 250), (240, 350), (200, 300), (240, 250), (360, 350), (400, 300)], nib)
+  var stroke = through(
+    [(400, 300), (360, 250), (234, 355), (200, 300), (240, 250), (366, 355), (400, 300)],
+    nib,
+  )
+  for at in [1, 2, 4, 5] { stroke.knots[at].is_corner = true }
+  stroke
 }
 
 data Touch { center: Vector, axis: Vector, width: F64 }

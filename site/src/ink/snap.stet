@@ -3,7 +3,7 @@
 // meet only at their ends, or coincide exactly, whatever the lines were.
 import ../geometry/bounds { Bounds }
 import ../geometry/grid { Point, turn }
-import ./sweep { Line }
+import ../geometry/lines { Line, are_opposite, crossings }
 
 // A part of the track that nothing crosses. It's traveled `times` more often forward than back.
 pub data Fragment { start: Point, end: Point, times: Int }
@@ -33,36 +33,6 @@ pub fn fragments(lines: [Line]) -> List<Fragment> {
 
   found
 }
-
-// The nearest point of the grid to each place where one line passes right through another.
-pub fn crossings(lines: [Line]) -> List<Point> {
-  sorted = lines.sorted_by(line => min(line.start.x, line.end.x))
-  boxes = sorted.map(line => Bounds.between(line.start, line.end))
-  var found = List<Point>()
-  for i, box in boxes {
-    for j in i + 1..boxes.size {
-      if boxes[j].left > box.right { break }
-      if boxes[j].top > box.bottom or boxes[j].bottom < box.top { continue }
-      if crossing(sorted[i], sorted[j]) is some(point) { found.push(point) }
-    }
-  }
-
-  found
-}
-
-fn crossing(a: Line, b: Line) -> Point? {
-  (before, after) = (turn(b.start, b.end, a.start), turn(b.start, b.end, a.end))
-  if not are_opposite(before, after) { return none }
-  if not are_opposite(turn(a.start, a.end, b.start), turn(a.start, a.end, b.end)) { return none }
-
-  (part, whole) = (before.abs(), before.abs() + after.abs())
-  Point {
-    x: a.start.x + (2 * (a.end.x - a.start.x) * part + whole).floor_div(2 * whole),
-    y: a.start.y + (2 * (a.end.y - a.start.y) * part + whole).floor_div(2 * whole),
-  }
-}
-
-fn are_opposite(a: Int, b: Int) -> Bool { (a < 0 and b > 0) or (a > 0 and b < 0) }
 
 // The stops that a line passes, from its start to its end. They're given in order of x.
 fn route_of(line: Line, stops: [Point]) -> List<Point> {

@@ -7,6 +7,7 @@
 // and never the other way, so a crossing or a fold can only add ink.
 import math { pi, tau }
 import ../geometry/grid { Point, turn }
+import ../geometry/lines { Line }
 import ../geometry/vector { Vector }
 import ../pen/spine { Station }
 import ../pen/stroke { Nib }
@@ -16,8 +17,6 @@ const most_rim_sag = 0.03
 
 // A flat nib's long sides are cut into parts, so that its triangles stay close to it as it turns.
 const longest_part = 3.0
-
-pub data Line { start: Point, end: Point }
 
 // The track's lines come in no order, and may cross or overlap each other.
 pub fn track(nib: Nib, stations: [Station]) -> List<Line> {

@@ -1,0 +1,156 @@
+// Looks for the outline that takes the fewest points.
+import ../geometry/grid { Point, Steps, to_pixels }
+import ../geometry/lines { touches }
+import ../outline/contour { Contour, Edge, Shortcut, is_within, simplify, spares }
+import ../outline/segment { Bend, Segment }
+import ./curve
+import ./rail { Rail }
+import ./stops { Stop, stops }
+
+pub table Style | label: Str | hint: Str {
+  fewest        | "Fewest"   | "Curves and lines, which may meet at a slight angle."
+  smooth        | "Smooth"   | "Curves that flow into each other, for a few more points."
+  lines         | "Lines"    | "Straight lines only, for a renderer without curves."
+}
+
+table Kind  | points: Int {
+  line      | 1
+  quadratic | 2
+  cubic     | 3
+}
+
+// In a smooth outline, a line may leave the edge's direction by about six degrees.
+const least_line_agreement = 0.995
+
+data Course {
+  edge: Edge,
+  rail: Rail,
+  stops: List<Stop>,
+  tolerance: Steps,
+  style: Style,
+  fragile: List<Point>,
+}
+
+// The furthest stop that some number of points can reach, and the last segment on the way there.
+data Reach { stop: Int, bend: Bend, points: Int }
+
+// The points of `solid` have to stay inked. `fragile` is the spine's path if the ink is so thin
+// that a shortcut could cut it, and is otherwise empty.
+pub fn contour(
+  edge: Edge,
+  tolerance: Steps,
+  style: Style,
+  solid: [Point],
+  fragile: [Point],
+) -> Contour {
+  turned = begun_at(edge, best_start(edge, tolerance))
+  rail = Rail(turned)
+  var found = stops(rail, to_pixels(tolerance))
+  if style != :smooth {
+    for edit stop in found { stop.direction = none }
+  }
+
+  course = Course { edge: turned, rail, stops: found, tolerance, style, fragile }
+  simplify(course.edge, course.shortcuts(), tolerance, solid)
+}
+
+// A file closes a contour with a line for nothing, so it's best to start at the end of a straight
+// side.
+fn best_start(edge: Edge, tolerance: Steps) -> Int {
+  corners = Rail(edge).corners()
+  for i in 1..corners.size {
+    (first, last) = (corners[i - 1], corners[i])
+    if is_within(Segment(edge[first], :straight, edge[last]), edge[first..=last], tolerance) {
+      return last
+    }
+  }
+
+  corners.first() else 0
+}
+
+fn begun_at(edge: Edge, start: Int) -> Edge { edge[start..edge.size - 1] + edge[..=start] }
+
+// The furthest that n points can reach is a line beyond the furthest for n - 1, a quadratic beyond
+// that for n - 2, or a cubic beyond that for n - 3.
+fn Course.shortcuts(self) -> List<Shortcut> {
+  goal = @closing_stop()
+  var reaches: List<Reach> = [Reach { stop: 0, bend: :straight, points: 0 }]
+  while reaches[reaches.size - 1].stop < goal { reaches.push(@next_reach(reaches, goal)) }
+
+  var found: List<Shortcut> = [Shortcut { last: @edge.size - 1, bend: :straight }]
+  var count = reaches.size - 1
+  while count > 0 {
+    found.push(Shortcut { last: @stops[reaches[count].stop].index, bend: reaches[count].bend })
+    count -= reaches[count].points
+  }
+
+  found.reversed()
+}
+
+// Where the closing line begins.
+fn Course.closing_stop(self) -> Int {
+  last = @stops.size - 1
+  last - furthest(1, last, back => @segment(last - back, last, :line) is not none)
+}
+
+fn Course.next_reach(self, reaches: [Reach], goal: Int) -> Reach {
+  // The next stop can always be reached, since `simplify` will keep more points if it has to.
+  var best = Reach { stop: reaches[reaches.size - 1].stop + 1, bend: :straight, points: 1 }
+  for kind in Kind.all {
+    if kind.points > reaches.size or (kind != :line and @style == :lines) { break }
+    from = reaches[reaches.size - kind.points].stop
+    _ = furthest(best.stop, goal, to => {
+      bend = @segment(from, to, kind) else return false
+      best = Reach { stop: to, bend, points: kind.points }
+      true
+    })
+  }
+
+  best
+}
+
+// The greatest number up to `limit` that passes, searching on from one that's taken to. It strides
+// ahead and then halves the gap, and each number that passes is greater than the one before.
+fn furthest(known: Int, limit: Int, passes: fn(Int) -> Bool) -> Int {
+  var good = known, bad = limit + 1, stride = 1
+  while good + 1 < bad {
+    tried = if bad > limit { min(good + stride, limit) } else { (good + bad) / 2 }
+    if passes(tried) { good = tried } else { bad = tried }
+    stride *= 2
+  }
+
+  good
+}
+
+// A segment of this kind from one stop to another, if one can be found that would be accepted.
+fn Course.segment(self, from: Int, to: Int, kind: Kind) -> Bend? {
+  (first, last) = (@stops[from].index, @stops[to].index)
+
+  // If one segment could go halfway around, a small hole might close up altogether.
+  if 2.0 * (@rail.distances[last] - @rail.distances[first])
+      >= @rail.distances[@rail.last()] - 1e-6 {
+    return none
+  }
+
+  bend = try @guess(@stops[from], @stops[to], kind)
+  segment = Segment(@edge[first], bend, @edge[last])
+  if not is_within(segment, @edge[first..=last], @tolerance) { return none }
+
+  // If a segment doesn't touch the spine, it spares either all of the spine or none of it.
+  is_safe = not touches(segment.path, @fragile)
+    and spares(segment, @edge, first, last, @fragile[..min(@fragile.size, 1)])
+  if is_safe { bend } else { none }
+}
+
+fn Course.guess(self, from: Stop, to: Stop, kind: Kind) -> Bend? {
+  match kind {
+    :quadratic => curve.fit(@rail, from, to, :quadratic)
+    :cubic => curve.fit(@rail, from, to, :cubic)
+    :line => {
+      along = (@rail.places[to.index] - @rail.places[from.index]).unit()
+      is_smooth =
+        [from, to].all(stop => (stop.direction?.dot(along) else 1.0) >= least_line_agreement)
+      if is_smooth { Bend.straight } else { none }
+    }
+  }
+}

@@ -1,0 +1,74 @@
+import ../geometry/vector { Vector }
+import ../outline/reader { distance, is_filled, read_path }
+import ../outline/svg
+import ../pen/stroke { Nib }
+import ./model { Model, Tangle, eight, probes, through }
+
+fn traces(outline: Outline) -> List<List<Vector>> {
+  read_path(svg.path_data(outline)).map(it => it.trace())
+}
+
+test "the written outline fills what the nib touched, give or take the tolerance" (
+  tangle: Tangle,
+  fit: Fit,
+) {
+  set_time_limit(120s)
+  (written, model) = (traces(outline_of(tangle.stroke(), fit)), Model(tangle.stroke()))
+  for place in probes() {
+    if model.is_inked(place, to_pixels(fit.tolerance) + 0.2) is some(is_inked) {
+      expect is_filled(written, place) == is_inked
+    }
+  }
+}
+
+test "the written curves and the edge are within the reported deviation" (
+  tangle: Tangle,
+  fit: Fit,
+) {
+  set_time_limit(120s)
+  outline = outline_of(tangle.stroke(), fit)
+  loops = read_path(svg.path_data(outline))
+  expect outline.deviation() <= fit.tolerance
+  expect loops.sum(it => it.point_count) == outline.point_count()
+
+  // This test's own tracing of a curve is good to about a hundredth of a pixel.
+  allowed = to_pixels(outline.deviation()) + 0.01
+  for i, contour in outline.contours {
+    (edge, written) = (contour.edge.map(point => point.place()), loops[i].trace(steps: 128))
+    for at in 0..edge.size by 7 { expect distance(edge[at], written) <= allowed }
+    for at in 0..written.size by 7 { expect distance(written[at], edge) <= allowed }
+  }
+}
+
+test "a crossing stays solid, even when the ink is far thinner than the tolerance" {
+  nib = Nib { shape: each(:flat, :oval), width: each(4, 40), thickness: each(1, 6) }
+  fit = Fit { tolerance: each(10, 400), style: each(Style.all) }
+  written = traces(outline_of(eight(nib), fit))
+  expect is_filled(written, Vector { x: 300.0, y: 300.0 })
+  expect not is_filled(written, Vector { x: 250.0, y: 300.0 })
+}
+
+test "a straight stroke of a flat nib is a hexagon" {
+  stroke = through([(100, 100), (100, 300)], Nib { width: 40, thickness: 10 })
+  expect outline_of(stroke, Fit { style: each(Style.all) }).point_count() == 6
+}
+
+test "one touch of a flat nib is its own rectangle" {
+  stroke = through([(100, 100)], Nib { width: 40, thickness: 10 }, angle: 0)
+  corners = outline_of(stroke, Fit {}).segments().map(segment => (segment.end.x, segment.end.y))
+  expect corners.sorted() == [(8000, 9500), (8000, 10_500), (12_000, 9500), (12_000, 10_500)]
+}
+
+test "lines come close to the fewest that could follow a circle" {
+  // A chord of a circle of radius 20 sags by 0.5 when it spans 25.7 degrees, so 15 are needed.
+  dot = through([(100, 100)], Nib { shape: :oval, width: 40, thickness: 40 })
+  expect 15 <= outline_of(dot, Fit { style: :lines }).point_count() <= 17
+}
+
+test "curves take fewer points than lines, and so does a looser tolerance" {
+  wave = [(100, 300), (200, 200), (300, 300), (400, 400), (500, 300)]
+  stroke = through(wave, Nib { shape: each(:flat, :oval) })
+  counts = Style.all.map(style => outline_of(stroke, Fit { style }).point_count())
+  expect counts[0] <= counts[1] < counts[2] and 3 * counts[0] < 2 * counts[2]
+  expect outline_of(stroke, Fit { tolerance: 200 }).point_count() < counts[0]
+}

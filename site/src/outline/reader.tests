@@ -1,0 +1,82 @@
+// Reads path data back as a stranger's program would, sharing no code with the writer.
+import ../geometry/vector { Vector }
+
+// Each segment is all of its Bézier points, in pixels, from its start to its end.
+pub data Loop { segments: List<List<Vector>> = [], point_count: Int = 0 }
+
+pub fn read_path(text: Str) -> List<Loop> {
+  spaced = text.replace("l", ";").replace("q", ";").replace("c", ";").replace("M", "")
+  spaced.split('z').list().filter(part => not part.is_empty()).map(part => read_loop(part))
+}
+
+fn read_loop(text: Str) -> Loop {
+  commands = text.split(';').list()
+  start = read_pair(commands[0])
+  var found = Loop { point_count: 1 }, at = start
+  for command in commands[1..] {
+    points = [at] + command.words().list().map(pair => at + read_pair(pair))
+    found.point_count += points.size - 1
+    at = points[points.size - 1]
+    found.segments.push(points)
+  }
+
+  found.segments.push([at, start])
+  found
+}
+
+fn read_pair(text: Str) -> Vector {
+  (x, some(y)) = text.cut(',') else panic("a point has two numbers")
+  Vector { x: x.to_float() else panic("bad x"), y: y.to_float() else panic("bad y") } / 100.0
+}
+
+// The path data in an SVG file.
+pub fn paths_in(file: Str) -> List<Text> {
+  file.split_text(` d="`).list()[1..].map(rest => "{rest.cut('"').0}")
+}
+
+// Places all the way around, by de Casteljau's construction.
+pub fn Loop.trace(self, steps: Int = 48) -> List<Vector> {
+  var places = List<Vector>()
+  for segment in @segments {
+    count = if segment.size == 2 { 4 } else { steps }
+    for step in 0..=count {
+      var points = copy segment
+      while points.size > 1 {
+        for i in 1..points.size {
+          points[i - 1] += (points[i] - points[i - 1]) * (F64(step) / F64(count))
+        }
+
+        points.truncate(points.size - 1)
+      }
+
+      places.push(points[0])
+    }
+  }
+
+  places
+}
+
+// By the even-odd rule, which would leave a hole wherever an outline still overlapped itself.
+pub fn is_filled(traces: [List<Vector>], place: Vector) -> Bool {
+  var is_inside = false
+  for trace in traces {
+    for i in 1..trace.size {
+      (a, b) = (trace[i - 1], trace[i])
+      if (a.y > place.y) != (b.y > place.y)
+          and place.x < a.x + (b.x - a.x) * (place.y - a.y) / (b.y - a.y) {
+        is_inside = not is_inside
+      }
+    }
+  }
+
+  is_inside
+}
+
+pub fn distance(place: Vector, trace: [Vector]) -> F64 {
+  var least = F64.infinity()
+  for i in 1..trace.size {
+    least = min(least, place.distance_to_line(trace[i - 1], trace[i]))
+  }
+
+  least
+}

@@ -1,4 +1,5 @@
 // Looks for the outline that takes the fewest points.
+import json { Json }
 import ../geometry/grid { Point, Steps, to_pixels }
 import ../geometry/lines { touches }
 import ../outline/contour { Contour, Edge, Shortcut, is_within, simplify, spares }
@@ -12,6 +13,8 @@ pub table Style | label: Str | hint: Str {
   smooth        | "Smooth"   | "Curves that flow into each other, for a few more points."
   lines         | "Lines"    | "Straight lines only, for a renderer without curves."
 }
+
+pub Style is Json
 
 table Kind  | points: Int {
   line      | 1
@@ -43,6 +46,8 @@ pub fn contour(
   solid: [Point],
   fragile: [Point],
 ) -> Contour {
+  claim result.tolerance == tolerance
+
   turned = begun_at(edge, best_start(edge, tolerance))
   rail = Rail(turned)
   var found = stops(rail, to_pixels(tolerance))

@@ -1,7 +1,9 @@
 // Takes a stroke all the way from its knots to its finished outline.
+import json { Json }
 import ../fit/search { Style }
 import ../geometry/grid { Point, to_pixels }
 import ../geometry/lines { crossings, lines_of }
+import ../outline/contour { Contour }
 import ../outline/outline { Outline }
 import ../pen/spine { Station, stations }
 import ../pen/stroke { Stroke }
@@ -12,24 +14,31 @@ import ./sweep
 pub type Tolerance = Int where 10 <= it <= 400
 
 pub data Fit { tolerance: Tolerance = 50, style: Style = :fewest }
+pub Fit is Json
 
-pub fn outline_of(stroke: Stroke, fit: Fit) -> Outline {
-  // The whole spine is inked, so a stroke is solid wherever it crosses itself.
-  tested claim every station in stations(stroke) { result.covers(Point.nearest(station.center)) }
+pub type Ink {
+  pub readonly stroke: Stroke,
+  pub readonly fit: Fit,
+  pub readonly stations: List<Station>,
+  pub readonly outline: Outline,
+}
+  // Every contour was simplified to the tolerance that was asked for.
+  claim every contour in @outline.contours { contour.tolerance == @fit.tolerance }
+
+pub fn Ink.new(take stroke: Stroke, fit: Fit) -> Ink {
+  claim result.stroke == old stroke and result.fit == fit
 
   found = stations(stroke)
   spine = found.map(station => Point.nearest(station.center))
   solid = spine + crossings(lines_of(spine))
 
   // A shortcut can only reach the spine of a nib that's less than two tolerances thick.
-  fragile = if F64(stroke.nib.thickness) / 2.0 <= to_pixels(fit.tolerance) + 0.1 {
-    spine
-  } else {
-    []
+  is_thin = F64(stroke.nib.thickness) / 2.0 <= to_pixels(fit.tolerance) + 0.1
+  fragile: List<Point> = if is_thin { spine } else { [] }
+  var contours = List<Contour>()
+  for edge in folds.edges(sweep.track(stroke.nib, found)) {
+    contours.push(search.contour(edge, fit.tolerance, fit.style, solid, fragile))
   }
 
-  edges = folds.edges(sweep.track(stroke.nib, found))
-  Outline {
-    contours: edges.map(edge => search.contour(edge, fit.tolerance, fit.style, solid, fragile)),
-  }
+  Ink { stroke, fit, stations: found, outline: Outline { contours } }
 }

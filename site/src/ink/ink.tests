@@ -4,6 +4,8 @@ import ../outline/svg
 import ../pen/stroke { Nib }
 import ./model { Model, Tangle, eight, probes, through }
 
+fn outline_of(stroke: Stroke, fit: Fit) -> Outline { Ink(stroke, fit).outline }
+
 fn traces(outline: Outline) -> List<List<Vector>> {
   read_path(svg.path_data(outline)).map(it => it.trace())
 }
@@ -37,6 +39,16 @@ test "the written curves and the edge are within the reported deviation" (
     (edge, written) = (contour.edge.map(point => point.place()), loops[i].trace(steps: 128))
     for at in 0..edge.size by 7 { expect distance(edge[at], written) <= allowed }
     for at in 0..written.size by 7 { expect distance(written[at], edge) <= allowed }
+  }
+}
+
+test "the whole spine is inked, between its stations too" (tangle: Tangle, fit: Fit) {
+  set_time_limit(120s)
+  ink = Ink(tangle.stroke(), fit)
+  written = traces(ink.outline)
+  for i, station in ink.stations {
+    expect is_filled(written, station.center)
+    expect is_filled(written, (station.center + ink.stations[max(i - 1, 0)].center) / 2.0)
   }
 }
 

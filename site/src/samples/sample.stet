@@ -1,0 +1,53 @@
+// A pen sample is a few strokes that are exported together.
+import json { Json }
+import ../geometry/grid { Steps }
+import ../ink/ink { Fit, Ink }
+import ../outline/outline { Outline }
+import ../outline/svg
+import ../pen/stroke { Stroke }
+
+pub data Sample { name: Text, strokes: List<Stroke> = [], fit: Fit = Fit {} }
+pub Sample is Json
+
+// The ink of a sample's strokes. The page takes its drawings, its figures and its file from here.
+pub type Tracing { pub readonly inks: List<Frozen<Ink>> }
+
+pub fn Tracing.new(sample: Sample) -> Tracing { Tracing { inks: [] }.updated(sample) }
+
+// Tracing is slow, so the ink of each stroke that hasn't changed is used again.
+pub fn Tracing.updated(self, sample: Sample) -> Tracing {
+  // No ink is ever left over from an earlier stroke or tolerance.
+  claim result.inks.size == sample.strokes.size
+  claim every i, ink in result.inks { ink.stroke == sample.strokes[i] and ink.fit == sample.fit }
+
+  var inks = List<Frozen<Ink>>()
+  for stroke in sample.strokes {
+    known = @inks.first_where(ink => ink.stroke == stroke and ink.fit == sample.fit)
+    inks.push(if known is some(ink) { ink } else { Frozen.of(Ink(stroke, sample.fit)) })
+  }
+
+  Tracing { inks }
+}
+
+pub fn Tracing.outlines(self) -> List<Outline> { @inks.map(ink => ink.outline) }
+
+// A file, and the figures that are shown beside it.
+pub type Export {
+  pub readonly file: Text,
+  pub readonly point_count: Int,
+  pub readonly edge_point_count: Int,
+  pub readonly deviation: Steps,
+}
+  // The count that's shown is the count in the file.
+  claim @point_count == svg.points_in(@file)
+
+pub fn Export.new(outlines: [Outline]) -> Export {
+  var point_count = 0
+  for outline in outlines { point_count += outline.point_count() }
+  Export {
+    file: svg.file(outlines),
+    point_count,
+    edge_point_count: outlines.sum(outline => outline.edge_point_count()),
+    deviation: outlines.map(outline => outline.deviation()).max() else 0,
+  }
+}

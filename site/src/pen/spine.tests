@@ -18,10 +18,11 @@ test "pressure never overshoots the knots on either side" (stroke: Stroke) {
   }
 }
 
-test "knots on a circle give that circle" {
-  places = [(400, 300), (300, 400), (200, 300), (300, 200), (400, 300)]
-  for station in along(places.map(((x, y)) => Knot { x, y })) {
-    expect station.center.distance_to(Vector { x: 300.0, y: 300.0 }).is_near(100.0, 0.05)
+test "knots on a circle give that circle, away from the stroke's ends" {
+  places = [(400, 300), (300, 400), (200, 300), (300, 200)]
+  knots = List.filled_by(13, i => Knot { x: places[i % 4].0, y: places[i % 4].1 })
+  for station in along(knots).filter(station => 4 <= station.span < 8) {
+    expect station.center.distance_to(Vector { x: 300.0, y: 300.0 }).is_near(100.0, 0.1)
   }
 }
 

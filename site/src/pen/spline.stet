@@ -46,13 +46,14 @@ fn smooth_curves(places: [Vector]) -> List<Cubic> {
 }
 
 // The angle from each chord at which the curve leaves its knot, such that it bends equally on both
-// sides of the knot. That's a tridiagonal system, which one pass forward and one back will solve.
+// sides of the knot and not at all at its ends. That's a tridiagonal system, which one pass forward
+// and one back will solve.
 fn departure_angles(lengths: [F64], turns: [F64]) -> List<F64> {
   last = lengths.size
   if last == 1 { return [0.0, 0.0] }
 
   // After the forward pass, the true angle i is angles[i] - weights[i] * the true angle i + 1.
-  var angles: List<F64> = [-turns[1]], weights: List<F64> = [1.0]
+  var angles: List<F64> = [-turns[1] / 2.0], weights: List<F64> = [0.5]
   for i in 1..last {
     (before, after) = (1.0 / lengths[i - 1], 1.0 / lengths[i])
     pivot = 2.0 * (before + after) - before * weights[i - 1]
@@ -60,7 +61,7 @@ fn departure_angles(lengths: [F64], turns: [F64]) -> List<F64> {
     weights.push(after / pivot)
   }
 
-  angles.push(-angles[last - 1] / (1.0 - weights[last - 1]))
+  angles.push(-angles[last - 1] / (2.0 - weights[last - 1]))
   for i in reverse 0..last { angles[i] -= weights[i] * angles[i + 1] }
   angles
 }

@@ -2,7 +2,7 @@
 import ../pen/stroke { Knot, Nib, Stroke }
 import ./sample { Sample }
 
-pub fn samples() -> List<Sample> { [hello(), ampersand(), ink(), flourish()] }
+pub fn samples() -> List<Sample> { [ampersand(), hello(), ink(), flourish()] }
 
 // Each row is a knot's x, y, angle and pressure.
 fn written(nib: Nib, rows: [(Int, Int, Int, Int)], corners: [Int] = []) -> Stroke {
@@ -11,75 +11,65 @@ fn written(nib: Nib, rows: [(Int, Int, Int, Int)], corners: [Int] = []) -> Strok
   Stroke { nib, knots }
 }
 
-fn hello() -> Sample {
-  nib = Nib { width: 28, thickness: 4 }
-  Sample {
-    name: "hello",
-    strokes: [
-      written(nib, [
-        (120, 425, 35, 40), (255, 320, 35, 70), (322, 175, 35, 85), (292, 140, 35, 90),
-        (250, 210, 35, 105), (208, 462, 35, 105),
-      ]),
-      written(nib, [
-        (216, 420, 35, 50), (305, 328, 35, 90), (332, 365, 35, 105), (324, 430, 35, 105),
-        (365, 458, 35, 85), (478, 385, 35, 70), (487, 325, 35, 90), (430, 385, 35, 105),
-        (490, 460, 35, 90), (625, 335, 35, 65), (680, 175, 35, 85), (652, 140, 35, 90),
-        (610, 215, 35, 105), (588, 400, 35, 110), (640, 460, 35, 90), (765, 335, 35, 65),
-        (820, 175, 35, 85), (792, 140, 35, 90), (750, 215, 35, 105), (728, 400, 35, 110),
-        (778, 460, 35, 90), (858, 392, 35, 50),
-      ]),
-      written(nib, [
-        (925, 324, 35, 60), (862, 400, 35, 105), (902, 460, 35, 95), (970, 385, 35, 100),
-        (940, 324, 35, 85), (922, 350, 35, 60), (985, 378, 35, 70), (1090, 315, 35, 30),
-      ]),
-    ],
-  }
+fn ampersand() -> Sample {
+  rows = [
+    (860, 505, 30, 35), (765, 560, 30, 85), (625, 440, 35, 115), (510, 205, 35, 105),
+    (585, 105, 35, 70), (642, 185, 35, 85), (525, 310, 35, 70), (390, 465, 35, 110),
+    (520, 570, 30, 95), (715, 430, 35, 70), (735, 300, 35, 75), (668, 310, 25, 45),
+    (755, 352, 20, 55), (890, 280, 20, 25),
+  ]
+  Sample { name: "ampersand", strokes: [written(Nib { width: 50, thickness: 4 }, rows)] }
 }
 
-fn ampersand() -> Sample {
-  nib = Nib { width: 46, thickness: 6 }
-  Sample {
-    name: "ampersand",
-    strokes: [
-      written(nib, [
-        (850, 500, 30, 35), (770, 535, 30, 80), (640, 430, 35, 115), (535, 215, 35, 105),
-        (605, 125, 35, 70), (655, 200, 35, 85), (545, 315, 35, 70), (425, 450, 35, 110),
-        (540, 545, 30, 95), (720, 415, 35, 70), (745, 315, 35, 80), (690, 320, 25, 45),
-        (760, 355, 20, 50), (870, 295, 20, 25),
-      ]),
-    ],
-  }
+fn hello() -> Sample {
+  stem = [
+    (110, 425, 35, 40), (255, 315, 35, 70), (330, 175, 35, 85), (302, 138, 35, 90),
+    (255, 215, 35, 105), (208, 462, 35, 105),
+  ]
+  middle = [
+    (217, 420, 35, 50), (262, 352, 35, 60), (312, 326, 35, 90), (332, 365, 35, 105),
+    (322, 430, 35, 105), (362, 460, 35, 85), (478, 385, 35, 70), (487, 322, 35, 90),
+    (430, 385, 35, 105), (490, 460, 35, 90), (630, 335, 35, 65), (692, 175, 35, 85),
+    (662, 138, 35, 90), (613, 220, 35, 105), (582, 400, 35, 110), (634, 460, 35, 90),
+    (770, 335, 35, 65), (832, 175, 35, 85), (802, 138, 35, 90), (753, 220, 35, 105),
+    (722, 400, 35, 110), (774, 460, 35, 90), (862, 392, 35, 50),
+  ]
+  bowl = [
+    (935, 322, 35, 50), (890, 345, 35, 80), (864, 410, 35, 105), (905, 460, 35, 95),
+    (976, 385, 35, 100), (955, 322, 35, 80), (932, 345, 35, 55), (995, 378, 35, 70),
+    (1095, 315, 35, 30),
+  ]
+  nib = Nib { width: 28, thickness: 4 }
+  Sample { name: "hello", strokes: [written(nib, stem), written(nib, middle), written(nib, bowl)] }
+}
+
+// An italic hand keeps one angle and one pressure, and gets all of its contrast from the nib.
+fn italic(places: [(Int, Int)], corners: [Int] = []) -> Stroke {
+  written(
+    Nib { width: 38, thickness: 6 },
+    places.map(((x, y)) => (x, y, 40, 100)),
+    corners: corners,
+  )
 }
 
 fn ink() -> Sample {
-  nib = Nib { width: 40, thickness: 5 }
   Sample {
     name: "ink",
     strokes: [
-      written(
-        nib,
-        [
-          (335, 355, 40, 100), (380, 322, 40, 100), (366, 430, 40, 100), (380, 460, 40, 100),
-          (432, 420, 40, 100),
-        ],
+      italic(
+        [(300, 362), (348, 322), (339, 375), (331, 432), (343, 460), (370, 446), (402, 418)],
         corners: [1],
       ),
-      written(nib, [(384, 238, 40, 100), (400, 256, 40, 100)]),
-      written(nib, [(455, 355, 40, 100), (500, 322, 40, 100), (482, 462, 40, 100)], corners: [1]),
-      written(nib, [
-        (490, 420, 40, 60), (580, 324, 40, 100), (600, 350, 40, 100), (590, 430, 40, 100),
-        (604, 460, 40, 100), (656, 420, 40, 100),
+      italic([(354, 238), (372, 259)]),
+      italic([(432, 362), (480, 322), (459, 462)], corners: [1]),
+      italic([
+        (468, 410), (520, 348), (572, 322), (586, 356), (575, 432), (587, 460), (614, 446),
+        (646, 418),
       ]),
-      written(nib, [
-        (830, 160, 40, 70), (775, 150, 40, 100), (738, 225, 40, 100), (706, 462, 40, 100),
-      ]),
-      written(
-        nib,
-        [
-          (716, 400, 40, 60), (800, 324, 40, 90), (815, 360, 40, 90), (750, 395, 40, 70),
-          (815, 490, 40, 110), (930, 520, 40, 60),
-        ],
-        corners: [3],
+      italic([(835, 165), (785, 148), (742, 225), (706, 462)]),
+      italic(
+        [(716, 400), (762, 345), (815, 322), (820, 368), (752, 398), (825, 495), (940, 520)],
+        corners: [4],
       ),
     ],
   }

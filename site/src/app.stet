@@ -1,13 +1,20 @@
-import ./outline/svg
-import ./samples/sample { Tracing }
-import ./samples/starters
+// Broad Nib Stroke Studio: sweeps a nib along a line, and fits a compact outline to the ink.
+import widgets/toasts
+import widgets/tooltips
+import ./header { Header }
+import ./panels/outline_panel { OutlinePanel }
+import ./stage/stage { Stage }
 
 view Page() {
-  <main>
-    for i, sample in starters.samples() key i {
-      <svg viewBox="0 0 120000 70000" width="620" role="img" aria-label={sample.name}>
-        for j, ink in Tracing(sample).inks key j { <path d={svg.path_data(ink.outline)}/> }
-      </svg>
-    }
-  </main>
+  <div class="studio">
+    <Header/>
+    <main>
+      <Stage/>
+    </main>
+    <aside aria-label="Settings">
+      <OutlinePanel/>
+    </aside>
+    <toasts.ToastList/>
+    <tooltips.Tooltips/>
+  </div>
 }

@@ -1,6 +1,86 @@
-import test_tabs { css, open_tab }
+import test_tabs { css, open_tab, wait }
+import ./helpers { bar, exported, has_ink, open_with, points_in_file, text_of }
+import ./outline/reader { paths_in }
 
-test "each starter is drawn" with test_tabs {
+with test_tabs
+
+test "a plain bar is four points, with no deviation" {
+  tab = open_with([bar()])
+  file = exported(tab)
+  expect text_of(tab, "#point-count") == "4" and points_in_file(file) == 4
+  expect text_of(tab, "#deviation") == "0.00 px"
+  expect text_of(tab, "#file-size") == "{file.size} bytes"
+  expect has_ink(file, 381.0, 196.0) and not has_ink(file, 379.0, 300.0)
+  expect tab.downloads()[0].name == "test.svg"
+}
+
+test "the count and the drawing are the file's, at any tolerance and in any style" {
   tab = open_tab("/")
-  expect tab.count(css("svg")) == 4
+  tab.click(each("Fewest", "Smooth", "Lines"))
+  var counts = List<Int>()
+  for tolerance in [10, 100, 400] {
+    tab.type("Tolerance", "{tolerance}")
+    file = exported(tab)
+    counts.push(points_in_file(file))
+    expect text_of(tab, "#point-count") == points_in_file(file).with_commas()
+    expect tab.attribute(css("#sheet .ink"), "d") == paths_in(file)[0]
+    deviation = text_of(tab, "#deviation").cut(' ').0.to_float() else panic("it's a number")
+    expect F64(tolerance) / 200.0 < deviation <= F64(tolerance) / 100.0
+  }
+
+  expect counts[0] > counts[1] > counts[2]
+}
+
+test "Lines exports no curves" {
+  tab = open_tab("/")
+  expect paths_in(exported(tab))[0].has('c')
+  tab.click("Lines")
+  expect not paths_in(exported(tab))[0].has('c') and not paths_in(exported(tab))[0].has('q')
+}
+
+test "Copy gives the same file as Export" {
+  tab = open_with([bar()])
+  tab.click("Copy SVG")
+  wait(100ms)
+  expect tab.copied() == exported(tab)
+  expect tab.is_visible("Copied an outline of 4 points.")
+}
+
+test "a blank sample has nothing to export" {
+  tab = open_with([])
+  expect text_of(tab, "#point-count") == "0"
+  expect tab.is_disabled("Export SVG") and tab.is_disabled("Copy SVG")
+}
+
+test "a change can be undone and redone, and outlasts a reload" {
+  tab = open_tab("/")
+  first = text_of(tab, "#point-count")
+  expect tab.is_disabled("Undo")
+  tab.type("Tolerance", "300")
+  second = text_of(tab, "#point-count")
+  tab.click("Undo")
+  expect text_of(tab, "#point-count") == first
+    and first != second
+    and tab.value("Tolerance") == "25"
+  tab.click("Redo")
+  tab.reload()
+  expect text_of(tab, "#point-count") == second
+}
+
+test "a second tab's change arrives, and Undo can't erase it" {
+  (first, second) = (open_tab("/"), open_tab("/"))
+  first.click("Lines")
+  wait(100ms)
+  second.type("Tolerance", "300")
+  wait(100ms)
+  expect first.value("Tolerance") == "300" and first.is_disabled("Undo")
+  expect second.attribute("Lines", "aria-pressed") == "true"
+  expect exported(first) == exported(second)
+}
+
+test "damaged storage gives the starters" {
+  tab = open_with([])
+  tab.store(:local, "library", `{"samples":[],"open":3}`)
+  tab.reload()
+  expect tab.count(css("#sheet .ink")) == 1
 }

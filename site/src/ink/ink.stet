@@ -13,7 +13,7 @@ import ./sweep
 // How far an outline may stray from the ink's edge, in steps of the grid.
 pub type Tolerance = Int where 10 <= it <= 400
 
-pub data Fit { tolerance: Tolerance = 50, style: Style = :fewest }
+pub data Fit { tolerance: Tolerance = 25, style: Style = :fewest }
 pub Fit is Json
 
 pub type Ink {

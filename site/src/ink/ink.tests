@@ -74,7 +74,7 @@ test "one touch of a flat nib is its own rectangle" {
 test "lines come close to the fewest that could follow a circle" {
   // A chord of a circle of radius 20 sags by 0.5 when it spans 25.7 degrees, so 15 are needed.
   dot = through([(100, 100)], Nib { shape: :oval, width: 40, thickness: 40 })
-  expect 15 <= outline_of(dot, Fit { style: :lines }).point_count() <= 17
+  expect 15 <= outline_of(dot, Fit { tolerance: 50, style: :lines }).point_count() <= 17
 }
 
 test "curves take fewer points than lines, and so does a looser tolerance" {

@@ -9,6 +9,21 @@ import ../pen/stroke { Stroke }
 pub data Sample { name: Text, strokes: List<Stroke> = [], fit: Fit = Fit {} }
 pub Sample is Json
 
+pub fn Sample.title(self) -> Text {
+  if @name.is_blank() { "untitled" } else { @name.trim() }
+}
+
+// The title, without the characters that a file system would refuse.
+pub fn Sample.file_name(self) -> Text {
+  var name = ""
+  for letter in @title().chars {
+    is_reserved = letter is ' ' | '/' | '\\' | ':' | '*' | '?' | '"' | '<' | '>' | '|' | '.'
+    name.push_char(if is_reserved { '-' } else { letter })
+  }
+
+  "{name}.svg"
+}
+
 // The ink of a sample's strokes. The page takes its drawings, its figures and its file from here.
 pub type Tracing { pub readonly inks: List<Frozen<Ink>> }
 

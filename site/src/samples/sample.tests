@@ -23,3 +23,6 @@ test "an updated tracing is the same as a fresh one" {
 test "a sample with no strokes has no points" {
   expect Export(Tracing(Sample { name: "" }).outlines()).point_count == 0
 }
+
+expect Sample { name: " größe 1/2 " }.file_name() == "größe-1-2.svg"
+expect Sample { name: " " }.file_name() == "untitled.svg"

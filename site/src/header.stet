@@ -1,0 +1,54 @@
+// The page's title, with Undo and the ways to export.
+import browser
+import icons { Icon }
+import widgets/toasts
+import ./studio
+
+live is_blank = studio.open_sample.strokes.is_empty()
+
+fn download() {
+  Files.download(File([studio.export.file], studio.open_sample.file_name(), type: "image/svg+xml"))
+}
+
+action copy_file() {
+  skip if running
+
+  points = studio.export.point_count.with_noun("point", "points")
+  if await Clipboard.write(studio.export.file) {
+    toasts.show("Copied an outline of {points}.", kind: :success)
+  } else {
+    toasts.show("This browser wouldn't copy it. Try Export instead.", kind: :error)
+  }
+}
+
+pub view Header() {
+  <header class="top">
+    <h1>
+      <Icon name={icons.pen_tool}/>"Broad Nib" <span class="wide-only">" Stroke Studio"</span>
+    </h1>
+    <button
+      class="ghost icon"
+      aria-label="Undo"
+      data-tip="Undo"
+      disabled={not studio.can_undo}
+      on.click={studio.go_back()}
+    >
+      <Icon name={icons.undo_2}/>
+    </button>
+    <button
+      class="ghost icon"
+      aria-label="Redo"
+      data-tip="Redo"
+      disabled={not studio.can_redo}
+      on.click={studio.go_forward()}
+    >
+      <Icon name={icons.redo_2}/>
+    </button>
+    <button class="ghost" aria-label="Copy SVG" disabled={@is_blank} on.click={copy_file()}>
+      <Icon name={icons.clipboard_copy}/><span class="wide-only">"Copy SVG"</span>
+    </button>
+    <button class="primary" aria-label="Export SVG" disabled={@is_blank} on.click={download()}>
+      <Icon name={icons.download}/><span class="wide-only">"Export SVG"</span>
+    </button>
+  </header>
+}

@@ -1,0 +1,47 @@
+// What the page tests share.
+import json
+import test_tabs { BrowserTab, css, open_blank_tab }
+import ./geometry/vector { Vector }
+import ./outline/reader { is_filled, paths_in, read_path }
+import ./pen/stroke { Knot, Nib, Stroke }
+import ./samples/library { Library }
+import ./samples/sample { Sample }
+
+// An upright bar that covers x from 380 to 420, and y from 195 to 505.
+pub fn bar() -> Stroke {
+  knots: List<Knot> = [Knot { x: 400, y: 200, angle: 0 }, Knot { x: 400, y: 500, angle: 0 }]
+  Stroke { nib: Nib { width: 40, thickness: 10 }, knots }
+}
+
+pub fn open_with(strokes: List<Stroke>) -> BrowserTab {
+  tab = open_blank_tab()
+  tab.store(:local, "library", json.encode(Library {
+    samples: [Sample { name: "test", strokes }],
+    open: 0,
+  }))
+
+  tab.visit("/")
+  tab
+}
+
+pub fn text_of(tab: BrowserTab, selector: Str) -> Text { tab.texts(css(selector)).join("|") }
+
+pub fn exported(tab: BrowserTab) -> Text {
+  tab.click("Export SVG")
+  (tab.downloads().last() else panic("nothing was downloaded")).text()
+}
+
+pub fn points_in_file(file: Str) -> Int {
+  paths_in(file).sum(path => read_path(path).sum(it => it.point_count))
+}
+
+// Whether the exported file has ink at this place on the sheet.
+pub fn has_ink(file: Str, x: F64, y: F64) -> Bool {
+  paths_in(file).any(path => is_filled(read_path(path).map(it => it.trace()), Vector { x, y }))
+}
+
+pub fn saved_library(tab: BrowserTab) -> Library {
+  json.try_decode<Library>(tab.stored(:local, "library") else "") else panic("nothing is saved")
+}
+
+pub fn saved_strokes(tab: BrowserTab) -> List<Stroke> { saved_library(tab).sample().strokes }

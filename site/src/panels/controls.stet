@@ -1,0 +1,33 @@
+// The controls that the panels share.
+import ../studio
+
+// The sample follows the slider as it moves, and the whole movement is one step to undo.
+pub view Slider(
+  label: Str,
+  shown: Str,
+  at: Int,
+  low: Int,
+  high: Int,
+  step: Int = 1,
+  on.slide: Int,
+) {
+  <label class="slider">
+    <span>{label}</span>
+    <input
+      type="range"
+      aria-label={label}
+      aria-valuetext={shown}
+      min={low}
+      max={high}
+      step={step}
+      value={at}
+      on.input={on.slide(value)}
+      on.change={studio.commit()}
+    />
+    <span class="number" aria-hidden="true">{shown}</span>
+  </label>
+}
+
+pub view Choice(label: Str, is_chosen: Bool, ...button) {
+  <button type="button" aria-pressed={is_chosen} ...>{label}</button>
+}

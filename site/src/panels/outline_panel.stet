@@ -1,0 +1,49 @@
+// The outline's figures, and the settings that it's fitted by.
+import ../fit/search { Style }
+import ../geometry/grid { to_pixels }
+import ../studio
+import ./controls { Choice, Slider }
+
+fn in_pixels(steps: Int) -> Text { "{to_pixels(steps).to_fixed(2)} px" }
+
+pub view OutlinePanel() {
+  live fit = studio.open_sample.fit
+
+  <section aria-label="Outline">
+    <p class="tally">
+      <strong id="point-count">{studio.export.point_count.with_commas()}</strong>
+      <span>
+        "points, down from "
+        <span id="edge-count">{studio.export.edge_point_count.with_commas()}</span>
+      </span>
+    </p>
+    <dl class="figures">
+      <div>
+        <dt>"Measured deviation"</dt><dd id="deviation">{in_pixels(studio.export.deviation)}</dd>
+      </div>
+      <div>
+        <dt>"File size"</dt>
+        <dd id="file-size">{studio.export.file.size.with_noun("byte", "bytes")}</dd>
+      </div>
+    </dl>
+    <Slider
+      label="Tolerance"
+      shown={in_pixels(@fit.tolerance)}
+      at={@fit.tolerance}
+      low={10}
+      high={400}
+      step={5}
+      on.slide={studio.preview(sample => sample.fit.tolerance = value)}
+    />
+    <div class="segmented" role="group" aria-label="Kind of outline">
+      for style in Style.all {
+        <Choice
+          label={style.label}
+          is_chosen={style == @fit.style}
+          on.click={studio.apply(sample => sample.fit.style = style)}
+        />
+      }
+    </div>
+    <small>{@fit.style.hint}</small>
+  </section>
+}

@@ -1,0 +1,75 @@
+// The work in hand: the samples, their ink, what's selected, and the steps that can be undone.
+import storage
+import extra/undo
+import ./samples/library { Library }
+import ./samples/sample { Export, Sample, Tracing }
+
+pub data Selection { stroke: Size, knot: Size? = none }
+
+// Undo brings back the selection too, so that it's plain what was undone.
+data Snapshot { library: Library, selection: Selection? }
+
+live saved = storage.slot("library", Library(), on.outside_change: follow_other_tab())
+
+var now = Snapshot { library: @saved.value, selection: Selection { stroke: 0, knot: 2 } }
+var history = undo.History<Snapshot>.new(max_steps: 200)
+
+// How things were before a change that's still being made, such as a drag.
+var before: Snapshot? = none
+
+pub var tracing = Tracing(@now.library.sample())
+
+pub live shelf = @now.library
+pub live open_sample: Sample = @now.library.sample()
+pub live export = Export(@tracing.outlines())
+pub live selection = @now.selection
+pub live can_undo = @history.can_undo()
+pub live can_redo = @history.can_redo()
+
+// Shows a change at once. All the previews up to the next `commit` are one step to undo.
+pub fn preview(change: fn(edit Sample)) {
+  if @before is none { @before = @now }
+  change(edit @now.library.samples[@now.library.open])
+  retrace()
+}
+
+pub fn commit() {
+  earlier = @before.take() else return
+  if earlier.library == @now.library { return }
+  @history.record(earlier)
+  @saved.set(@now.library)
+}
+
+// Makes a change that's a step of its own.
+pub fn apply(change: fn(edit Sample)) {
+  commit()
+  preview(change)
+  commit()
+}
+
+pub fn go_back() {
+  commit()
+  if @history.undo(edit @now) { show_and_save() }
+}
+
+pub fn go_forward() {
+  commit()
+  if @history.redo(edit @now) { show_and_save() }
+}
+
+fn show_and_save() {
+  retrace()
+  @saved.set(@now.library)
+}
+
+fn retrace() { @tracing = @tracing.updated(@now.library.sample()) }
+
+// The history has to go, or Undo would erase the other tab's work.
+fn follow_other_tab() {
+  samples = @saved.value.samples
+  open = min(@now.library.open, samples.size - 1)
+  @now = Snapshot { library: Library { samples, open }, selection: none }
+  @before = none
+  @history.clear()
+  retrace()
+}

@@ -40,7 +40,7 @@
 
 /* The sheet */
 
-.stage { position: relative; flex: 1; min-height: 0 }
+.stage { position: relative; flex: 1; min-height: 0; margin: 0 16px }
 
 #sheet {
   position: absolute;
@@ -57,6 +57,27 @@
 .rule { stroke: var(--rule); stroke-dasharray: 2 5 }
 .rule.baseline { stroke-dasharray: none }
 .ink { fill: var(--ink) }
+
+.spine { fill: none; stroke: var(--spine); stroke-width: 1.5 }
+.knot { fill: white; stroke: var(--spine); stroke-width: 1.5 }
+.knot.selected { fill: var(--spine); stroke: white }
+.nib-mark { stroke: var(--nib); stroke-width: 1.5; opacity: 0.85 }
+.nib-arm { stroke: var(--nib); stroke-width: 2 }
+.handle { fill: var(--nib); stroke: var(--paper); stroke-width: 1.5 }
+.handle-sign { fill: none; stroke: white; stroke-width: 1.2 }
+
+.handle-label {
+  font-size: 12px;
+  font-weight: 700;
+  text-anchor: middle;
+  fill: light-dark(#b52b50, #ff8aa8);
+  stroke: var(--paper);
+  stroke-width: 4;
+  stroke-linejoin: round;
+  paint-order: stroke;
+}
+
+.hint { margin: 0; padding: 6px 16px; text-align: center; color: var(--muted-foreground) }
 
 /* The panels */
 

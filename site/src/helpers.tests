@@ -45,3 +45,21 @@ pub fn saved_library(tab: BrowserTab) -> Library {
 }
 
 pub fn saved_strokes(tab: BrowserTab) -> List<Stroke> { saved_library(tab).sample().strokes }
+
+// Presses at one place on the sheet, and moves to another without letting go.
+pub fn pull(tab: BrowserTab, from: (F64, F64), to: (F64, F64)) {
+  tab.point_at(css("#sheet"), from.0, from.1)
+  tab.pointer_down()
+  tab.point_at(css("#sheet"), to.0, to.1)
+}
+
+pub fn drag(tab: BrowserTab, from: (F64, F64), to: (F64, F64)) {
+  pull(tab, from, to)
+  tab.pointer_up()
+}
+
+pub fn click_at(tab: BrowserTab, x: F64, y: F64) { drag(tab, (x, y), (x, y)) }
+
+pub fn places(stroke: Stroke) -> List<(Int, Int)> {
+  stroke.knots.map(knot => (knot.x + 0, knot.y + 0))
+}

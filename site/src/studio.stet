@@ -1,10 +1,9 @@
 // The work in hand: the samples, their ink, what's selected, and the steps that can be undone.
 import storage
 import extra/undo
+import ./ink/ink { Ink }
 import ./samples/library { Library }
-import ./samples/sample { Export, Sample, Tracing }
-
-pub data Selection { stroke: Size, knot: Size? = none }
+import ./samples/sample { Export, Sample, Selection, Tracing }
 
 // Undo brings back the selection too, so that it's plain what was undone.
 data Snapshot { library: Library, selection: Selection? }
@@ -17,12 +16,17 @@ var history = undo.History<Snapshot>.new(max_steps: 200)
 // How things were before a change that's still being made, such as a drag.
 var before: Snapshot? = none
 
+// This goes up whenever a change is finished or dropped, so that a gesture can tell it was cut
+// short.
+pub var epoch = 0
+
 pub var tracing = Tracing(@now.library.sample())
 
 pub live shelf = @now.library
 pub live open_sample: Sample = @now.library.sample()
 pub live export = Export(@tracing.outlines())
 pub live selection = @now.selection
+pub live selected_ink: Frozen<Ink>? = @tracing.inks.get(@selection?.stroke else -1)
 pub live can_undo = @history.can_undo()
 pub live can_redo = @history.can_redo()
 
@@ -33,7 +37,22 @@ pub fn preview(change: fn(edit Sample)) {
   retrace()
 }
 
+// Moves the selection as part of the change that's being made.
+pub fn point_out(chosen: Selection?) { @now.selection = chosen }
+
+pub fn select(chosen: Selection?) {
+  commit()
+  point_out(chosen)
+}
+
+pub fn cancel() {
+  @epoch += 1
+  @now = @before.take() else return
+  retrace()
+}
+
 pub fn commit() {
+  @epoch += 1
   earlier = @before.take() else return
   if earlier.library == @now.library { return }
   @history.record(earlier)
@@ -70,6 +89,7 @@ fn follow_other_tab() {
   open = min(@now.library.open, samples.size - 1)
   @now = Snapshot { library: Library { samples, open }, selection: none }
   @before = none
+  @epoch += 1
   @history.clear()
   retrace()
 }

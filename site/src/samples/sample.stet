@@ -9,6 +9,8 @@ import ../pen/stroke { Stroke }
 pub data Sample { name: Text, strokes: List<Stroke> = [], fit: Fit = Fit {} }
 pub Sample is Json
 
+pub data Selection { stroke: Size, knot: Size? = none }
+
 pub fn Sample.title(self) -> Text {
   if @name.is_blank() { "untitled" } else { @name.trim() }
 }

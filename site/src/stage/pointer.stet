@@ -1,0 +1,83 @@
+// Turns the pointer's events on the sheet into changes to the sample.
+import ../geometry/vector { Vector }
+import ../pen/stroke { Stroke }
+import ../samples/sample { Selection }
+import ../studio
+import ./camera
+import ./grip { Aim, Hold, find, pulled }
+
+// A press is still a click until it has moved this many screen pixels.
+const click_slack = 3.0
+
+data Drag {
+  pointer: Int,
+  epoch: Int,
+  hold: Hold,
+  stroke: Stroke,
+  from: Vector,
+  has_moved: Bool = false,
+}
+
+var drag: Drag? = none
+var hovered: Hold? = none
+
+// What the pointer is holding, or would hold if it were pressed.
+pub live target: Hold? = if @drag is some(held) { held.hold } else { @hovered }
+
+fn hold_at(event: PointerEvent) -> Hold? {
+  reach = camera.pixel * (if event.touch { 20.0 } else { 11.0 })
+  found = try find(studio.tracing, studio.selection, Aim {
+    place: camera.place_of(event),
+    pixel: camera.pixel,
+    reach,
+  })
+
+  if event.shift and found.grip is :spine(_) { Hold { ..found, grip: :whole } } else { found }
+}
+
+pub fn press(event: PointerEvent) {
+  if event.button != 0 { return }
+  if @drag is not none { return abandon() }
+
+  hold = hold_at(event) else return studio.select(none)
+  knot = if hold.grip is :spine(_) { none } else { hold.grip.held_knot() }
+  studio.select(Selection { stroke: hold.stroke, knot })
+  stroke = studio.open_sample.strokes[hold.stroke]
+  @drag = Drag {
+    pointer: event.id,
+    epoch: studio.epoch,
+    hold,
+    stroke,
+    from: camera.place_of(event),
+  }
+}
+
+pub fn move(event: PointerEvent) {
+  // Something else, such as Undo or another tab, may have changed the stroke that was held.
+  if @drag is some(held) and held.epoch != studio.epoch { @drag = none }
+  if @drag is none { @hovered = hold_at(event) }
+  held = @drag else return
+  by = camera.place_of(event) - held.from
+  if event.id != held.pointer or (not held.has_moved and by.length() < click_slack * camera.pixel) {
+    return
+  }
+
+  @drag = Drag { ..held, has_moved: true }
+  stroke = pulled(held.stroke, held.hold.grip, by, camera.pixel, event.shift)
+  studio.preview(sample => sample.strokes[held.hold.stroke] = stroke)
+  studio.point_out(Selection { stroke: held.hold.stroke, knot: held.hold.grip.held_knot() })
+}
+
+pub fn lift(event: PointerEvent) {
+  if @drag?.pointer != event.id { return }
+  @drag = none
+  studio.commit()
+  @hovered = hold_at(event)
+}
+
+pub fn leave() { @hovered = none }
+
+// Puts back whatever is being dragged.
+pub fn abandon() {
+  if @drag.take() is not none { studio.cancel() }
+}

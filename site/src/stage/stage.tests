@@ -1,0 +1,88 @@
+import test_tabs { BrowserTab, css }
+import ../helpers {
+  bar, click_at, drag, exported, has_ink, open_with, places, points_in_file, pull, saved_strokes,
+  text_of,
+}
+
+with test_tabs
+
+// Where the middle of an element is, in the sheet's pixels.
+fn middle_of(tab: BrowserTab, selector: Str) -> (F64, F64) {
+  (box, paper) = (tab.bounding_box(css(selector)), tab.bounding_box(css(".sheet")))
+  scale = F64(sheet_width) / paper.width
+  ((box.x + box.width / 2.0 - paper.x) * scale, (box.y + box.height / 2.0 - paper.y) * scale)
+}
+
+test "a dragged knot takes the ink with it, as one step to undo" {
+  tab = open_with([bar()])
+  pull(tab, (400.0, 500.0), (500.0, 450.0))
+  tab.point_at(css("#sheet"), 700.0, 500.0)
+  tab.pointer_up()
+  expect places(saved_strokes(tab)[0]) == [(400, 200), (700, 500)]
+  expect has_ink(exported(tab), 550.0, 350.0) and not has_ink(exported(tab), 400.0, 350.0)
+  expect text_of(tab, "#point-count") == "6" and points_in_file(exported(tab)) == 6
+  tab.click("Undo")
+  expect saved_strokes(tab) == [bar()] and tab.is_disabled("Undo")
+}
+
+test "pulling the spine adds a knot, and clicking it doesn't" {
+  tab = open_with([bar()])
+  click_at(tab, 400.0, 350.0)
+  expect tab.count(css(".knot")) == 2 and tab.is_disabled("Undo")
+  drag(tab, (400.0, 350.0), (500.0, 350.0))
+  [_, (x, y), _] = places(saved_strokes(tab)[0]) else panic("there should be three knots")
+  expect x == 500 and 344 <= y <= 356
+  expect tab.count(css(".knot.selected")) == 1 and has_ink(exported(tab), 515.0, 350.0)
+}
+
+test "the round handle turns the nib, and leaves the pressure alone" {
+  tab = open_with([bar()])
+  click_at(tab, 400.0, 200.0)
+  drag(tab, middle_of(tab, ".handle.angle"), (500.0, 100.0))
+  expect saved_strokes(tab)[0].knots.map(knot => (knot.angle, knot.pressure))
+    == [(45, 100), (0, 100)]
+  expect tab.texts(css(".handle-label")) == ["45°", "100%"]
+  expect has_ink(exported(tab), 412.0, 188.0)
+}
+
+test "the square handle widens the nib, and leaves the angle alone" {
+  tab = open_with([bar()])
+  click_at(tab, 400.0, 200.0)
+  (x, y) = middle_of(tab, ".handle.pressure")
+  drag(tab, (x, y), (x - 10.0, y + 30.0))
+  expect saved_strokes(tab)[0].knots.map(knot => (knot.angle, knot.pressure))
+    == [(0, 150), (0, 100)]
+  expect has_ink(exported(tab), 371.0, 200.0) and not has_ink(exported(tab), 369.0, 200.0)
+}
+
+test "dragging the ink moves the stroke, which stops at the sheet's edge" {
+  tab = open_with([bar()])
+  drag(tab, (415.0, 350.0), (515.0, 690.0))
+  expect places(saved_strokes(tab)[0]) == [(500, 400), (500, 700)]
+}
+
+test "a click on bare paper selects nothing, and one on ink selects its stroke" {
+  tab = open_with([bar()])
+  click_at(tab, 800.0, 350.0)
+  expect tab.count(css(".knot")) == 0
+  click_at(tab, 400.0, 350.0)
+  expect tab.count(css(".knot")) == 2
+}
+
+test "a touch that's interrupted puts the knot back" {
+  tab = open_with([bar()])
+  tab.finger_down(css("#sheet"), 400.0, 500.0)
+  tab.finger_move(css("#sheet"), 600.0, 500.0)
+  expect text_of(tab, "#point-count") == "6"
+  tab.cancel_touch()
+  expect text_of(tab, "#point-count") == "4" and tab.is_disabled("Undo")
+}
+
+test "a drag ends if another tab takes its stroke away" {
+  tab = open_with([bar()])
+  pull(tab, (400.0, 500.0), (500.0, 500.0))
+  tab.store(:local, "library", `{"samples":[{"name":"blank"}],"open":0}`)
+  tab.point_at(css("#sheet"), 600.0, 500.0)
+  tab.pointer_up()
+  expect saved_strokes(tab).is_empty() and text_of(tab, "#point-count") == "0"
+}

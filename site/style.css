@@ -51,6 +51,7 @@
   user-select: none;
 }
 
+#sheet:focus:not(:focus-visible) { outline: none }
 #sheet path { vector-effect: non-scaling-stroke; stroke-linecap: round; stroke-linejoin: round }
 .sheet { fill: var(--paper) }
 .letter-band { fill: var(--rule); opacity: 0.16 }
@@ -84,6 +85,11 @@
 aside > section { display: grid; gap: 9px; padding: 13px 18px; border-bottom: 1px solid var(--border) }
 aside > section:last-child { border-bottom: 0 }
 aside h2 { margin: 0; font-size: 1.1rem }
+aside header, .spread { display: flex; align-items: center; justify-content: space-between; gap: 2px }
+aside header h2 { margin-right: auto; white-space: nowrap }
+aside header button { height: 28px; min-height: 0 }
+aside header button.icon { width: 28px }
+aside header .segmented > button { height: 24px }
 aside p { margin: 0 }
 aside small { font-size: 0.86rem; color: var(--muted-foreground) }
 aside .segmented { display: flex }

@@ -2,18 +2,22 @@
 import widgets/toasts
 import widgets/tooltips
 import ./header { Header }
+import ./keys
+import ./panels/nib_panel { NibPanel }
 import ./panels/outline_panel { OutlinePanel }
 import ./stage/stage { Stage }
 
 view Page() {
-  <div class="studio">
+  <div class="studio" on.keydown={keys.press(event)}>
     <Header/>
     <main>
       <Stage/>
     </main>
     <aside aria-label="Settings">
       <OutlinePanel/>
+      <NibPanel/>
     </aside>
+    if keys.shows_help { <keys.Help/> }
     <toasts.ToastList/>
     <tooltips.Tooltips/>
   </div>

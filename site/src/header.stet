@@ -2,6 +2,8 @@
 import browser
 import icons { Icon }
 import widgets/toasts
+import ./keys
+import ./panels/controls { IconButton }
 import ./studio
 
 live is_blank = studio.open_sample.strokes.is_empty()
@@ -26,24 +28,15 @@ pub view Header() {
     <h1>
       <Icon name={icons.pen_tool}/>"Broad Nib" <span class="wide-only">" Stroke Studio"</span>
     </h1>
-    <button
-      class="ghost icon"
-      aria-label="Undo"
-      data-tip="Undo"
-      disabled={not studio.can_undo}
-      on.click={studio.go_back()}
-    >
+    <IconButton label="Undo" disabled={not studio.can_undo} on.click={studio.go_back()}>
       <Icon name={icons.undo_2}/>
-    </button>
-    <button
-      class="ghost icon"
-      aria-label="Redo"
-      data-tip="Redo"
-      disabled={not studio.can_redo}
-      on.click={studio.go_forward()}
-    >
+    </IconButton>
+    <IconButton label="Redo" disabled={not studio.can_redo} on.click={studio.go_forward()}>
       <Icon name={icons.redo_2}/>
-    </button>
+    </IconButton>
+    <IconButton label="Help" on.click={keys.show_help()}>
+      <Icon name={icons.circle_question_mark}/>
+    </IconButton>
     <button class="ghost" aria-label="Copy SVG" disabled={@is_blank} on.click={copy_file()}>
       <Icon name={icons.clipboard_copy}/><span class="wide-only">"Copy SVG"</span>
     </button>

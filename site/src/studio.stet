@@ -10,7 +10,7 @@ data Snapshot { library: Library, selection: Selection? }
 
 live saved = storage.slot("library", Library(), on.outside_change: follow_other_tab())
 
-var now = Snapshot { library: @saved.value, selection: Selection { stroke: 0, knot: 2 } }
+var now = Snapshot { library: @saved.value, selection: first_knot(@saved.value.sample()) }
 var history = undo.History<Snapshot>.new(max_steps: 200)
 
 // How things were before a change that's still being made, such as a drag.
@@ -92,4 +92,10 @@ fn follow_other_tab() {
   @epoch += 1
   @history.clear()
   retrace()
+}
+
+// A sample opens with a knot selected, so that its handles are there to be seen.
+fn first_knot(sample: Sample) -> Selection? {
+  knots = try sample.strokes.first()?.knots
+  Selection { stroke: 0, knot: (knots.size - 1) / 6 }
 }

@@ -31,3 +31,9 @@ pub view Slider(
 pub view Choice(label: Str, is_chosen: Bool, ...button) {
   <button type="button" aria-pressed={is_chosen} ...>{label}</button>
 }
+
+pub view IconButton(label: Str, children: view(), ...button) {
+  <button type="button" class="ghost icon" aria-label={label} data-tip={label} ...>
+    children()
+  </button>
+}

@@ -21,6 +21,8 @@ data Drag {
 var drag: Drag? = none
 var hovered: Hold? = none
 
+pub live is_busy = @drag is not none
+
 // What the pointer is holding, or would hold if it were pressed.
 pub live target: Hold? = if @drag is some(held) { held.hold } else { @hovered }
 

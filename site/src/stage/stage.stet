@@ -1,4 +1,5 @@
 // The sheet that the designer works on.
+import ../keys
 import ../pen/stroke { sheet_height, sheet_width }
 import ../studio
 import ./grip { Grip }
@@ -27,9 +28,11 @@ pub view Stage() {
     <svg
       id="sheet"
       viewBox="0 0 {sheet_width} {sheet_height}"
-      role="img"
+      role="application"
+      tabindex="0"
       aria-label="The sheet"
       style.cursor={cursor(pointer.target?.grip)}
+      on.keydown={keys.press_on_sheet(event)}
       on.pointerdown={pointer.press(event)}
       on.pointermove={pointer.move(event)}
       on.pointerup={pointer.lift(event)}

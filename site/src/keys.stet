@@ -1,0 +1,80 @@
+// The keyboard's shortcuts, and the dialog that lists them.
+import widgets/dialog
+import widgets/shortcuts { Command }
+import ./edits
+import ./geometry/vector { Vector }
+import ./stage/pointer
+import ./studio
+
+table Act       | label: Str                                | keys: shortcuts.Keys {
+  next_knot     | "Next knot"                               | "n"
+  previous_knot | "Previous knot"                           | "p"
+  add_knot      | "Add a knot"                              | "a"
+  corner        | "Make the knot a corner, or smooth again" | "c"
+  delete        | "Delete the knot or the stroke"           | "backspace"
+  escape        | "Drop a drag, or select nothing"          | "escape"
+  undo          | "Undo"                                    | "mod+z"
+  redo          | "Redo"                                    | "mod+shift+z"
+  help          | "Show this help"                          | "?"
+}
+
+const listed: List<Command<Act>> =
+  Act.all.map(act => Command { id: act, label: act.label, keys: act.keys })
+
+const unlisted: List<Command<Act>> = [
+  Command { id: Act.delete, label: "Delete", keys: "delete" },
+  Command { id: Act.redo, label: "Redo", keys: "mod+y" },
+]
+
+var listener = shortcuts.Listener()
+pub var shows_help = false
+
+pub fn show_help() { @shows_help = true }
+
+pub fn press(event: KeyEvent) {
+  if @listener.press(event, listed + unlisted) is some(act) { run(act) }
+}
+
+fn run(act: Act) {
+  match act {
+    :next_knot => edits.select_neighbor(1)
+    :previous_knot => edits.select_neighbor(-1)
+    :add_knot => edits.add_knot()
+    :corner => edits.toggle_corner()
+    :delete => edits.delete_selected()
+    :escape => if pointer.is_busy { pointer.abandon() } else { studio.select(none) }
+    :undo => studio.go_back()
+    :redo => studio.go_forward()
+    :help => show_help()
+  }
+}
+
+// Sliders need the arrow keys too, so only the sheet listens for these.
+pub fn press_on_sheet(event: KeyEvent) {
+  if studio.selection is none or event.ctrl or event.meta or event.alt { return }
+  direction = match event.key {
+    "ArrowLeft" => Vector { x: -1.0 }
+    "ArrowRight" => Vector { x: 1.0 }
+    "ArrowUp" => Vector { y: -1.0 }
+    "ArrowDown" => Vector { y: 1.0 }
+    else => return
+  }
+
+  event.prevent_default()
+  edits.nudge(direction * (if event.shift { 10.0 } else { 1.0 }))
+}
+
+pub view Help() {
+  <dialog.Dialog aria-label="Help" class="help" on.close={@shows_help = false}>
+    <h2>"Shaping a stroke"</h2>
+    <p>
+      "A stroke is a nib that travels along a spine. Drag a knot to move it, or pull the spine to add one. "
+      "At the selected knot, the round handle turns the nib and the square one sets the pressure."
+    </p>
+    <p>
+      "While the sheet has the focus, the arrow keys nudge what’s selected, or by ten pixels with Shift."
+    </p>
+    <shortcuts.Sheet commands={listed}/>
+    <footer><button on.click={@shows_help = false}>"Close"</button></footer>
+  </dialog.Dialog>
+}

@@ -1,0 +1,111 @@
+// The selected stroke's nib, and how it's held at the selected knot.
+import icons { Icon }
+import ../edits
+import ../pen/stroke { Knot, Nib, Shape }
+import ../studio
+import ./controls { Choice, IconButton, Slider }
+
+pub view NibPanel() {
+  <section aria-label="Nib">
+    if edits.selected_stroke is some(stroke) {
+      <NibFields title="Nib" nib={stroke.nib} on.adjust={edits.preview_nib(nib => nib = value)}>
+        <IconButton label="Delete stroke" on.click={edits.delete_stroke()}>
+          <Icon name={icons.trash_2}/>
+        </IconButton>
+      </NibFields>
+    } else {
+      <h2>"Nib"</h2>
+      <small>"Click a stroke to change its nib."</small>
+    }
+  </section>
+  if edits.selected_stroke is some(stroke) { <KnotPanel count={stroke.knots.size}/> }
+}
+
+view NibFields(title: Str, nib: Nib, children: view(), on.adjust: Nib) {
+  <header>
+    <h2>{title}</h2>
+    <div class="segmented" role="group" aria-label="Nib shape">
+      for shape in Shape.all {
+        <Choice
+          label={shape.label}
+          is_chosen={shape == nib.shape}
+          on.click={
+            on.adjust(Nib { ..nib, shape })
+            studio.commit()
+          }
+        />
+      }
+    </div>
+    children()
+  </header>
+  <Slider
+    label="Width"
+    shown="{nib.width} px"
+    at={nib.width}
+    low={4}
+    high={120}
+    on.slide={on.adjust(Nib { ..nib, width: value })}
+  />
+  <Slider
+    label="Thickness"
+    shown="{nib.thickness} px"
+    at={nib.thickness}
+    low={1}
+    high={40}
+    on.slide={on.adjust(Nib { ..nib, thickness: value })}
+  />
+}
+
+view KnotPanel(count: Int) {
+  <section aria-label="Knot">
+    <header>
+      <h2>
+        if studio.selection?.knot is some(at) { "Knot {at + 1} of {count}" } else { "Knots" }
+      </h2>
+      <IconButton label="Previous knot" on.click={edits.select_neighbor(-1)}>
+        <Icon name={icons.chevron_left}/>
+      </IconButton>
+      <IconButton label="Next knot" on.click={edits.select_neighbor(1)}>
+        <Icon name={icons.chevron_right}/>
+      </IconButton>
+      if edits.selected_knot is not none {
+        <IconButton label="Add a knot" disabled={count == 1} on.click={edits.add_knot()}>
+          <Icon name={icons.plus}/>
+        </IconButton>
+        <IconButton label="Delete knot" on.click={edits.delete_selected()}>
+          <Icon name={icons.trash_2}/>
+        </IconButton>
+      }
+    </header>
+    if edits.selected_knot is some(knot) {
+      <KnotFields knot={knot}/>
+    } else {
+      <small>"Click a knot to set the nib’s angle and pressure there."</small>
+    }
+  </section>
+}
+
+view KnotFields(knot: Knot) {
+  <Slider
+    label="Angle"
+    shown="{knot.angle}°"
+    at={knot.angle}
+    low={-180}
+    high={180}
+    on.slide={edits.preview_knot(it => it.angle = value)}
+  />
+  <Slider
+    label="Pressure"
+    shown="{knot.pressure}%"
+    at={knot.pressure}
+    low={5}
+    high={200}
+    on.slide={edits.preview_knot(it => it.pressure = value)}
+  />
+  <div class="spread">
+    <label>
+      <input type="checkbox" checked={knot.is_corner} on.change={edits.toggle_corner()}/>"Corner"
+    </label>
+    <button class="link" on.click={edits.spread_angle()}>"Use this angle throughout"</button>
+  </div>
+}

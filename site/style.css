@@ -11,6 +11,7 @@
   --ink: light-dark(#1b2033, #f1eadb);
   --spine: light-dark(#2f8cf0, #2f86e8);
   --nib: light-dark(#d6456b, #ee5d83);
+  --point: light-dark(#0d8a6a, #3fcfa6);
   --hairline: light-dark(#ffb52e, #c77d00);
 }
 
@@ -40,6 +41,8 @@
 
 /* The sheet */
 
+.toolbar { display: flex; flex-wrap: wrap; justify-content: space-between; gap: 8px; padding: 10px 16px }
+.toolbar .segmented { background: color-mix(in srgb, var(--foreground) 8%, transparent) }
 .stage { position: relative; flex: 1; min-height: 0; margin: 0 16px }
 
 #sheet {
@@ -58,6 +61,13 @@
 .rule { stroke: var(--rule); stroke-dasharray: 2 5 }
 .rule.baseline { stroke-dasharray: none }
 .ink { fill: var(--ink) }
+
+.layer-sweep .ink, .layer-points .ink { fill-opacity: 0.1; stroke: var(--ink); stroke-width: 1.2 }
+.footprints { fill: var(--ink); fill-opacity: 0.06; stroke: var(--ink); stroke-opacity: 0.35; stroke-width: 0.7 }
+.track { stroke: var(--point); stroke-width: 1.4 }
+.levers { stroke: var(--point); stroke-width: 0.8; opacity: 0.6 }
+.control-points { stroke: var(--point); stroke-width: 5 }
+.end-points { stroke: var(--ink); stroke-width: 7 }
 
 .spine { fill: none; stroke: var(--spine); stroke-width: 1.5 }
 .knot { fill: white; stroke: var(--spine); stroke-width: 1.5 }

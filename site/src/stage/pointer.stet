@@ -1,4 +1,5 @@
 // Turns the pointer's events on the sheet into changes to the sample.
+import extra/gestures
 import ../geometry/vector { Vector }
 import ../pen/stroke { Stroke }
 import ../samples/sample { Selection }
@@ -19,6 +20,11 @@ data Drag {
 }
 
 var drag: Drag? = none
+
+// These pan and zoom, whenever nothing is being dragged.
+var fingers = gestures.Pointers.new()
+var is_panning = false
+
 var hovered: Hold? = none
 
 pub live is_busy = @drag is not none
@@ -39,9 +45,14 @@ fn hold_at(event: PointerEvent) -> Hold? {
 
 pub fn press(event: PointerEvent) {
   if event.button != 0 { return }
-  if @drag is not none { return abandon() }
+  @fingers.press(event)
 
-  hold = hold_at(event) else return studio.select(none)
+  // A second finger makes a pinch, and so the first wasn't meant as a drag.
+  @is_panning = true
+  if @fingers.count() > 1 { return abandon() }
+
+  hold = hold_at(event) else return
+  @is_panning = false
   knot = if hold.grip is :spine(_) { none } else { hold.grip.held_knot() }
   studio.select(Selection { stroke: hold.stroke, knot })
   stroke = studio.open_sample.strokes[hold.stroke]
@@ -55,6 +66,8 @@ pub fn press(event: PointerEvent) {
 }
 
 pub fn move(event: PointerEvent) {
+  if @fingers.move(event) is some(motion) and @is_panning { return camera.follow(motion) }
+
   // Something else, such as Undo or another tab, may have changed the stroke that was held.
   if @drag is some(held) and held.epoch != studio.epoch { @drag = none }
   if @drag is none { @hovered = hold_at(event) }
@@ -71,10 +84,24 @@ pub fn move(event: PointerEvent) {
 }
 
 pub fn lift(event: PointerEvent) {
+  if @fingers.lift(event) and @is_panning { studio.select(none) }
   if @drag?.pointer != event.id { return }
   @drag = none
   studio.commit()
   @hovered = hold_at(event)
+}
+
+pub fn cancel(event: PointerEvent) {
+  @fingers.cancel(event)
+  abandon()
+}
+
+// Until the sheet is zoomed in, a plain turn of the wheel is left to scroll the page.
+pub fn turn_wheel(event: PointerEvent) {
+  motion = gestures.wheel(event)
+  if motion.scale == 1.0 and camera.placement.scale == 1.0 { return }
+  event.prevent_default()
+  camera.follow(motion)
 }
 
 pub fn leave() { @hovered = none }

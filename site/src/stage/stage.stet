@@ -1,11 +1,15 @@
 // The sheet that the designer works on.
+import extra/zoomable/buttons
 import ../keys
 import ../pen/stroke { sheet_height, sheet_width }
 import ../studio
+import ./camera
 import ./grip { Grip }
 import ./handles { Handles }
-import ./paper { Inks, Paper, from_grid }
+import ./layers { Drawing }
+import ./paper { Paper }
 import ./pointer
+import ./toolbar { Toolbar }
 
 table hint(grip: Grip?) -> Str {
   some(:knot(_))     => "Drag this knot to reshape the stroke."
@@ -24,6 +28,7 @@ table cursor(grip: Grip?) -> Literal {
 }
 
 pub view Stage() {
+  <Toolbar/>
   <div class="stage">
     <svg
       id="sheet"
@@ -36,15 +41,23 @@ pub view Stage() {
       on.pointerdown={pointer.press(event)}
       on.pointermove={pointer.move(event)}
       on.pointerup={pointer.lift(event)}
-      on.pointercancel={pointer.abandon()}
+      on.pointercancel={pointer.cancel(event)}
+      on.wheel={pointer.turn_wheel(event)}
       on.pointerleave={pointer.leave()}
     >
-      <Paper/>
-      <g transform={from_grid}><Inks tracing={studio.tracing}/></g>
-      if studio.selected_ink is some(ink) {
-        <Handles ink={ink} selected_knot={studio.selection?.knot}/>
-      }
+      <g transform={camera.transform}>
+        <Paper/>
+        <Drawing tracing={studio.tracing} layer={toolbar.layer}/>
+        if studio.selected_ink is some(ink) {
+          <Handles ink={ink} selected_knot={studio.selection?.knot}/>
+        }
+      </g>
     </svg>
+    <buttons.Buttons
+      can_zoom_in={camera.placement.scale < camera.most_zoom}
+      can_zoom_out={camera.placement.scale > 1.0}
+      on.zoom={camera.zoom_by(value)}
+    />
   </div>
   <p class="hint">{hint(pointer.target?.grip)}</p>
 }

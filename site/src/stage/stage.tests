@@ -1,4 +1,4 @@
-import test_tabs { BrowserTab, css }
+import test_tabs { BrowserTab, css, open_tab }
 import ../helpers {
   bar, click_at, drag, exported, has_ink, open_with, places, points_in_file, pull, saved_strokes,
   text_of,
@@ -85,4 +85,45 @@ test "a drag ends if another tab takes its stroke away" {
   tab.point_at(css("#sheet"), 600.0, 500.0)
   tab.pointer_up()
   expect saved_strokes(tab).is_empty() and text_of(tab, "#point-count") == "0"
+}
+
+test "Points shows one dot for each point that's counted" {
+  tab = open_tab("/")
+  tab.click(each("Fewest", "Smooth", "Lines"))
+  tab.click("Points")
+  dots = [".end-points", ".control-points"].sum(
+    it => (tab.attribute(css(it), "d") else "").bytes.count(byte => byte == 'M')
+  )
+  expect text_of(tab, "#point-count") == "{dots}"
+}
+
+test "Sweep shows the nib's footprints" {
+  tab = open_with([bar()])
+  expect tab.count(css(".footprints")) == 0
+  tab.click("Sweep")
+  expect tab.attribute(css(".footprints"), "d")?.starts_with("M38000,19500L") == true
+}
+
+test "a knot follows the pointer when the sheet is zoomed and panned" {
+  tab = open_with([bar()])
+  tab.click("Zoom in")
+  drag(tab, (800.0, 400.0), (900.0, 300.0))
+  expect tab.count(css(".knot")) == 2
+
+  // The knot at (400, 500) went to (200, 650) with the zoom, and then moved with the pan.
+  drag(tab, (300.0, 550.0), (400.0, 550.0))
+  expect places(saved_strokes(tab)[0]) == [(400, 200), (450, 500)]
+}
+
+test "a second finger turns a drag into a pinch" {
+  tab = open_with([bar()])
+  width = tab.bounding_box(css(".sheet")).width
+  tab.finger_down(css("#sheet"), 400.0, 500.0)
+  tab.finger_move(css("#sheet"), 450.0, 500.0)
+  tab.finger_down(css("#sheet"), 650.0, 500.0, finger: 2)
+  tab.finger_move(css("#sheet"), 850.0, 500.0, finger: 2)
+  tab.finger_up()
+  tab.finger_up(finger: 2)
+  expect saved_strokes(tab) == [bar()] and text_of(tab, "#point-count") == "4"
+  expect (tab.bounding_box(css(".sheet")).width / width).is_near(2.0, 0.05)
 }

@@ -9,6 +9,8 @@ pub fn Bounds.between(a: Point, b: Point) -> Bounds {
 
 // With no points, the box is empty and at the origin.
 pub fn Bounds.around(points: [Point]) -> Bounds {
+  claim every point in points { result.has(point) }
+
   first = points.first() else Point { x: 0, y: 0 }
   var box = Bounds.between(first, first)
   for point in points {

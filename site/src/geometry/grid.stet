@@ -59,6 +59,21 @@ pub fn winding_between(path: [Point], first: Int, last: Int, point: Point) -> In
   total
 }
 
+// A stretch that's wholly above or below a point doesn't pass it.
+pub proof fn passes_only_its_rows(
+  path: [Point],
+  first: Int,
+  last: Int,
+  point: Point,
+  top: Int,
+  bottom: Int,
+) {
+  require 0 <= first <= last < path.size
+  require every i in first..=last { top <= path[i].y <= bottom }
+  require point.y < top or point.y > bottom
+  claim passings(path, first, last, point) == 0
+}
+
 pub fn winding(path: [Point], point: Point) -> Int {
   claim result == passings(path, 0, path.size - 1, point)
 

@@ -1,6 +1,7 @@
 // The rules of simplification. A search proposes shortcuts along the ink's edge, and only this file
 // decides which of them are taken, so a mistake in the search can cost points but never accuracy.
-import ../geometry/grid { Point, Steps, passings, winding, winding_between }
+import ../geometry/bounds { Bounds }
+import ../geometry/grid { Point, Steps, passes_only_its_rows, passings, winding, winding_between }
 import ../geometry/nearness { follows, is_near_path }
 import ./segment { Bend, Segment }
 
@@ -81,7 +82,19 @@ pub fn spares(segment: Segment, edge: [Point], first: Int, last: Int, points: [P
     segment_passings(segment, point) == passings(edge, first, last, point)
   }
 
-  points.all(point => winding(segment.path, point) == winding_between(edge, first, last, point))
+  (drawn, cut) = (Bounds.around(segment.path), Bounds.around(edge[first..=last]))
+  (top, bottom) = (min(drawn.top, cut.top), max(drawn.bottom, cut.bottom))
+  prove every i in first..=last { edge[i] == edge[first..=last][i - first] }
+  for point in points {
+    if point.y < top or point.y > bottom {
+      proof passes_only_its_rows(segment.path, 0, segment.path.size - 1, point, top, bottom)
+      proof passes_only_its_rows(edge, first, last, point, top, bottom)
+    } else if winding(segment.path, point) != winding_between(edge, first, last, point) {
+      return false
+    }
+  }
+
+  true
 }
 
 // Takes each shortcut that's within the tolerance and spares the spine. Wherever one isn't, or the

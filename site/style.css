@@ -61,6 +61,7 @@
 .rule { stroke: var(--rule); stroke-dasharray: 2 5 }
 .rule.baseline { stroke-dasharray: none }
 .ink { fill: var(--ink) }
+#sheet .hairline { fill: none; stroke: var(--hairline); stroke-width: 24; opacity: 0.55; vector-effect: none }
 
 .layer-sweep .ink, .layer-points .ink { fill-opacity: 0.1; stroke: var(--ink); stroke-width: 1.2 }
 .footprints { fill: var(--ink); fill-opacity: 0.06; stroke: var(--ink); stroke-opacity: 0.35; stroke-width: 0.7 }
@@ -117,6 +118,28 @@ aside .segmented > button { flex: 1 }
 .slider > * { grid-column: auto }
 .slider input { width: 100%; min-width: 0; height: 24px; min-height: 0 }
 .slider .number { text-align: right; white-space: nowrap }
+
+.previews { display: grid; grid-template-columns: 1fr 1fr; gap: 8px }
+.previews figure { margin: 0; min-width: 0 }
+.previews figcaption { margin-top: 2px; font-size: 0.8rem; text-align: center; color: var(--muted-foreground) }
+
+.previews figure > div {
+  display: flex;
+  height: 96px;
+  padding: 4px;
+  overflow: auto;
+  border: 1px solid var(--border);
+  border-radius: 8px;
+  background: white;
+}
+
+.previews canvas { flex: none; margin: auto; max-width: none; image-rendering: pixelated }
+#magnified { width: 100%; height: 100%; object-fit: contain }
+
+.verdict { display: flex; align-items: center; gap: 8px; min-height: 30px; font-size: 0.93rem }
+.verdict p { flex: 1 }
+.verdict::before { content: ""; flex: none; width: 10px; height: 10px; border-radius: 5px; background: var(--point) }
+.verdict.has-hairlines::before { background: var(--hairline) }
 
 @media (max-width: 820px) {
   .studio { display: block; height: auto }

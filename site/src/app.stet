@@ -5,6 +5,7 @@ import ./header { Header }
 import ./keys
 import ./panels/nib_panel { NibPanel }
 import ./panels/outline_panel { OutlinePanel }
+import ./panels/screen_panel { ScreenPanel }
 import ./stage/stage { Stage }
 
 view Page() {
@@ -16,6 +17,7 @@ view Page() {
     <aside aria-label="Settings">
       <OutlinePanel/>
       <NibPanel/>
+      <ScreenPanel/>
     </aside>
     if keys.shows_help { <keys.Help/> }
     <toasts.ToastList/>

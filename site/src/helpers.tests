@@ -16,7 +16,7 @@ pub fn bar() -> Stroke {
 pub fn open_with(strokes: List<Stroke>) -> BrowserTab {
   tab = open_blank_tab()
   tab.store(:local, "library", json.encode(Library {
-    samples: [Sample { name: "test", strokes }],
+    samples: [Sample { name: "test", strokes, letter_size: 14 }],
     open: 0,
   }))
 

@@ -1,6 +1,7 @@
 // The work in hand: the samples, their ink, what's selected, and the steps that can be undone.
 import storage
 import extra/undo
+import ./ink/hairlines
 import ./ink/ink { Ink }
 import ./samples/library { Library }
 import ./samples/sample { Export, Sample, Selection, Tracing }
@@ -25,6 +26,7 @@ pub var tracing = Tracing(@now.library.sample())
 pub live shelf = @now.library
 pub live open_sample: Sample = @now.library.sample()
 pub live export = Export(@tracing.outlines())
+pub live thin_parts = hairlines.find(@tracing.inks, @open_sample.letter_size)
 pub live selection = @now.selection
 pub live selected_ink: Frozen<Ink>? = @tracing.inks.get(@selection?.stroke else -1)
 pub live can_undo = @history.can_undo()

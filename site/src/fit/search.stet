@@ -9,9 +9,9 @@ import ./rail { Rail }
 import ./stops { Stop, stops }
 
 pub table Style | label: Str | hint: Str {
-  fewest        | "Fewest"   | "Curves and lines that may meet at a slight angle."
-  smooth        | "Smooth"   | "Curves that flow together, for a few more points."
-  lines         | "Lines"    | "Straight lines only, for the simplest renderers."
+  fewest        | "Fewest"   | "Curves and lines, which may meet at an angle."
+  smooth        | "Smooth"   | "Curves that flow together, for more points."
+  lines         | "Lines"    | "Straight lines only, for simple renderers."
 }
 
 pub Style is Json

@@ -1,12 +1,19 @@
 // A pen sample is a few strokes that are exported together.
 import json { Json }
 import ../geometry/grid { Steps }
+import ../ink/hairlines { LetterSize }
 import ../ink/ink { Fit, Ink }
 import ../outline/outline { Outline }
 import ../outline/svg
-import ../pen/stroke { Stroke }
+import ../pen/stroke { Stroke, Thickness }
 
-pub data Sample { name: Text, strokes: List<Stroke> = [], fit: Fit = Fit {} }
+pub data Sample {
+  name: Text,
+  strokes: List<Stroke> = [],
+  fit: Fit = Fit {},
+  letter_size: LetterSize = 10,
+}
+
 pub Sample is Json
 
 pub data Selection { stroke: Size, knot: Size? = none }
@@ -47,6 +54,23 @@ pub fn Tracing.updated(self, sample: Sample) -> Tracing {
 }
 
 pub fn Tracing.outlines(self) -> List<Outline> { @inks.map(ink => ink.outline) }
+
+// Thickens the nib of each stroke that has a hairline, a pixel at a time, until none has.
+pub fn thickened(take sample: Sample) -> Sample {
+  var tracing = Tracing(sample)
+  loop {
+    thin = hairlines.find(tracing.inks, sample.letter_size)
+    var has_changed = false
+    for at in Set.of(thin.map(hairline => hairline.stroke)) {
+      sample.strokes[at].nib.thickness =
+        Thickness.of(sample.strokes[at].nib.thickness + 1) else continue
+      has_changed = true
+    }
+
+    if not has_changed { return sample }
+    tracing = tracing.updated(sample)
+  }
+}
 
 // A file, and the figures that are shown beside it.
 pub type Export {

@@ -5,7 +5,7 @@ import ../pen/stroke { sheet_height, sheet_width }
 import ../studio
 import ./camera
 import ./grip { Grip }
-import ./handles { Handles }
+import ./handles { Handles, line_through }
 import ./layers { Drawing }
 import ./paper { Paper }
 import ./pointer
@@ -47,6 +47,9 @@ pub view Stage() {
     >
       <g transform={camera.transform}>
         <Paper/>
+        for i, hairline in studio.thin_parts key i {
+          <path class="hairline" d="{line_through(hairline.places)}h0"/>
+        }
         <Drawing tracing={studio.tracing} layer={toolbar.layer}/>
         if studio.selected_ink is some(ink) {
           <Handles ink={ink} selected_knot={studio.selection?.knot}/>

@@ -61,6 +61,7 @@
 .rule { stroke: var(--rule); stroke-dasharray: 2 5 }
 .rule.baseline { stroke-dasharray: none }
 .ink { fill: var(--ink) }
+#sheet .wet-ink { fill: var(--ink); stroke: var(--ink); vector-effect: none }
 #sheet .hairline { fill: none; stroke: var(--hairline); stroke-width: 24; opacity: 0.55; vector-effect: none }
 
 .layer-sweep .ink, .layer-points .ink { fill-opacity: 0.1; stroke: var(--ink); stroke-width: 1.2 }

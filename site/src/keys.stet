@@ -3,10 +3,13 @@ import widgets/dialog
 import widgets/shortcuts { Command }
 import ./edits
 import ./geometry/vector { Vector }
+import ./stage/drawing
 import ./stage/pointer
 import ./studio
 
 table Act       | label: Str                                | keys: shortcuts.Keys {
+  shape         | "Shape strokes"                           | "s"
+  draw          | "Draw strokes"                            | "d"
   next_knot     | "Next knot"                               | "n"
   previous_knot | "Previous knot"                           | "p"
   add_knot      | "Add a knot"                              | "a"
@@ -36,7 +39,14 @@ pub fn press(event: KeyEvent) {
 }
 
 fn run(act: Act) {
+  // The knots are hidden while drawing, so their keys would change things unseen.
+  if drawing.is_chosen and act is :next_knot | :previous_knot | :add_knot | :corner | :delete {
+    return
+  }
+
   match act {
+    :shape => pointer.choose_tool(false)
+    :draw => pointer.choose_tool(true)
     :next_knot => edits.select_neighbor(1)
     :previous_knot => edits.select_neighbor(-1)
     :add_knot => edits.add_knot()
@@ -51,7 +61,10 @@ fn run(act: Act) {
 
 // Sliders need the arrow keys too, so only the sheet listens for these.
 pub fn press_on_sheet(event: KeyEvent) {
-  if studio.selection is none or event.ctrl or event.meta or event.alt { return }
+  if studio.selection is none or drawing.is_chosen or event.ctrl or event.meta or event.alt {
+    return
+  }
+
   direction = match event.key {
     "ArrowLeft" => Vector { x: -1.0 }
     "ArrowRight" => Vector { x: 1.0 }

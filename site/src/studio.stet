@@ -3,6 +3,7 @@ import storage
 import extra/undo
 import ./ink/hairlines
 import ./ink/ink { Ink }
+import ./pen/stroke { Stroke }
 import ./samples/library { Library }
 import ./samples/sample { Export, Sample, Selection, Tracing }
 
@@ -66,6 +67,11 @@ pub fn apply(change: fn(edit Sample)) {
   commit()
   preview(change)
   commit()
+}
+
+pub fn add_stroke(stroke: Stroke) {
+  apply(sample => sample.strokes.push(stroke))
+  point_out(Selection { stroke: @open_sample.strokes.size - 1 })
 }
 
 pub fn go_back() {

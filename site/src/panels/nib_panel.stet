@@ -1,14 +1,37 @@
 // The selected stroke's nib, and how it's held at the selected knot.
 import icons { Icon }
 import ../edits
+import ../pen/sketch { Pen }
 import ../pen/stroke { Knot, Nib, Shape }
+import ../stage/drawing
 import ../studio
 import ./controls { Choice, IconButton, Slider }
 
 pub view NibPanel() {
+  if drawing.is_chosen { <PenPanel/> } else { <StrokePanel/> }
+}
+
+view PenPanel() {
+  live pen = drawing.pen
+
+  <section aria-label="Pen">
+    <NibFields nib={@pen.nib} on.adjust={drawing.set_pen(Pen { ..@pen, nib: value })}></NibFields>
+    <Slider
+      label="Angle"
+      shown="{@pen.angle}°"
+      at={@pen.angle}
+      low={-180}
+      high={180}
+      on.slide={drawing.set_pen(Pen { ..@pen, angle: value })}
+    />
+    <small>"This nib is for the strokes that you draw next."</small>
+  </section>
+}
+
+view StrokePanel() {
   <section aria-label="Nib">
     if edits.selected_stroke is some(stroke) {
-      <NibFields title="Nib" nib={stroke.nib} on.adjust={edits.preview_nib(nib => nib = value)}>
+      <NibFields nib={stroke.nib} on.adjust={edits.preview_nib(nib => nib = value)}>
         <IconButton label="Delete stroke" on.click={edits.delete_stroke()}>
           <Icon name={icons.trash_2}/>
         </IconButton>
@@ -21,9 +44,9 @@ pub view NibPanel() {
   if edits.selected_stroke is some(stroke) { <KnotPanel count={stroke.knots.size}/> }
 }
 
-view NibFields(title: Str, nib: Nib, children: view(), on.adjust: Nib) {
+view NibFields(nib: Nib, children: view(), on.adjust: Nib) {
   <header>
-    <h2>{title}</h2>
+    <h2>"Nib"</h2>
     <div class="segmented" role="group" aria-label="Nib shape">
       for shape in Shape.all {
         <Choice

@@ -16,7 +16,7 @@ pub table Layer | label: Str | tip: Str {
 // The sweep shows the nib at every this many stations.
 const footprint_gap = 5
 
-pub view Drawing(tracing: Tracing, layer: Layer) {
+pub view Layers(tracing: Tracing, layer: Layer) {
   <g class="layer-{layer.name}" transform={from_grid}>
     <Inks tracing={tracing}/>
     for i, ink in tracing.inks key i {

@@ -5,6 +5,7 @@ import ../pen/stroke { Stroke }
 import ../samples/sample { Selection }
 import ../studio
 import ./camera
+import ./drawing
 import ./grip { Aim, Hold, find, pulled }
 
 // A press is still a click until it has moved this many screen pixels.
@@ -27,7 +28,7 @@ var is_panning = false
 
 var hovered: Hold? = none
 
-pub live is_busy = @drag is not none
+pub live is_busy = @drag is not none or drawing.is_under_way
 
 // What the pointer is holding, or would hold if it were pressed.
 pub live target: Hold? = if @drag is some(held) { held.hold } else { @hovered }
@@ -51,6 +52,11 @@ pub fn press(event: PointerEvent) {
   @is_panning = true
   if @fingers.count() > 1 { return abandon() }
 
+  if drawing.is_chosen {
+    @is_panning = false
+    return drawing.extend(event)
+  }
+
   hold = hold_at(event) else return
   @is_panning = false
   knot = if hold.grip is :spine(_) { none } else { hold.grip.held_knot() }
@@ -67,6 +73,8 @@ pub fn press(event: PointerEvent) {
 
 pub fn move(event: PointerEvent) {
   if @fingers.move(event) is some(motion) and @is_panning { return camera.follow(motion) }
+
+  if drawing.is_under_way { return drawing.extend(event) }
 
   // Something else, such as Undo or another tab, may have changed the stroke that was held.
   if @drag is some(held) and held.epoch != studio.epoch { @drag = none }
@@ -85,6 +93,7 @@ pub fn move(event: PointerEvent) {
 
 pub fn lift(event: PointerEvent) {
   if @fingers.lift(event) and @is_panning { studio.select(none) }
+  drawing.finish()
   if @drag?.pointer != event.id { return }
   @drag = none
   studio.commit()
@@ -106,7 +115,14 @@ pub fn turn_wheel(event: PointerEvent) {
 
 pub fn leave() { @hovered = none }
 
-// Puts back whatever is being dragged.
+// Puts back whatever is being dragged or drawn.
 pub fn abandon() {
+  drawing.discard()
   if @drag.take() is not none { studio.cancel() }
+}
+
+pub fn choose_tool(draws: Bool) {
+  if draws == drawing.is_chosen { return }
+  abandon()
+  if draws { drawing.choose() } else { drawing.put_down() }
 }

@@ -4,12 +4,16 @@ import ../keys
 import ../pen/stroke { sheet_height, sheet_width }
 import ../studio
 import ./camera
+import ./drawing
 import ./grip { Grip }
 import ./handles { Handles, line_through }
-import ./layers { Drawing }
+import ./layers { Layers }
 import ./paper { Paper }
 import ./pointer
 import ./toolbar { Toolbar }
+
+const drawing_hint =
+  "Write on the sheet, with a stylus if you have one. Then choose Shape to refine it."
 
 table hint(grip: Grip?) -> Str {
   some(:knot(_))     => "Drag this knot to reshape the stroke."
@@ -36,7 +40,7 @@ pub view Stage() {
       role="application"
       tabindex="0"
       aria-label="The sheet"
-      style.cursor={cursor(pointer.target?.grip)}
+      style.cursor={if drawing.is_chosen { "crosshair" } else { cursor(pointer.target?.grip) }}
       on.keydown={keys.press_on_sheet(event)}
       on.pointerdown={pointer.press(event)}
       on.pointermove={pointer.move(event)}
@@ -50,8 +54,10 @@ pub view Stage() {
         for i, hairline in studio.thin_parts key i {
           <path class="hairline" d="{line_through(hairline.places)}h0"/>
         }
-        <Drawing tracing={studio.tracing} layer={toolbar.layer}/>
-        if studio.selected_ink is some(ink) {
+        <Layers tracing={studio.tracing} layer={toolbar.layer}/>
+        if drawing.is_chosen {
+          <drawing.WetInk/>
+        } else if studio.selected_ink is some(ink) {
           <Handles ink={ink} selected_knot={studio.selection?.knot}/>
         }
       </g>
@@ -62,5 +68,7 @@ pub view Stage() {
       on.zoom={camera.zoom_by(value)}
     />
   </div>
-  <p class="hint">{hint(pointer.target?.grip)}</p>
+  <p class="hint">
+    {if drawing.is_chosen { drawing_hint } else { hint(pointer.target?.grip) }}
+  </p>
 }

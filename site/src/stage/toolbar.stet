@@ -1,11 +1,22 @@
 // The row of choices above the sheet.
+import icons { Icon }
 import ../panels/controls { Choice }
+import ./drawing
 import ./layers { Layer }
+import ./pointer
 
 pub var layer = Layer.ink
 
 pub view Toolbar() {
   <div class="toolbar">
+    <div class="segmented" role="group" aria-label="Tool">
+      <button aria-pressed={not drawing.is_chosen} on.click={pointer.choose_tool(false)}>
+        <Icon name={icons.spline}/>"Shape"
+      </button>
+      <button aria-pressed={drawing.is_chosen} on.click={pointer.choose_tool(true)}>
+        <Icon name={icons.pen_line}/>"Draw"
+      </button>
+    </div>
     <div class="segmented" role="group" aria-label="View">
       for choice in Layer.all {
         <Choice

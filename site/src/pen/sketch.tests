@@ -1,0 +1,44 @@
+import ./spine { stations }
+
+fn trail_of(places: [Vector]) -> List<Touch> {
+  places.map(place => Touch { place, pressure: 100.0 })
+}
+
+fn at(x: Int, y: Int) -> Vector { Vector { x: F64(x), y: F64(y) } }
+
+test "a shaky straight line is two knots" {
+  trail = trail_of(List.filled_by(300, i => at(100 + i, 200 + i % 2)))
+  expect stroke_along(trail, Pen {}, 3.0).knots.size == 2
+}
+
+test "a wave takes a few knots, and stays close to what was drawn" {
+  places =
+    List.filled_by(400, i => Vector { x: 100.0 + F64(i), y: 300.0 + 80.0 * (F64(i) / 32.0).sin() })
+  stroke = stroke_along(trail_of(places), Pen {}, 3.0)
+  spine = stations(stroke).map(station => station.center)
+  expect stroke.knots.size <= 18 and stroke.knots.all(knot => not knot.is_corner)
+  expect places.all(place => distance_to_path(place, spine) < 4.0)
+}
+
+test "a sharp turn is a corner" {
+  knots = stroke_along(trail_of([at(100, 100), at(200, 300), at(300, 100)]), Pen {}, 3.0).knots
+  expect knots.map(knot => knot.is_corner) == [false, true, false]
+    and knots[1].place() == at(200, 300)
+}
+
+test "a swell of pressure gets a knot of its own" {
+  trail = [(100, 20.0), (200, 150.0), (300, 20.0)].map(((x, pressure)) => Touch {
+    place: at(x, 100),
+    pressure,
+  })
+
+  expect stroke_along(trail, Pen {}, 3.0).knots.map(knot => knot.pressure + 0) == [20, 150, 20]
+}
+
+test "any scribble gives a stroke that starts where it did" (
+  first: (u8, u8),
+  rest: List<(u8, u8)>,
+) {
+  places = ([first] + rest[..min(rest.size, 5)]).map(((x, y)) => at(x, y))
+  expect stroke_along(trail_of(places), Pen {}, 3.0).knots[0].place() == places[0]
+}

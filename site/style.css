@@ -90,7 +90,62 @@
   paint-order: stroke;
 }
 
-.hint { margin: 0; padding: 6px 16px; text-align: center; color: var(--muted-foreground) }
+/* Its height is fixed, so that a longer hint doesn't move the sheet under the pointer. */
+.hint {
+  display: grid;
+  place-items: center;
+  height: 2.6em;
+  margin: 0;
+  padding: 0 16px;
+  line-height: 1.2;
+  text-align: center;
+  color: var(--muted-foreground);
+}
+
+/* The samples */
+
+.sample-controls { display: flex; align-items: center; min-width: 0 }
+
+.sample-controls input {
+  width: 11rem;
+  font: italic 1.25rem var(--font-heading);
+  text-align: center;
+  background: none;
+  box-shadow: none;
+}
+
+.sample-controls input:not(:hover, :focus) { border-color: transparent }
+
+.shelf { display: flex; flex: none; justify-content: safe center; gap: 10px; padding: 3px 16px 12px; overflow-x: auto }
+
+.card-button {
+  flex: none;
+  display: grid;
+  grid-template: 50px auto / minmax(0, 1fr) auto;
+  align-items: baseline;
+  gap: 3px 6px;
+  width: 148px;
+  padding: 8px 10px 5px;
+  border-radius: 8px;
+  background: var(--paper);
+  text-align: left;
+}
+
+.card-button[aria-current="true"] { box-shadow: 0 0 0 2px var(--primary-text) }
+.card-button > svg { grid-column: 1 / -1; align-self: stretch; width: 100%; height: 100% }
+.card-title { overflow: hidden; text-overflow: ellipsis; white-space: nowrap }
+.card-count { color: var(--muted-foreground) }
+
+.card-button.new {
+  display: flex;
+  align-items: center;
+  justify-content: center;
+  border: 1px dashed var(--muted-foreground);
+  background: none;
+  color: var(--muted-foreground);
+}
+
+.card-button.new > svg { align-self: center; width: 1.1em; height: 1.1em }
 
 /* The panels */
 

@@ -6,13 +6,17 @@ import ./keys
 import ./panels/nib_panel { NibPanel }
 import ./panels/outline_panel { OutlinePanel }
 import ./panels/screen_panel { ScreenPanel }
+import ./shelf { Shelf }
 import ./stage/stage { Stage }
+import ./stage/toolbar { Toolbar }
 
 view Page() {
   <div class="studio" on.keydown={keys.press(event)}>
     <Header/>
     <main>
+      <Toolbar/>
       <Stage/>
+      <Shelf/>
     </main>
     <aside aria-label="Settings">
       <OutlinePanel/>

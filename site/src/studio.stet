@@ -74,14 +74,47 @@ pub fn add_stroke(stroke: Stroke) {
   point_out(Selection { stroke: @open_sample.strokes.size - 1 })
 }
 
+pub fn open(at: Size) {
+  commit()
+  turn_to(Library { ..@now.library, open: at })
+}
+
+pub fn add_sample(sample: Sample) {
+  commit()
+  @history.record(@now)
+  turn_to(@now.library.added(Sample { ..sample, name: @now.library.free_name(sample.title()) }))
+}
+
+pub fn remove_sample() {
+  commit()
+  @history.record(@now)
+  turn_to(@now.library.removed())
+}
+
+fn turn_to(next: Library) {
+  @now = Snapshot { library: next, selection: first_knot(next.sample()) }
+  show_and_save()
+}
+
 pub fn go_back() {
   commit()
-  if @history.undo(edit @now) { show_and_save() }
+  earlier = @now.library
+  if @history.undo(edit @now) { show_change_from(earlier) }
 }
 
 pub fn go_forward() {
   commit()
-  if @history.redo(edit @now) { show_and_save() }
+  earlier = @now.library
+  if @history.redo(edit @now) { show_change_from(earlier) }
+}
+
+// Another sample may have been opened since the step was made.
+fn show_change_from(earlier: Library) {
+  if @now.library.changed_sample(earlier) is some(at) and at != @now.library.open {
+    return turn_to(Library { ..@now.library, open: at })
+  }
+
+  show_and_save()
 }
 
 fn show_and_save() {
@@ -94,8 +127,9 @@ fn retrace() { @tracing = @tracing.updated(@now.library.sample()) }
 // The history has to go, or Undo would erase the other tab's work.
 fn follow_other_tab() {
   samples = @saved.value.samples
-  open = min(@now.library.open, samples.size - 1)
-  @now = Snapshot { library: Library { samples, open }, selection: none }
+  if samples == @now.library.samples { return }
+  at = min(@now.library.open, samples.size - 1)
+  @now = Snapshot { library: Library { samples, open: at }, selection: none }
   @before = none
   @epoch += 1
   @history.clear()

@@ -9,3 +9,45 @@ pub Library is Json
 pub fn Library.new() -> Library { Library { samples: starters.samples(), open: 0 } }
 
 pub fn Library.sample(self) -> read Sample { @samples[@open] }
+
+// Adds a sample after the open one, and opens it.
+pub fn Library.added(self, sample: Sample) -> Library {
+  claim result.samples[result.open] == sample and result.samples.without(result.open) == @samples
+
+  Library { samples: @samples[..=@open] + [sample] + @samples[@open + 1..], open: @open + 1 }
+}
+
+// Removes the open sample. There's always one to work on, so the last is replaced by a blank one.
+pub fn Library.removed(self) -> Library {
+  claim if @samples.size > 1 { result.samples == @samples.without(@open) }
+
+  if @samples.size == 1 {
+    return Library { samples: [Sample { name: "sample" }], open: 0 }
+  }
+
+  Library {
+    samples: @samples[..@open] + @samples[@open + 1..],
+    open: min(@open, @samples.size - 2),
+  }
+}
+
+// The name itself if it's free, or else the name with a number.
+pub fn Library.free_name(self, name: Str) -> Text {
+  var tried: Text = name, number = 1
+  while @samples.any(sample => sample.name == tried) {
+    number += 1
+    tried = "{name} {number}"
+  }
+
+  tried
+}
+
+// Which sample differs from before, unless some were added or removed.
+pub fn Library.changed_sample(self, earlier: Library) -> Size? {
+  if @samples.size != earlier.samples.size { return none }
+  for at, sample in @samples {
+    if sample != earlier.samples[at] { return at }
+  }
+
+  none
+}

@@ -10,7 +10,7 @@ import ./handles { Handles, line_through }
 import ./layers { Layers }
 import ./paper { Paper }
 import ./pointer
-import ./toolbar { Toolbar }
+import ./toolbar
 
 const drawing_hint =
   "Write on the sheet, with a stylus if you have one. Then choose Shape to refine it."
@@ -32,7 +32,6 @@ table cursor(grip: Grip?) -> Literal {
 }
 
 pub view Stage() {
-  <Toolbar/>
   <div class="stage">
     <svg
       id="sheet"

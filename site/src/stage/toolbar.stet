@@ -1,6 +1,7 @@
 // The row of choices above the sheet.
 import icons { Icon }
 import ../panels/controls { Choice }
+import ../shelf { SampleControls }
 import ./drawing
 import ./layers { Layer }
 import ./pointer
@@ -17,6 +18,7 @@ pub view Toolbar() {
         <Icon name={icons.pen_line}/>"Draw"
       </button>
     </div>
+    <SampleControls/>
     <div class="segmented" role="group" aria-label="View">
       for choice in Layer.all {
         <Choice

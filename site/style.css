@@ -43,6 +43,7 @@
 
 .toolbar { display: flex; flex-wrap: wrap; justify-content: space-between; gap: 8px; padding: 10px 16px }
 .toolbar .segmented { background: color-mix(in srgb, var(--foreground) 8%, transparent) }
+.views { display: flex; align-items: center; gap: 6px }
 .stage { position: relative; flex: 1; min-height: 0; margin: 0 16px }
 
 #sheet {
@@ -70,6 +71,9 @@
 .levers { stroke: var(--point); stroke-width: 0.8; opacity: 0.6 }
 .control-points { stroke: var(--point); stroke-width: 5 }
 .end-points { stroke: var(--ink); stroke-width: 7 }
+
+.unwritten { opacity: 0.07 }
+.moving-nib { fill: var(--nib); stroke: var(--nib); stroke-width: 3 }
 
 .spine { fill: none; stroke: var(--spine); stroke-width: 1.5 }
 .knot { fill: white; stroke: var(--spine); stroke-width: 1.5 }

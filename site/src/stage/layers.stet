@@ -30,7 +30,7 @@ view Sweep(ink: Frozen<Ink>) {
   live nib = ink.stroke.nib
   live footprints = ink.stations.chunks(footprint_gap).map(run => sweep.footprint(@nib, run[0]))
 
-  <path class="footprints" d={@footprints.map(ring => "M{ring.map(pair).join("L")}Z").join("")}/>
+  <path class="footprints" d={@footprints.map(ring => closed_path(ring)).join("")}/>
   <path
     class="track"
     d={sweep.track(@nib, ink.stations).map(it => line(it.start, it.end)).join("")}
@@ -54,6 +54,8 @@ fn levers(segment: Segment) -> Text {
 
 // A line of no length is drawn as its round cap, so one path can hold any number of dots.
 fn dots(points: [Point]) -> Text { points.map(point => "M{pair(point)}h0").join("") }
+
+pub fn closed_path(points: [Point]) -> Text { "M{points.map(pair).join("L")}Z" }
 
 fn line(start: Point, end: Point) -> Text { "M{pair(start)}L{pair(end)}" }
 fn pair(point: Point) -> Text { "{point.x},{point.y}" }

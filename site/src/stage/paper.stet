@@ -26,4 +26,4 @@ pub view Inks(tracing: Tracing) {
   for i, ink in tracing.inks key i { <InkPath ink={ink}/> }
 }
 
-view InkPath(ink: Frozen<Ink>) { <path class="ink" d={svg.path_data(ink.outline)}/> }
+pub view InkPath(ink: Frozen<Ink>) { <path class="ink" d={svg.path_data(ink.outline)}/> }

@@ -7,6 +7,7 @@ import ../studio
 import ./camera
 import ./drawing
 import ./grip { Aim, Hold, find, pulled }
+import ./replay
 
 // A press is still a click until it has moved this many screen pixels.
 const click_slack = 3.0
@@ -46,6 +47,7 @@ fn hold_at(event: PointerEvent) -> Hold? {
 
 pub fn press(event: PointerEvent) {
   if event.button != 0 { return }
+  replay.play.stop()
   @fingers.press(event)
 
   // A second finger makes a pinch, and so the first wasn't meant as a drag.

@@ -10,6 +10,7 @@ import ./handles { Handles, line_through }
 import ./layers { Layers }
 import ./paper { Paper }
 import ./pointer
+import ./replay
 import ./toolbar
 
 const drawing_hint =
@@ -50,15 +51,7 @@ pub view Stage() {
     >
       <g transform={camera.transform}>
         <Paper/>
-        for i, hairline in studio.thin_parts key i {
-          <path class="hairline" d="{line_through(hairline.places)}h0"/>
-        }
-        <Layers tracing={studio.tracing} layer={toolbar.layer}/>
-        if drawing.is_chosen {
-          <drawing.WetInk/>
-        } else if studio.selected_ink is some(ink) {
-          <Handles ink={ink} selected_knot={studio.selection?.knot}/>
-        }
+        if replay.play.running { <replay.Replay/> } else { <Work/> }
       </g>
     </svg>
     <buttons.Buttons
@@ -70,4 +63,16 @@ pub view Stage() {
   <p class="hint">
     {if drawing.is_chosen { drawing_hint } else { hint(pointer.target?.grip) }}
   </p>
+}
+
+view Work() {
+  for i, hairline in studio.thin_parts key i {
+    <path class="hairline" d="{line_through(hairline.places)}h0"/>
+  }
+  <Layers tracing={studio.tracing} layer={toolbar.layer}/>
+  if drawing.is_chosen {
+    <drawing.WetInk/>
+  } else if studio.selected_ink is some(ink) {
+    <Handles ink={ink} selected_knot={studio.selection?.knot}/>
+  }
 }

@@ -1,10 +1,12 @@
 // The row of choices above the sheet.
 import icons { Icon }
-import ../panels/controls { Choice }
+import ../panels/controls { Choice, IconButton }
 import ../shelf { SampleControls }
+import ../studio
 import ./drawing
 import ./layers { Layer }
 import ./pointer
+import ./replay
 
 pub var layer = Layer.ink
 
@@ -19,15 +21,30 @@ pub view Toolbar() {
       </button>
     </div>
     <SampleControls/>
-    <div class="segmented" role="group" aria-label="View">
-      for choice in Layer.all {
-        <Choice
-          label={choice.label}
-          is_chosen={choice == @layer}
-          data-tip={choice.tip}
-          on.click={@layer = choice}
-        />
-      }
+    <div class="views">
+      <ReplayButton/>
+      <div class="segmented" role="group" aria-label="View">
+        for choice in Layer.all {
+          <Choice
+            label={choice.label}
+            is_chosen={choice == @layer}
+            data-tip={choice.tip}
+            on.click={@layer = choice}
+          />
+        }
+      </div>
     </div>
   </div>
+}
+
+view ReplayButton() {
+  live is_playing = replay.play.running
+
+  <IconButton
+    label={if @is_playing { "Stop the replay" } else { "Replay" }}
+    disabled={studio.open_sample.strokes.is_empty()}
+    on.click={if @is_playing { replay.play.stop() } else { replay.play() }}
+  >
+    <Icon name={if @is_playing { icons.square } else { icons.play }}/>
+  </IconButton>
 }

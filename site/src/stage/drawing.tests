@@ -67,3 +67,13 @@ test "a line that leaves the sheet stays on its edge" {
   drag(tab, (1000.0, 300.0), (1400.0, 300.0))
   expect places(saved_strokes(tab)[0]) == [(1000, 300), (1200, 300)]
 }
+
+test "a mouse that wanders over the sheet doesn't join a finger's line" {
+  tab = open_with([])
+  tab.click("Draw")
+  tab.finger_down(css("#sheet"), 300.0, 300.0)
+  tab.point_at(css("#sheet"), 900.0, 600.0)
+  tab.finger_move(css("#sheet"), 500.0, 300.0)
+  tab.finger_up()
+  expect places(saved_strokes(tab)[0]) == [(300, 300), (500, 300)]
+}

@@ -12,16 +12,13 @@ import ./replay
 // A press is still a click until it has moved this many screen pixels.
 const click_slack = 3.0
 
-data Drag {
-  pointer: Int,
-  epoch: Int,
-  hold: Hold,
-  stroke: Stroke,
-  from: Vector,
-  has_moved: Bool = false,
-}
+data Drag { epoch: Int, hold: Hold, stroke: Stroke, from: Vector, has_moved: Bool = false }
 
 var drag: Drag? = none
+
+// The pointer that was pressed last. No other can drag or draw.
+var leader = 0
+var is_stylus = false
 
 // These pan and zoom, whenever nothing is being dragged.
 var fingers = gestures.Pointers.new()
@@ -45,47 +42,46 @@ fn hold_at(event: PointerEvent) -> Hold? {
   if event.shift and found.grip is :spine(_) { Hold { ..found, grip: :whole } } else { found }
 }
 
+// The hand that holds a stylus often rests on the screen.
+fn is_palm(event: PointerEvent) -> Bool { event.touch and @is_busy and @is_stylus }
+
 pub fn press(event: PointerEvent) {
-  if event.button != 0 { return }
+  if event.button != 0 or is_palm(event) { return }
   replay.play.stop()
+  abandon()
   @fingers.press(event)
+  (@leader, @is_stylus) = (event.id, event.pen)
 
   // A second finger makes a pinch, and so the first wasn't meant as a drag.
-  @is_panning = true
-  if @fingers.count() > 1 { return abandon() }
+  @is_panning = @fingers.count() > 1 or (not drawing.is_chosen and hold_at(event) is none)
+  if @is_panning { return }
+  if drawing.is_chosen { drawing.extend(event) } else { take_hold(event) }
+}
 
-  if drawing.is_chosen {
-    @is_panning = false
-    return drawing.extend(event)
-  }
-
+fn take_hold(event: PointerEvent) {
   hold = hold_at(event) else return
-  @is_panning = false
   knot = if hold.grip is :spine(_) { none } else { hold.grip.held_knot() }
   studio.select(Selection { stroke: hold.stroke, knot })
   stroke = studio.open_sample.strokes[hold.stroke]
-  @drag = Drag {
-    pointer: event.id,
-    epoch: studio.epoch,
-    hold,
-    stroke,
-    from: camera.place_of(event),
-  }
+  @drag = Drag { epoch: studio.epoch, hold, stroke, from: camera.place_of(event) }
 }
 
 pub fn move(event: PointerEvent) {
   if @fingers.move(event) is some(motion) and @is_panning { return camera.follow(motion) }
 
-  if drawing.is_under_way { return drawing.extend(event) }
-
   // Something else, such as Undo or another tab, may have changed the stroke that was held.
   if @drag is some(held) and held.epoch != studio.epoch { @drag = none }
-  if @drag is none { @hovered = hold_at(event) }
+  if not @is_busy {
+    @hovered = hold_at(event)
+  } else if event.id == @leader {
+    if drawing.is_under_way { drawing.extend(event) } else { pull(event) }
+  }
+}
+
+fn pull(event: PointerEvent) {
   held = @drag else return
   by = camera.place_of(event) - held.from
-  if event.id != held.pointer or (not held.has_moved and by.length() < click_slack * camera.pixel) {
-    return
-  }
+  if not held.has_moved and by.length() < click_slack * camera.pixel { return }
 
   @drag = Drag { ..held, has_moved: true }
   stroke = pulled(held.stroke, held.hold.grip, by, camera.pixel, event.shift)
@@ -95,16 +91,15 @@ pub fn move(event: PointerEvent) {
 
 pub fn lift(event: PointerEvent) {
   if @fingers.lift(event) and @is_panning { studio.select(none) }
+  if event.id != @leader { return }
   drawing.finish()
-  if @drag?.pointer != event.id { return }
-  @drag = none
-  studio.commit()
+  if @drag.take() is not none { studio.commit() }
   @hovered = hold_at(event)
 }
 
 pub fn cancel(event: PointerEvent) {
   @fingers.cancel(event)
-  abandon()
+  if event.id == @leader { abandon() }
 }
 
 // Until the sheet is zoomed in, a plain turn of the wheel is left to scroll the page.

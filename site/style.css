@@ -12,7 +12,7 @@
   --spine: light-dark(#2f8cf0, #2f86e8);
   --nib: light-dark(#d6456b, #ee5d83);
   --point: light-dark(#0d8a6a, #3fcfa6);
-  --hairline: light-dark(#ffb52e, #c77d00);
+  --hairline: light-dark(#ffb52e, #d9901a);
 }
 
 /* The frame */
@@ -33,7 +33,7 @@
 }
 
 .top h1 { margin: 0 auto 0 0; font-size: 1.35rem; font-weight: 600; white-space: nowrap }
-.top h1 svg { margin-right: 10px; color: var(--primary-text); vertical-align: -2px }
+.top h1 svg { margin-right: 10px; color: var(--primary-text); vertical-align: -4px }
 .top h1 span { font-weight: 400; font-style: italic; color: var(--muted-foreground) }
 
 .studio > main { display: flex; flex-direction: column; background: var(--desk) }
@@ -44,7 +44,17 @@
 .toolbar { display: flex; flex-wrap: wrap; justify-content: space-between; gap: 8px; padding: 10px 16px }
 .toolbar .segmented { background: color-mix(in srgb, var(--foreground) 8%, transparent) }
 .views { display: flex; align-items: center; gap: 6px }
-.stage { position: relative; flex: 1; min-height: 0; margin: 0 16px }
+
+.stage {
+  position: relative;
+  flex: 1;
+  min-height: 0;
+  margin: 0 16px;
+  overflow: hidden;
+  border-radius: 10px;
+  background: var(--paper);
+  box-shadow: 0 1px 3px rgb(0 0 0 / 0.12);
+}
 
 #sheet {
   position: absolute;
@@ -55,15 +65,18 @@
   user-select: none;
 }
 
+#sheet:focus-visible { outline-offset: -2px; border-radius: 10px }
 #sheet:focus:not(:focus-visible) { outline: none }
 #sheet path { vector-effect: non-scaling-stroke; stroke-linecap: round; stroke-linejoin: round }
-.sheet { fill: var(--paper) }
+.sheet { fill: none; stroke: var(--rule); opacity: 0.5; vector-effect: non-scaling-stroke }
+.rule-label, .invitation { font: italic 15px var(--font-heading); fill: var(--muted-foreground); opacity: 0.75 }
+.invitation { font-size: 44px; text-anchor: middle }
 .letter-band { fill: var(--rule); opacity: 0.16 }
 .rule { stroke: var(--rule); stroke-dasharray: 2 5 }
 .rule.baseline { stroke-dasharray: none }
 .ink { fill: var(--ink) }
 #sheet .wet-ink { fill: var(--ink); stroke: var(--ink); vector-effect: none }
-#sheet .hairline { fill: none; stroke: var(--hairline); stroke-width: 24; opacity: 0.55; vector-effect: none }
+#sheet .hairline { fill: none; stroke: var(--hairline); stroke-width: 22; opacity: 0.45; vector-effect: none }
 
 .layer-sweep .ink, .layer-points .ink { fill-opacity: 0.1; stroke: var(--ink); stroke-width: 1.2 }
 .footprints { fill: var(--ink); fill-opacity: 0.06; stroke: var(--ink); stroke-opacity: 0.35; stroke-width: 0.7 }
@@ -128,7 +141,7 @@
   grid-template: 50px auto / minmax(0, 1fr) auto;
   align-items: baseline;
   gap: 3px 6px;
-  width: 148px;
+  width: 142px;
   padding: 8px 10px 5px;
   border-radius: 8px;
   background: var(--paper);
@@ -155,7 +168,7 @@
 
 aside > section { display: grid; gap: 9px; padding: 13px 18px; border-bottom: 1px solid var(--border) }
 aside > section:last-child { border-bottom: 0 }
-aside h2 { margin: 0; font-size: 1.1rem }
+aside h2 { margin: 0; font: 600 1.15rem var(--font-heading) }
 aside header, .spread { display: flex; align-items: center; justify-content: space-between; gap: 2px }
 aside header h2 { margin-right: auto; white-space: nowrap }
 aside header button { height: 28px; min-height: 0 }
@@ -201,8 +214,20 @@ aside .segmented > button { flex: 1 }
 .verdict::before { content: ""; flex: none; width: 10px; height: 10px; border-radius: 5px; background: var(--point) }
 .verdict.has-hairlines::before { background: var(--hairline) }
 
+.help { max-width: 32rem }
+.help p { color: var(--muted-foreground) }
+
+/* On a phone the sheet stays in view, so that it can be watched while a slider moves. */
 @media (max-width: 820px) {
-  .studio { display: block; height: auto }
-  .stage { flex: none; aspect-ratio: 12 / 8 }
+  .studio { display: block; height: auto; background: var(--desk) }
+  .studio > main { display: contents }
   .studio > aside { border-left: 0 }
+  .studio > aside, .top { background: var(--background) }
+  .toolbar { padding: 8px; gap: 4px }
+  .toolbar .segmented > button { padding-inline: 9px }
+  .sample-controls { order: -1; width: 100% }
+  .sample-controls input { flex: 1; text-align: left }
+  .stage { position: sticky; top: 0; z-index: 1; height: min(70vw, 45dvh); margin: 0; border-radius: 0 }
+  .rule-label { display: none }
+  .hint { height: 3.4em; font-size: 0.93rem }
 }

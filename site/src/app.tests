@@ -1,8 +1,22 @@
 import test_tabs { css, open_tab, wait }
-import ./helpers { bar, exported, has_ink, open_with, points_in_file, text_of }
+import ./helpers { bar, drag, exported, has_ink, open_with, points_in_file, text_of }
 import ./outline/reader { paths_in }
+import ./pen/stroke { Knot, Nib, Stroke }
 
 with test_tabs
+
+test "the figures add up over the strokes, and a round dot loses most of its points" {
+  // This nib's rim has 60 points.
+  dot = Stroke {
+    nib: Nib { shape: :oval, width: 40, thickness: 40 },
+    knots: [Knot { x: 800, y: 300 }],
+  }
+
+  tab = open_with([dot, dot])
+  expect tab.has_text(css(".tally"), "points, down from 120")
+  expect text_of(tab, "#point-count") == "{points_in_file(exported(tab))}"
+    and points_in_file(exported(tab)) < 30
+}
 
 test "a plain bar is four points, with no deviation" {
   tab = open_with([bar()])
@@ -48,7 +62,7 @@ test "Copy gives the same file as Export" {
 
 test "a blank sample has nothing to export" {
   tab = open_with([])
-  expect text_of(tab, "#point-count") == "0"
+  expect text_of(tab, "#point-count") == "0" and text_of(tab, "#file-size") == "No file yet"
   expect tab.is_disabled("Export SVG") and tab.is_disabled("Copy SVG")
 }
 
@@ -83,4 +97,20 @@ test "damaged storage gives the starters" {
   tab.store(:local, "library", `{"samples":[],"open":3}`)
   tab.reload()
   expect tab.count(css("#sheet .ink")) == 1
+}
+
+test "the page fits a phone" {
+  tab = open_tab("/")
+  tab.resize(360, 740)
+  expect not tab.overflows_horizontally(css("html"))
+}
+
+test "random use never breaks the page, or the count" {
+  set_time_limit(120s)
+  tab = open_tab("/")
+  tab.run_random_steps(60)
+  tab.reload()
+  tab.click("New sample")
+  drag(tab, (300.0, 300.0), (500.0, 400.0))
+  expect text_of(tab, "#point-count") == "{points_in_file(exported(tab))}"
 }

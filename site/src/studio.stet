@@ -139,5 +139,5 @@ fn follow_other_tab() {
 // A sample opens with a knot selected, so that its handles are there to be seen.
 fn first_knot(sample: Sample) -> Selection? {
   knots = try sample.strokes.first()?.knots
-  Selection { stroke: 0, knot: (knots.size - 1) / 6 }
+  Selection { stroke: 0, knot: knots.size / 5 }
 }

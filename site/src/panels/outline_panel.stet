@@ -8,14 +8,16 @@ fn in_pixels(steps: Int) -> Text { "{to_pixels(steps).to_fixed(2)} px" }
 
 pub view OutlinePanel() {
   live fit = studio.open_sample.fit
+  live is_blank = studio.open_sample.strokes.is_empty()
 
   <section aria-label="Outline">
     <p class="tally">
       <strong id="point-count">{studio.export.point_count.with_commas()}</strong>
-      <span>
-        "points, down from "
-        <span id="edge-count">{studio.export.edge_point_count.with_commas()}</span>
-      </span>
+      if @is_blank {
+        "points so far"
+      } else {
+        "points, down from {studio.export.edge_point_count.with_commas()}"
+      }
     </p>
     <dl class="figures">
       <div>
@@ -23,7 +25,9 @@ pub view OutlinePanel() {
       </div>
       <div>
         <dt>"File size"</dt>
-        <dd id="file-size">{studio.export.file.size.with_noun("byte", "bytes")}</dd>
+        <dd id="file-size">
+          if @is_blank { "No file yet" } else { "{studio.export.file.size.with_commas()} bytes" }
+        </dd>
       </div>
     </dl>
     <Slider

@@ -8,11 +8,16 @@ import ../samples/sample { thickened }
 import ../studio
 import ./controls { Slider }
 
+pub var marks_hairlines = true
+
 live size = studio.open_sample.letter_size
 
 pub view ScreenPanel() {
   <section aria-label="Small screens">
-    <h2>"On a small screen"</h2>
+    <header>
+      <h2>"Small screens"</h2>
+      <label><input type="checkbox" checked={edit @marks_hairlines}/>"Mark hairlines"</label>
+    </header>
     <Previews/>
     <Slider
       label="x-height"
@@ -26,12 +31,15 @@ pub view ScreenPanel() {
   </section>
 }
 
+// Rounding up could show a hairline as 0.50 pixels wide. The nudge allows for error in the floats.
+fn rounded_down(width: F64) -> Text { ((width * 100.0 + 0.01).floor() / 100.0).to_fixed(2) }
+
 view Verdict() {
   <div class="verdict" class.has-hairlines={not studio.thin_parts.is_empty()}>
     if studio.thin_parts.map(hairline => hairline.thinnest).min() is some(thinnest) {
       <p id="verdict">
         <strong>{studio.thin_parts.size.with_noun("hairline", "hairlines")}</strong>
-        " under {least_screen_width} px, down to {((thinnest * 100.0 + 0.1).floor() / 100.0).to_fixed(2)}"
+        " under {least_screen_width} px, down to {rounded_down(thinnest)} px"
       </p>
       <button
         class="small"

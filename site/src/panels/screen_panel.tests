@@ -12,11 +12,11 @@ fn thread() -> Stroke {
 
 test "a hairline is counted and marked where it is, until the letters are large enough" {
   tab = open_with([bar(), thread()])
-  expect text_of(tab, "#verdict") == "1 hairline under 0.5 px, down to 0.30"
+  expect text_of(tab, "#verdict") == "1 hairline under 0.5 px, down to 0.30 px"
   mark = tab.attribute(css(".hairline"), "d") else ""
   expect mark.starts_with("M600.00,300.00L") and mark.contains("L900.00,300.00")
   tab.type("x-height", "23")
-  expect text_of(tab, "#verdict") == "1 hairline under 0.5 px, down to 0.49"
+  expect text_of(tab, "#verdict") == "1 hairline under 0.5 px, down to 0.49 px"
   tab.type("x-height", "24")
   expect text_of(tab, "#verdict") == "No hairlines at this size."
     and tab.count(css(".hairline")) == 0
@@ -48,4 +48,11 @@ test "the preview has the small screen's pixels, in which a hairline is faint" {
     and tab.attribute(css("#actual"), "height") == "32"
   expect tab.color_at(css("#actual"), 3.5, 16.5).a == 255
   expect 0 < tab.color_at(css("#actual"), 40.5, 10.5).a < 100
+}
+
+test "the marks can be hidden, and the hairlines are still counted" {
+  tab = open_with([thread()])
+  expect tab.count(css(".hairline")) == 1
+  tab.click("Mark hairlines")
+  expect tab.count(css(".hairline")) == 0 and text_of(tab, "#verdict strong") == "1 hairline"
 }

@@ -20,9 +20,6 @@ pub view Handles(ink: Frozen<Ink>, selected_knot: Size?) {
     tip = nib_axis(F64(knot.angle)) * (@nib.width_at(F64(knot.pressure)) / 2.0)
     <path class="nib-mark" d={line_through([knot.place() - tip, knot.place() + tip])}/>
   }
-  if selected_knot is some(at) and ink.stroke.knots.get(at) is some(knot) {
-    <NibHandles nib={@nib} knot={knot}/>
-  }
   for i, knot in ink.stroke.knots key i {
     <rect
       class="knot"
@@ -35,15 +32,22 @@ pub view Handles(ink: Frozen<Ink>, selected_knot: Size?) {
       rx={if knot.is_corner { 0 } else { 5 }}
     />
   }
+  if selected_knot is some(at) and ink.stroke.knots.get(at) is some(knot) {
+    <NibHandles nib={@nib} knot={knot}/>
+  }
 }
 
 view NibHandles(nib: Nib, knot: Knot) {
   live arm = handle_arm(nib, knot, camera.pixel)
 
-  <path class="nib-arm" d={line_through([knot.place() - @arm, knot.place() + @arm])}/>
+  for side in [-1, 1] {
+    // Each arm starts clear of the knot.
+    start = knot.place() + @arm.unit() * (6.0 * camera.pixel * F64(side))
+    <path class="nib-arm" d={line_through([start, knot.place() + @arm * F64(side)])}/>
+  }
   <Handle place={knot.place() + @arm} angle={knot.angle} label="{knot.angle}°">
     <circle class="handle angle" r="8.5"/>
-    <path class="handle-sign" d="M-1.5,-4.5A6,6 0 0 1 -1.5,4.5M1.5,-4.5h-3v3M1.5,4.5h-3v-3"/>
+    <path class="handle-sign" d="M3.8,1.2A4,4 0 1 1 3,-2.6M3.6,-5v3h-3"/>
   </Handle>
   <Handle place={knot.place() - @arm} angle={knot.angle + 180} label="{knot.pressure}%">
     <rect class="handle pressure" x="-7.5" y="-7.5" width="15" height="15" rx="3"/>

@@ -11,7 +11,7 @@ pub const from_grid: Text = "scale({1.0 / F64(steps_per_pixel)})"
 const rules = [baseline - 320, baseline - letter_height, baseline + 180]
 
 pub view Paper() {
-  <rect class="sheet" width={sheet_width} height={sheet_height} rx="6"/>
+  <rect class="sheet" width={sheet_width} height={sheet_height}/>
   <rect
     class="letter-band"
     y={baseline - letter_height}
@@ -20,6 +20,8 @@ pub view Paper() {
   />
   for y in rules { <path class="rule" d="M0,{y}H{sheet_width}"/> }
   <path class="rule baseline" d="M0,{baseline}H{sheet_width}"/>
+  <text class="rule-label" x="12" y={baseline - letter_height - 7}>"x-height"</text>
+  <text class="rule-label" x="12" y={baseline - 7}>"baseline"</text>
 }
 
 pub view Inks(tracing: Tracing) {

@@ -1,7 +1,8 @@
 // The sheet that the designer works on.
 import extra/zoomable/buttons
 import ../keys
-import ../pen/stroke { sheet_height, sheet_width }
+import ../panels/screen_panel
+import ../pen/stroke { baseline, sheet_height, sheet_width }
 import ../studio
 import ./camera
 import ./drawing
@@ -66,8 +67,19 @@ pub view Stage() {
 }
 
 view Work() {
-  for i, hairline in studio.thin_parts key i {
-    <path class="hairline" d="{line_through(hairline.places)}h0"/>
+  if studio.open_sample.strokes.is_empty() and not drawing.is_under_way {
+    <text class="invitation" x={sheet_width / 2} y={baseline - 55}>
+      if drawing.is_chosen {
+        "Write something here"
+      } else {
+        "Choose Draw, and write something here"
+      }
+    </text>
+  }
+  if screen_panel.marks_hairlines {
+    for i, hairline in studio.thin_parts key i {
+      <path class="hairline" d="{line_through(hairline.places)}h0"/>
+    }
   }
   <Layers tracing={studio.tracing} layer={toolbar.layer}/>
   if drawing.is_chosen {

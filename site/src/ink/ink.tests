@@ -1,7 +1,8 @@
+import random
 import ../geometry/vector { Vector }
 import ../outline/reader { distance, is_filled, read_path }
 import ../outline/svg
-import ../pen/stroke { Nib }
+import ../pen/stroke { Knot, Nib, Shape }
 import ./model { Model, Tangle, eight, probes, through }
 
 fn outline_of(stroke: Stroke, fit: Fit) -> Outline { Ink(stroke, fit).outline }
@@ -83,4 +84,34 @@ test "curves take fewer points than lines, and so does a looser tolerance" {
   counts = Style.all.map(style => outline_of(stroke, Fit { style }).point_count())
   expect counts[0] <= counts[1] < counts[2] and 3 * counts[0] < 2 * counts[2]
   expect outline_of(stroke, Fit { tolerance: 200 }).point_count() < counts[0]
+}
+
+// A tangle is small, so this has long spans, large numbers and hundreds of crossings.
+test "a scribble across the whole sheet is solid along its spine" (seed: u8) {
+  set_time_limit(120s)
+  var rng = random.new(seed)
+  knots = List.filled_by(12, _ => Knot {
+    x: rng.below(1201),
+    y: rng.below(701),
+    angle: rng.below(361) - 180,
+    pressure: 5 + rng.below(196),
+    is_corner: rng.below(4) == 0,
+  })
+
+  nib = Nib {
+    shape: Shape.all[rng.below(2)],
+    width: 4 + rng.below(117),
+    thickness: 1 + rng.below(6),
+  }
+
+  ink = Ink(
+    Stroke { nib, knots },
+    Fit { tolerance: 10 + rng.below(391), style: Style.all[rng.below(3)] },
+  )
+  for at in 0..ink.stations.size by 9 {
+    expect ink.outline.covers(Point.nearest(ink.stations[at].center))
+  }
+
+  // If the search's shortcuts were being refused, the outline would keep far more.
+  expect ink.outline.point_count() * 3 < ink.outline.edge_point_count()
 }

@@ -46,8 +46,18 @@ pub fn Outline.point_count(self) -> Int {
 // How many points the edge had before it was simplified.
 pub fn Outline.edge_point_count(self) -> Int { @contours.sum(contour => contour.edge.size - 1) }
 
+pub spec fn is_within(outline: Outline, deviation: Int) -> Bool {
+  every contour in outline.contours {
+    every piece in contour.pieces { piece.deviation <= deviation }
+  }
+}
+
 pub fn Outline.deviation(self) -> Steps {
-  @contours.map(contour => contour.deviation()).max() else 0
+  claim is_within(self, result)
+
+  var most: Steps = 0
+  for contour in @contours { most = max(most, contour.deviation()) }
+  most
 }
 
 pub fn Outline.segments(self) -> List<Segment> {

@@ -3,7 +3,7 @@ import json { Json }
 import ../geometry/grid { Steps }
 import ../ink/hairlines { LetterSize }
 import ../ink/ink { Fit, Ink }
-import ../outline/outline { Outline }
+import ../outline/outline { Outline, is_within }
 import ../outline/svg
 import ../pen/stroke { Stroke, Thickness }
 
@@ -83,12 +83,19 @@ pub type Export {
   claim @point_count == svg.points_in(@file)
 
 pub fn Export.new(outlines: [Outline]) -> Export {
-  var point_count = 0
-  for outline in outlines { point_count += outline.point_count() }
+  // The deviation that's shown is the worst of any piece.
+  claim every outline in outlines { is_within(outline, result.deviation) }
+
+  var point_count = 0, deviation: Steps = 0
+  for outline in outlines {
+    point_count += outline.point_count()
+    deviation = max(deviation, outline.deviation())
+  }
+
   Export {
     file: svg.file(outlines),
     point_count,
     edge_point_count: outlines.sum(outline => outline.edge_point_count()),
-    deviation: outlines.map(outline => outline.deviation()).max() else 0,
+    deviation,
   }
 }

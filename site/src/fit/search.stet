@@ -1,7 +1,7 @@
 // Looks for the outline that takes the fewest points.
 import json { Json }
 import ../geometry/grid { Point, Steps, to_pixels }
-import ../geometry/lines { touches }
+import ../geometry/lines { comes_near }
 import ../outline/contour { Contour, Edge, Shortcut, is_within, simplify, spares }
 import ../outline/segment { Bend, Segment }
 import ./curve
@@ -21,6 +21,9 @@ table Kind  | points: Int {
   quadratic | 2
   cubic     | 3
 }
+
+// At least this many steps of ink are left on each side of the spine, whatever the tolerance.
+pub const spine_clearance = 20
 
 // In a smooth outline, a line may leave the edge's direction by about six degrees.
 const least_line_agreement = 0.995
@@ -82,14 +85,31 @@ fn Course.shortcuts(self) -> List<Shortcut> {
   var reaches: List<Reach> = [Reach { stop: 0, bend: :straight, points: 0 }]
   while reaches[reaches.size - 1].stop < goal { reaches.push(@next_reach(reaches, goal)) }
 
-  var found: List<Shortcut> = [Shortcut { last: @edge.size - 1, bend: :straight }]
+  // The route is found from its end, and so is built backward.
+  var found = @lines(@stops[goal].index, @edge.size - 1).reversed()
   var count = reaches.size - 1
   while count > 0 {
-    found.push(Shortcut { last: @stops[reaches[count].stop].index, bend: reaches[count].bend })
-    count -= reaches[count].points
+    reach = reaches[count]
+    count -= reach.points
+    (first, last) = (@stops[reaches[count].stop].index, @stops[reach.stop].index)
+    if reach.bend is :straight {
+      found.append(@lines(first, last).reversed())
+    } else {
+      found.push(Shortcut { last, bend: reach.bend })
+    }
   }
 
   found.reversed()
+}
+
+// A line between two points of the edge, which is split in halves for as long as it won't do.
+fn Course.lines(self, first: Int, last: Int) -> List<Shortcut> {
+  if last == first + 1 or @allows(first, last, :straight) {
+    return [Shortcut { last, bend: :straight }]
+  }
+
+  middle = (first + last) / 2
+  @lines(first, middle) + @lines(middle, last)
 }
 
 // Where the closing line begins.
@@ -99,7 +119,7 @@ fn Course.closing_stop(self) -> Int {
 }
 
 fn Course.next_reach(self, reaches: [Reach], goal: Int) -> Reach {
-  // The next stop can always be reached, since `simplify` will keep more points if it has to.
+  // The next stop can always be reached, though `lines` may need more points to get there.
   var best = Reach { stop: reaches[reaches.size - 1].stop + 1, bend: :straight, points: 1 }
   for kind in Kind.all {
     if kind.points > reaches.size or (kind != :line and @style == :lines) { break }
@@ -127,24 +147,22 @@ fn furthest(known: Int, limit: Int, passes: fn(Int) -> Bool) -> Int {
   good
 }
 
-// A segment of this kind from one stop to another, if one can be found that would be accepted.
+// A segment of this kind from one stop to another, if a good one can be found.
 fn Course.segment(self, from: Int, to: Int, kind: Kind) -> Bend? {
-  (first, last) = (@stops[from].index, @stops[to].index)
-
-  // If one segment could go halfway around, a small hole might close up altogether.
-  if 2.0 * (@rail.distances[last] - @rail.distances[first])
-      >= @rail.distances[@rail.last()] - 1e-6 {
-    return none
-  }
-
   bend = try @guess(@stops[from], @stops[to], kind)
-  segment = Segment(@edge[first], bend, @edge[last])
-  if not is_within(segment, @edge[first..=last], @tolerance) { return none }
+  if @allows(@stops[from].index, @stops[to].index, bend) { bend } else { none }
+}
 
-  // If a segment doesn't touch the spine, it spares either all of the spine or none of it.
-  is_safe = not touches(segment.path, @fragile)
+fn Course.allows(self, first: Int, last: Int, bend: Bend) -> Bool {
+  // If one segment could go halfway around, a small hole might close up altogether.
+  length = @rail.distances[last] - @rail.distances[first]
+  if 2.0 * length >= @rail.distances[@rail.last()] - 1e-6 { return false }
+
+  // If a segment keeps clear of the spine, it spares either all of the spine or none of it.
+  segment = Segment(@edge[first], bend, @edge[last])
+  is_within(segment, @edge[first..=last], @tolerance)
+    and not comes_near(segment.path, @fragile, spine_clearance)
     and spares(segment, @edge, first, last, @fragile[..min(@fragile.size, 1)])
-  if is_safe { bend } else { none }
 }
 
 fn Course.guess(self, from: Stop, to: Stop, kind: Kind) -> Bend? {

@@ -1,6 +1,7 @@
-// Where lines cross and touch.
+// Where lines cross, and whether they come near.
 import ./bounds { Bounds }
-import ./grid { Point, turn }
+import ./grid { Point, Steps, turn }
+import ./nearness { is_near_line }
 
 pub data Line { start: Point, end: Point }
 
@@ -38,28 +39,36 @@ fn crossing(a: Line, b: Line) -> Point? {
 
 pub fn are_opposite(a: Int, b: Int) -> Bool { (a < 0 and b > 0) or (a > 0 and b < 0) }
 
-// Whether two paths have any point in common.
-pub fn touches(path: [Point], other: [Point]) -> Bool {
-  box = Bounds.around(path)
-  for i in 1..other.size {
-    if not box.overlaps(Bounds.between(other[i - 1], other[i])) { continue }
+// Whether two paths cross, or come within `reach` of each other. The other may be a single point.
+pub fn comes_near(path: [Point], other: [Point], reach: Steps) -> Bool {
+  box = Bounds.around(path).grown(reach)
+  for i, end in other {
+    far = Line { start: other[max(i - 1, 0)], end }
+    around = Bounds.between(far.start, far.end)
+    if not box.overlaps(around) { continue }
     for j in 1..path.size {
-      if meet(path[j - 1], path[j], other[i - 1], other[i]) { return true }
+      line = Line { start: path[j - 1], end: path[j] }
+      if not around.grown(reach).overlaps(Bounds.between(line.start, line.end)) { continue }
+      if crossing(line, far) is not none
+          or ends_near(line, far, reach)
+          or ends_near(far, line, reach) {
+        return true
+      }
     }
   }
 
   false
 }
 
-fn meet(a: Point, b: Point, c: Point, d: Point) -> Bool {
-  Bounds.between(a, b).overlaps(Bounds.between(c, d))
-    and turn(a, b, c).sign() * turn(a, b, d).sign() <= 0
-    and turn(c, d, a).sign() * turn(c, d, b).sign() <= 0
+fn ends_near(line: Line, other: Line, reach: Steps) -> Bool {
+  is_near_line(line.start, other.start, other.end, reach)
+    or is_near_line(line.end, other.start, other.end, reach)
 }
 
-test "paths touch even where they don't cross" {
-  floor = [Point { x: 0, y: 0 }, Point { x: 10, y: 0 }]
-  expect touches(floor, [Point { x: 5, y: 0 }, Point { x: 5, y: 9 }])
-  expect not touches(floor, [Point { x: 5, y: 1 }, Point { x: 5, y: 9 }])
-  expect not touches(floor, [Point { x: 11, y: 0 }, Point { x: 20, y: 0 }])
+test "paths come near where they cross, and where one ends beside the other" {
+  floor = [Point { x: 0, y: 0 }, Point { x: 100, y: 0 }]
+  expect comes_near(floor, [Point { x: 50, y: -90 }, Point { x: 50, y: 90 }], 2)
+  expect comes_near(floor, [Point { x: 50, y: 2 }, Point { x: 50, y: 90 }], 2)
+  expect not comes_near(floor, [Point { x: 50, y: 3 }, Point { x: 50, y: 90 }], 2)
+  expect comes_near(floor, [Point { x: 102, y: 0 }], 2)
 }

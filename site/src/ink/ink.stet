@@ -1,6 +1,6 @@
 // Takes a stroke all the way from its knots to its finished outline.
 import json { Json }
-import ../fit/search { Style }
+import ../fit/search { Style, spine_clearance }
 import ../geometry/grid { Point, to_pixels }
 import ../geometry/lines { crossings, lines_of }
 import ../outline/contour { Contour }
@@ -32,8 +32,8 @@ pub fn Ink.new(take stroke: Stroke, fit: Fit) -> Ink {
   spine = found.map(station => Point.nearest(station.center))
   solid = spine + crossings(lines_of(spine))
 
-  // A shortcut can only reach the spine of a nib that's less than two tolerances thick.
-  is_thin = F64(stroke.nib.thickness) / 2.0 <= to_pixels(fit.tolerance) + 0.1
+  // A shortcut can only come near the spine of a nib that's about two tolerances thick, or less.
+  is_thin = F64(stroke.nib.thickness) / 2.0 <= to_pixels(fit.tolerance + spine_clearance) + 0.1
   fragile: List<Point> = if is_thin { spine } else { [] }
   var contours = List<Contour>()
   for edge in folds.edges(sweep.track(stroke.nib, found)) {

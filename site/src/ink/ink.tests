@@ -31,7 +31,7 @@ test "the written curves and the edge are within the reported deviation" (
   set_time_limit(120s)
   outline = outline_of(tangle.stroke(), fit)
   loops = read_path(svg.path_data(outline))
-  expect outline.deviation() <= fit.tolerance
+  expect outline.deviation() <= fit.tolerance and loops.all(it => it.point_count >= 3)
   expect loops.sum(it => it.point_count) == outline.point_count()
 
   // This test's own tracing of a curve is good to about a hundredth of a pixel.
@@ -114,4 +114,31 @@ test "a scribble across the whole sheet is solid along its spine" (seed: u8) {
 
   // If the search's shortcuts were being refused, the outline would keep far more.
   expect ink.outline.point_count() * 3 < ink.outline.edge_point_count()
+}
+
+test "a curve keeps clear of the spine, and doesn't just miss it" {
+  var stroke = through(
+    [(300, 330), (300, 300), (330, 360)],
+    Nib { shape: :oval, width: 4, thickness: 1 },
+    angle: 0,
+  )
+  for edit knot in stroke.knots { knot.pressure = 5 }
+  stroke.knots[2].angle = 1
+  ink = Ink(stroke, Fit { tolerance: 59, style: :smooth })
+  written = traces(ink.outline)
+  for station in ink.stations {
+    expect written.all(trace => distance(station.center, trace) > 0.15)
+    expect is_filled(written, station.center)
+  }
+}
+
+test "a dot that's smaller than the tolerance doesn't vanish" {
+  dot = through(
+    [(300, 300)],
+    Nib { shape: each(:oval, :flat), width: 4, thickness: each(1, 4) },
+    angle: 0,
+  )
+  written = traces(outline_of(dot, Fit { tolerance: each(161, 400), style: each(Style.all) }))
+  center = Vector { x: 300.0, y: 300.0 }
+  expect is_filled(written, center) and distance(center, written[0]) > 0.15
 }

@@ -1,5 +1,7 @@
 import test_tabs { css, open_tab, wait }
+import ../geometry/vector { Vector }
 import ../helpers { bar, open_with, saved_strokes, text_of }
+import ../pen/editing { shifted }
 import ../pen/stroke { Knot, Nib, Stroke }
 
 with test_tabs
@@ -55,4 +57,21 @@ test "the marks can be hidden, and the hairlines are still counted" {
   expect tab.count(css(".hairline")) == 1
   tab.click("Mark hairlines")
   expect tab.count(css(".hairline")) == 0 and text_of(tab, "#verdict strong") == "1 hairline"
+}
+
+test "the preview follows the x-height" {
+  tab = open_with([thread()])
+  tab.type("x-height", "7")
+  wait(100ms)
+
+  // At a twentieth, the ink reaches from 29 to 46, and each side has a little to spare.
+  expect tab.attribute(css("#actual"), "width") == "19"
+  expect tab.attribute(css("#magnified"), "width") == "19"
+}
+
+test "the verdict gives the thinnest of several hairlines" {
+  var finer = shifted(thread(), Vector { y: 100.0 })
+  finer.nib.thickness = 2
+  tab = open_with([thread(), finer])
+  expect text_of(tab, "#verdict") == "2 hairlines under 0.5 px, down to 0.20 px"
 }

@@ -127,3 +127,12 @@ test "a second finger turns a drag into a pinch" {
   expect saved_strokes(tab) == [bar()] and text_of(tab, "#point-count") == "4"
   expect (tab.bounding_box(css(".sheet")).width / width).is_near(2.0, 0.05)
 }
+
+test "Shift snaps the angle, and makes the spine move the whole stroke" {
+  tab = open_with([bar()])
+  tab.key_down("shift")
+  drag(tab, middle_of(tab, ".handle.angle"), (500.0, 150.0))
+  drag(tab, (400.0, 350.0), (500.0, 350.0))
+  tab.key_up("shift")
+  expect saved_strokes(tab)[0].knots.map(knot => (knot.x, knot.angle)) == [(500, 30), (500, 0)]
+}

@@ -56,6 +56,7 @@ proof fn foot_is_near(x: Int, y: Int, dx: Int, dy: Int, reach: Int) {
     across * across + down * down <= reach * reach * whole * whole
   }
 
+  // This is Lagrange's identity.
   prove across * across + down * down == aside * aside * whole
 }
 

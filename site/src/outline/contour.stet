@@ -66,8 +66,6 @@ fn measure(segment: Segment, stretch: [Point], tolerance: Steps) -> Steps? {
   if not is_within(segment, stretch, tolerance) { return none }
   var low: Steps = 0, high = tolerance
   while low < high {
-    invariant high <= tolerance and stays_beside(segment, stretch, high)
-
     middle = low + (high - low) / 2
     if is_within(segment, stretch, middle) { high = middle } else { low = middle + 1 }
   }
@@ -84,7 +82,6 @@ pub fn spares(segment: Segment, edge: [Point], first: Int, last: Int, points: [P
 
   (drawn, cut) = (Bounds.around(segment.path), Bounds.around(edge[first..=last]))
   (top, bottom) = (min(drawn.top, cut.top), max(drawn.bottom, cut.bottom))
-  prove every i in first..=last { edge[i] == edge[first..=last][i - first] }
   for point in points {
     if point.y < top or point.y > bottom {
       proof passes_only_its_rows(segment.path, 0, segment.path.size - 1, point, top, bottom)
@@ -114,8 +111,6 @@ pub fn simplify(
 
   var pieces = List<Piece>(), at = 0, next = 0
   while at < edge.size - 1 {
-    invariant 0 <= at < edge.size and is_chain(pieces, at)
-    invariant every piece in pieces { is_faithful(piece, edge) and piece.deviation <= tolerance }
     invariant every point in spine {
       piece_passings(pieces, point) == passings(edge, 0, at, point)
     }

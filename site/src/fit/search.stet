@@ -2,7 +2,10 @@
 import json { Json }
 import ../geometry/grid { Point, Steps, to_pixels }
 import ../geometry/lines { comes_near }
-import ../outline/contour { Contour, Edge, Shortcut, is_within, simplify, spares }
+import ../outline/contour {
+  Contour, Edge, Shortcut, contour_winding, edge_winding, is_same_loop, is_within, simplify, spares,
+  winds_alike,
+}
 import ../outline/segment { Bend, Segment }
 import ./curve
 import ./rail { Rail }
@@ -49,7 +52,8 @@ pub fn contour(
   solid: [Point],
   fragile: [Point],
 ) -> Contour {
-  claim result.tolerance == tolerance
+  claim result.tolerance == tolerance and is_same_loop(result.edge, edge)
+  claim every point in solid { contour_winding(result, point) == edge_winding(edge, point) }
 
   turned = begun_at(edge, best_start(edge, tolerance))
   rail = Rail(turned)
@@ -59,6 +63,12 @@ pub fn contour(
   }
 
   course = Course { edge: turned, rail, stops: found, tolerance, style, fragile }
+  prove every point in solid {
+    edge_winding(course.edge, point) == edge_winding(edge, point)
+  } by {
+    winds_alike(course.edge, edge, point)
+  }
+
   simplify(course.edge, course.shortcuts(), tolerance, solid)
 }
 
@@ -76,7 +86,11 @@ fn best_start(edge: Edge, tolerance: Steps) -> Int {
   corners.first() else 0
 }
 
-fn begun_at(edge: Edge, start: Int) -> Edge { edge[start..edge.size - 1] + edge[..=start] }
+fn begun_at(edge: Edge, start: Int) -> Edge {
+  claim is_same_loop(result, edge)
+
+  edge[start..edge.size - 1] + edge[..=start]
+}
 
 // The furthest that n points can reach is a line beyond the furthest for n - 1, a quadratic beyond
 // that for n - 2, or a cubic beyond that for n - 3.

@@ -74,6 +74,26 @@ pub proof fn passes_only_its_rows(
   claim passings(path, first, last, point) == 0
 }
 
+// A stretch passes a point in the same way, whichever path it's part of.
+pub proof fn passes_as_its_copy(
+  path: [Point],
+  first: Int,
+  other: [Point],
+  from: Int,
+  count: Int,
+  point: Point,
+) {
+  require 0 <= count and 0 <= first < path.size - count and 0 <= from < other.size - count
+  require path[first..=first + count] == other[from..=from + count]
+  claim passings(path, first, first + count, point) == passings(other, from, from + count, point)
+
+  if count > 0 {
+    prove path[first + count] == path[first..=first + count][count]
+    prove path[first + count - 1] == path[first..=first + count][count - 1]
+    passes_as_its_copy(path, first, other, from, count - 1, point)
+  }
+}
+
 pub fn winding(path: [Point], point: Point) -> Int {
   claim result == passings(path, 0, path.size - 1, point)
 

@@ -3,10 +3,10 @@ import json { Json }
 import ../fit/search { Style, spine_clearance }
 import ../geometry/grid { Point, to_pixels }
 import ../geometry/lines { crossings, lines_of }
-import ../outline/contour { Contour }
-import ../outline/outline { Outline }
+import ../outline/contour { Contour, Edge, edge_winding, is_same_loop }
+import ../outline/outline { Outline, outline_winding }
 import ../pen/spine { Station, stations }
-import ../pen/stroke { Stroke }
+import ../pen/stroke { Nib, Stroke }
 import ./folds
 import ./sweep
 
@@ -24,19 +24,49 @@ pub type Ink {
 }
   // Every contour was simplified to the tolerance that was asked for.
   claim every contour in @outline.contours { contour.tolerance == @fit.tolerance }
+  // The stations are the stroke's own, and the contours stand for just the edges of their sweep.
+  claim identical(@stations, stations(@stroke))
+  claim stands_for(@outline, swept_edges(@stroke.nib, @stations))
+  // The outline inks the spine, and each place where that crosses itself, just as the sweep did.
+  claim inks_as_swept(@outline, swept_edges(@stroke.nib, @stations), spine_of(@stations))
+
+pub fn swept_edges(nib: Nib, found: [Station]) -> List<Edge> {
+  folds.edges(sweep.track(nib, found))
+}
+
+pub fn spine_of(found: [Station]) -> List<Point> {
+  claim result.size == found.size
+  claim every i, point in result { point == Point.nearest(found[i].center) }
+
+  found.map(station => Point.nearest(station.center))
+}
+
+spec fn stands_for(outline: Outline, edges: [Edge]) -> Bool {
+  outline.contours.size == edges.size
+    and every i, contour in outline.contours { is_same_loop(contour.edge, edges[i]) }
+}
+
+spec fn inks_as_swept(outline: Outline, edges: [Edge], spine: [Point]) -> Bool {
+  (every point in spine { inks_alike(outline, edges, point) })
+    and (every point in crossings(lines_of(spine)) { inks_alike(outline, edges, point) })
+}
+
+pub spec fn inks_alike(outline: Outline, edges: [Edge], point: Point) -> Bool {
+  outline_winding(outline, point) == edges.sum(edge => edge_winding(edge, point))
+}
 
 pub fn Ink.new(take stroke: Stroke, fit: Fit) -> Ink {
   claim result.stroke == old stroke and result.fit == fit
 
   found = stations(stroke)
-  spine = found.map(station => Point.nearest(station.center))
+  spine = spine_of(found)
   solid = spine + crossings(lines_of(spine))
 
   // A shortcut can only come near the spine of a nib that's about two tolerances thick, or less.
   is_thin = F64(stroke.nib.thickness) / 2.0 <= to_pixels(fit.tolerance + spine_clearance) + 0.1
   fragile: List<Point> = if is_thin { spine } else { [] }
   var contours = List<Contour>()
-  for edge in folds.edges(sweep.track(stroke.nib, found)) {
+  for edge in swept_edges(stroke.nib, found) {
     contours.push(search.contour(edge, fit.tolerance, fit.style, solid, fragile))
   }
 

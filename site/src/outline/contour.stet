@@ -1,7 +1,9 @@
 // The rules of simplification. A search proposes shortcuts along the ink's edge, and only this file
 // decides which of them are taken, so a mistake in the search can cost points but never accuracy.
 import ../geometry/bounds { Bounds }
-import ../geometry/grid { Point, Steps, passes_only_its_rows, passings, winding, winding_between }
+import ../geometry/grid {
+  Point, Steps, passes_as_its_copy, passes_only_its_rows, passings, winding, winding_between,
+}
 import ../geometry/nearness { follows, is_near_path }
 import ./segment { Bend, Segment }
 
@@ -106,7 +108,7 @@ pub fn simplify(
 
   // No point of the spine changes from ink to paper, however thin the ink is there.
   claim every point in spine {
-    piece_passings(result.pieces, point) == passings(old edge, 0, (old edge).size - 1, point)
+    contour_winding(result, point) == edge_winding(old edge, point)
   }
 
   var pieces = List<Piece>(), at = 0, next = 0
@@ -158,6 +160,44 @@ spec fn segment_passings(segment: Segment, point: Point) -> Int {
 
 spec fn piece_passings(pieces: [Piece], point: Point) -> Int {
   pieces.sum(piece => segment_passings(piece.segment, point))
+}
+
+// How many times a contour goes around a point, with its curves taken as their paths.
+pub spec fn contour_winding(contour: Contour, point: Point) -> Int {
+  piece_passings(contour.pieces, point)
+}
+
+pub fn Contour.winding(self, point: Point) -> Int {
+  claim result == contour_winding(self, point)
+
+  var total = 0
+  for piece in @pieces { total += winding(piece.segment.path, point) }
+  total
+}
+
+pub spec fn edge_winding(edge: [Point], point: Point) -> Int {
+  passings(edge, 0, edge.size - 1, point)
+}
+
+// The two have the same points in the same order, though they may begin at different ones.
+pub spec fn is_same_loop(edge: [Point], other: [Point]) -> Bool {
+  any start in 0..other.size { edge == other[start..other.size - 1] + other[..=start] }
+}
+
+// Where a loop begins makes no difference to what it goes around.
+pub proof fn winds_alike(edge: [Point], other: Edge, point: Point) {
+  require is_same_loop(edge, other)
+  claim edge_winding(edge, point) == edge_winding(other, point)
+
+  spec last = other.size - 1
+  prove every start in 0..other.size {
+    if edge == other[start..last] + other[..=start] {
+      edge_winding(edge, point) == edge_winding(other, point)
+    }
+  } by {
+    passes_as_its_copy(edge, 0, other, start, last - start, point)
+    passes_as_its_copy(edge, last - start, other, 0, start, point)
+  }
 }
 
 // The largest deviation of any piece.

@@ -1,7 +1,7 @@
 // A stroke's finished outline, and the points that it takes to store.
 import ../geometry/bounds { Bounds }
-import ../geometry/grid { Point, Steps, winding }
-import ./contour { Contour }
+import ../geometry/grid { Point, Steps }
+import ./contour { Contour, contour_winding }
 import ./segment { Segment }
 
 // One contour runs clockwise around the ink, and another runs the other way around each hole.
@@ -64,8 +64,16 @@ pub fn Outline.segments(self) -> List<Segment> {
   @contours.flat_map(contour => contour.pieces.map(piece => piece.segment))
 }
 
+pub spec fn outline_winding(outline: Outline, point: Point) -> Int {
+  outline.contours.sum(contour => contour_winding(contour, point))
+}
+
 pub fn Outline.covers(self, point: Point) -> Bool {
-  @contours.sum(contour => contour.pieces.sum(piece => winding(piece.segment.path, point))) != 0
+  claim result == (outline_winding(self, point) != 0)
+
+  var total = 0
+  for contour in @contours { total += contour.winding(point) }
+  total != 0
 }
 
 // A box that holds all of the ink, with a little to spare.

@@ -6,16 +6,98 @@ import ./nearness { is_near_line }
 pub data Line { start: Point, end: Point }
 
 pub fn lines_of(path: [Point]) -> List<Line> {
+  claim result.size == max(path.size - 1, 0)
+  claim every i, line in result { line == Line { start: path[i], end: path[i + 1] } }
+
   List.filled_by(max(path.size - 1, 0), i => Line { start: path[i], end: path[i + 1] })
+}
+
+// How far a point is to the right of a line, times the line's length.
+spec fn side(line: Line, point: Point) -> Int {
+  (line.end.x - line.start.x) * (point.y - line.start.y)
+    - (line.end.y - line.start.y) * (point.x - line.start.x)
+}
+
+spec fn straddles(line: Line, other: Line) -> Bool {
+  (before, after) = (side(other, line.start), side(other, line.end))
+  before < 0 < after or after < 0 < before
+}
+
+pub spec fn do_cross(a: Line, b: Line) -> Bool {
+  opaque
+  straddles(a, b) and straddles(b, a)
+}
+
+// The point is within half a step, each way, of the spot on `line` where `other` cuts it.
+spec fn is_at_cut(point: Point, line: Line, other: Line) -> Bool {
+  part = side(other, line.start).abs()
+  whole = part + side(other, line.end).abs()
+  across = (point.x - line.start.x) * whole - (line.end.x - line.start.x) * part
+  down = (point.y - line.start.y) * whole - (line.end.y - line.start.y) * part
+  2 * across.abs() <= whole and 2 * down.abs() <= whole
+}
+
+pub spec fn is_at_crossing(point: Point, a: Line, b: Line) -> Bool {
+  opaque
+  is_at_cut(point, a, b) or is_at_cut(point, b, a)
+}
+
+spec fn is_found(points: [Point], a: Line, b: Line) -> Bool {
+  if do_cross(a, b) {
+    any point in points { is_at_crossing(point, a, b) }
+  } else {
+    true
+  }
+}
+
+spec fn box_of(line: Line) -> Bounds { Bounds.between(line.start, line.end) }
+
+proof fn cross_only_where_boxes_overlap(a: Line, b: Line) {
+  about do_cross(a, b)
+  claim if do_cross(a, b) { box_of(a).overlaps(box_of(b)) }
+
+  if not do_cross(a, b) { return }
+  spec (p, q, r, s) = (side(b, a.start), side(b, a.end), side(a, b.start), side(a, b.end))
+  prove p - q == s - r
+  prove a.end.x * p - a.start.x * q == b.start.x * s - b.end.x * r
+  prove a.end.y * p - a.start.y * q == b.start.y * s - b.end.y * r
+  if p > 0 {
+    means_meet(a.end.x, a.start.x, p, -q, b.start.x, b.end.x, s, -r)
+    means_meet(a.end.y, a.start.y, p, -q, b.start.y, b.end.y, s, -r)
+  } else {
+    means_meet(a.end.x, a.start.x, -p, q, b.start.x, b.end.x, -s, r)
+    means_meet(a.end.y, a.start.y, -p, q, b.start.y, b.end.y, -s, r)
+  }
+}
+
+// Two ranges overlap if a weighted mean of one's ends equals one of the other's.
+proof fn means_meet(a: Int, b: Int, p: Int, q: Int, c: Int, d: Int, r: Int, s: Int) {
+  require p > 0, q > 0, r > 0, s > 0, p + q == r + s, a * p + b * q == c * r + d * s
+  claim min(a, b) <= max(c, d) and min(c, d) <= max(a, b)
 }
 
 // The nearest point of the grid to each place where one line passes right through another.
 pub fn crossings(lines: [Line]) -> List<Point> {
+  // No crossing is missed, though most pairs are never compared.
+  claim every a in lines {
+    every b in lines { is_found(result, a, b) }
+  }
+
   sorted = lines.sorted_by(line => min(line.start.x, line.end.x))
   boxes = sorted.map(line => Bounds.between(line.start, line.end))
   var found = List<Point>()
   for i, box in boxes {
+    invariant every k in 0..i {
+      every m in k + 1..sorted.size { is_found(found, sorted[k], sorted[m]) }
+    }
+
     for j in i + 1..boxes.size {
+      invariant every k in 0..i {
+        every m in k + 1..sorted.size { is_found(found, sorted[k], sorted[m]) }
+      }
+
+      invariant every m in i + 1..j { is_found(found, sorted[i], sorted[m]) }
+
       if boxes[j].left > box.right { break }
       if boxes[j].top > box.bottom or boxes[j].bottom < box.top { continue }
       if crossing(sorted[i], sorted[j]) is some(point) { found.push(point) }
@@ -26,6 +108,9 @@ pub fn crossings(lines: [Line]) -> List<Point> {
 }
 
 fn crossing(a: Line, b: Line) -> Point? {
+  claim (result is not none) == do_cross(a, b)
+  claim if result is some(point) { is_at_crossing(point, a, b) }
+
   (before, after) = (turn(b.start, b.end, a.start), turn(b.start, b.end, a.end))
   if not are_opposite(before, after) { return none }
   if not are_opposite(turn(a.start, a.end, b.start), turn(a.start, a.end, b.end)) { return none }

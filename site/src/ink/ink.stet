@@ -2,7 +2,7 @@
 import json { Json }
 import ../fit/search { Style, spine_clearance }
 import ../geometry/grid { Point, to_pixels }
-import ../geometry/lines { crossings, lines_of }
+import ../geometry/lines { Line, crossings, do_cross, is_at_crossing, lines_of }
 import ../outline/contour { Contour, Edge, edge_winding, is_same_loop }
 import ../outline/outline { Outline, outline_winding }
 import ../pen/spine { Station, stations }
@@ -71,4 +71,16 @@ pub fn Ink.new(take stroke: Stroke, fit: Fit) -> Ink {
   }
 
   Ink { stroke, fit, stations: found, outline: Outline { contours } }
+}
+
+// The harm that must never happen: a crossing that the sweep inked, and the outline left as paper.
+pub proof fn no_crossing_is_lost(ink: Ink, spine: [Point], a: Line, b: Line) {
+  require spine == spine_of(ink.stations)
+  require lines_of(spine).has(a), lines_of(spine).has(b), do_cross(a, b)
+  claim if crossings(lines_of(spine)) returns points {
+    any point in points {
+      is_at_crossing(point, a, b)
+        and inks_alike(ink.outline, swept_edges(ink.stroke.nib, ink.stations), point)
+    }
+  }
 }

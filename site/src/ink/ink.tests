@@ -53,6 +53,39 @@ test "the whole spine is inked, between its stations too" (tangle: Tangle, fit: 
   }
 }
 
+// Where the spine crosses itself, by trying every pair of its steps.
+fn crossing_places(found: [Station]) -> List<Vector> {
+  var places = List<Vector>()
+  for i in 1..found.size {
+    (start, step) = (found[i - 1].center, found[i].center - found[i - 1].center)
+    for j in i + 2..found.size {
+      (gap, other) = (found[j - 1].center - start, found[j].center - found[j - 1].center)
+      (along, along_other) =
+        (gap.cross(other) / step.cross(other), gap.cross(step) / step.cross(other))
+      if 0.0 <= along <= 1.0 and 0.0 <= along_other <= 1.0 { places.push(start + step * along) }
+    }
+  }
+
+  places
+}
+
+test "the written outline has ink all around each crossing" (tangle: Tangle, fit: Fit) {
+  set_time_limit(120s)
+
+  // Whatever else it does, the stroke ends by drawing an X.
+  var stroke = tangle.stroke()
+  for (x, y) in [(301, 302), (419, 417), (418, 303), (302, 419)] {
+    stroke.knots.push(Knot { ..stroke.knots[0], x, y, is_corner: true })
+  }
+
+  ink = Ink(stroke, fit)
+  (written, places) = (traces(ink.outline), crossing_places(ink.stations))
+  expect not places.is_empty()
+  for place in places {
+    expect is_filled(written, place) and written.all(trace => distance(place, trace) > 0.15)
+  }
+}
+
 test "a crossing stays solid, even when the ink is far thinner than the tolerance" {
   nib = Nib { shape: each(:flat, :oval), width: each(4, 40), thickness: each(1, 6) }
   fit = Fit { tolerance: each(10, 400), style: each(Style.all) }

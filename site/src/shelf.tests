@@ -16,6 +16,13 @@ test "each card has its own sample's count, and opens that sample" {
   expect tab.value("Sample name") == "flourish" and tab.is_disabled("Undo")
 }
 
+test "a card's picture is cropped as its file is" {
+  tab = open_tab("/")
+  tab.click("Open ink")
+  box = tab.attribute(css(`[aria-current="true"] svg`), "viewBox") else panic("it has a box")
+  expect exported(tab).contains("viewBox=\"{box}\"")
+}
+
 test "a new sample is blank, and ready to draw on" {
   tab = open_with([bar()])
   tab.click("New sample")

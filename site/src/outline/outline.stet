@@ -61,6 +61,10 @@ pub fn Outline.deviation(self) -> Steps {
 }
 
 pub fn Outline.segments(self) -> List<Segment> {
+  claim every contour in @contours {
+    every piece in contour.pieces { result.has(piece.segment) }
+  }
+
   @contours.flat_map(contour => contour.pieces.map(piece => piece.segment))
 }
 
@@ -76,8 +80,24 @@ pub fn Outline.covers(self, point: Point) -> Bool {
   total != 0
 }
 
+// The box holds every segment's path, with room for a curve to stray from that.
+pub spec fn is_inside(outline: Outline, box: Bounds) -> Bool {
+  every contour in outline.contours {
+    every piece in contour.pieces {
+      every point in piece.segment.path {
+        box.left <= point.x - piece.segment.slack()
+          and point.x + piece.segment.slack() <= box.right
+          and box.top <= point.y - piece.segment.slack()
+          and point.y + piece.segment.slack() <= box.bottom
+      }
+    }
+  }
+}
+
 // A box that holds all of the ink, with a little to spare.
 pub fn bounds(outlines: [Outline]) -> Bounds {
+  claim every outline in outlines { is_inside(outline, result) }
+
   segments = outlines.flat_map(outline => outline.segments())
   Bounds.around(segments.flat_map(segment => segment.path)).grown(10)
 }

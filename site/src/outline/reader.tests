@@ -34,6 +34,12 @@ pub fn paths_in(file: Str) -> List<Text> {
   file.split_text(` d="`).list()[1..].map(rest => "{rest.cut('"').0}")
 }
 
+// The numbers in one of a file's attributes, which it has to have just once.
+pub fn numbers_in(file: Str, attribute: Str) -> List<F64> {
+  [_, rest] = file.split_text(" {attribute}=\"").list() else panic("there should be one")
+  rest.cut('"').0.words().list().map(word => word.to_float() else panic("bad number"))
+}
+
 // Places all the way around, by de Casteljau's construction.
 pub fn Loop.trace(self, steps: Int = 48) -> List<Vector> {
   var places = List<Vector>()

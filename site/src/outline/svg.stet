@@ -1,15 +1,28 @@
 // Writes outlines as SVG. Each point is written "x,y", and nothing else has a comma, so the claims
 // count a file's points by its commas.
+import ../geometry/bounds as boxes { Bounds }
 import ../geometry/grid { Point, steps_per_pixel }
 import ./contour { Contour }
-import ./outline { Outline, bounds, contour_points, cost, outline_points, written_count }
+import ./outline { Outline, bounds, contour_points, cost, is_inside, outline_points, written_count }
 import ./segment { Segment }
 
 pub spec fn points_in(text: [u8]) -> Int { text.count_of(',') }
 
+spec fn view_box(box: Bounds) -> [u8] {
+  "viewBox=\"{box.left} {box.top} {box.right - box.left} {box.bottom - box.top}\""
+}
+
+// What a viewer needs to show all of the ink: each outline's path, and a box that holds them all.
+pub spec fn shows(text: [u8], outlines: [Outline]) -> Bool {
+  (any box: Bounds {
+    text.contains(view_box(box)) and every outline in outlines { is_inside(outline, box) }
+  }) and every outline in outlines { text.contains("<path d=\"{path_data(outline)}\"/>") }
+}
+
 // A file that's cropped to the ink. It has a path for each outline, and takes the text's color.
 pub fn file(outlines: [Outline]) -> Text {
   claim points_in(result) == outlines.sum(outline_points)
+  claim shows(result, outlines)
 
   box = bounds(outlines)
   (width, height) = (box.width().ceil_div(steps_per_pixel), box.height().ceil_div(steps_per_pixel))

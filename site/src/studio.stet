@@ -24,6 +24,18 @@ pub var epoch = 0
 
 pub var tracing = Tracing(@now.library.sample())
 
+// Whatever changes the open sample has to trace it again.
+tested claim @tracing.inks.map(ink => ink.stroke) == @open_sample.strokes
+tested claim @tracing.inks.all(ink => ink.fit == @open_sample.fit)
+
+// Nothing that's selected has gone, and each finished change has been saved.
+tested claim if @now.selection is some(chosen) {
+  chosen.stroke < @open_sample.strokes.size
+    and (chosen.knot else 0) < @open_sample.strokes[chosen.stroke].knots.size
+}
+
+tested claim if @before is none { @saved.value.samples == @now.library.samples }
+
 pub live shelf = @now.library
 pub live open_sample: Sample = @now.library.sample()
 pub live export = Export(@tracing.outlines())

@@ -203,6 +203,7 @@ pub proof fn winds_alike(edge: [Point], other: Edge, point: Point) {
 // The largest deviation of any piece.
 pub fn Contour.deviation(self) -> Steps {
   claim result <= @tolerance and every piece in @pieces { piece.deviation <= result }
+  claim result == 0 or any piece in @pieces { piece.deviation == result }
 
   var most: Steps = 0
   for piece in @pieces { most = max(most, piece.deviation) }

@@ -52,8 +52,14 @@ pub spec fn is_within(outline: Outline, deviation: Int) -> Bool {
   }
 }
 
+pub spec fn reaches(outline: Outline, deviation: Int) -> Bool {
+  any contour in outline.contours {
+    any piece in contour.pieces { piece.deviation == deviation }
+  }
+}
+
 pub fn Outline.deviation(self) -> Steps {
-  claim is_within(self, result)
+  claim is_within(self, result) and (result == 0 or reaches(self, result))
 
   var most: Steps = 0
   for contour in @contours { most = max(most, contour.deviation()) }

@@ -3,7 +3,7 @@ import json { Json }
 import ../geometry/grid { Steps }
 import ../ink/hairlines { LetterSize }
 import ../ink/ink { Fit, Ink }
-import ../outline/outline { Outline, is_within }
+import ../outline/outline { Outline, is_within, outline_points, reaches }
 import ../outline/svg
 import ../pen/stroke { Stroke, Thickness }
 
@@ -36,13 +36,21 @@ pub fn Sample.file_name(self) -> Text {
 // The ink of a sample's strokes. The page takes its drawings, its figures and its file from here.
 pub type Tracing { pub readonly inks: List<Frozen<Ink>> }
 
-pub fn Tracing.new(sample: Sample) -> Tracing { Tracing { inks: [] }.updated(sample) }
+pub fn Tracing.new(sample: Sample) -> Tracing {
+  claim result.is_of(sample)
+
+  Tracing { inks: [] }.updated(sample)
+}
+
+// No ink is left over from an earlier stroke or tolerance.
+pub spec fn Tracing.is_of(self, sample: Sample) -> Bool {
+  @inks.size == sample.strokes.size
+    and every i, ink in @inks { ink.stroke == sample.strokes[i] and ink.fit == sample.fit }
+}
 
 // Tracing is slow, so the ink of each stroke that hasn't changed is used again.
 pub fn Tracing.updated(self, sample: Sample) -> Tracing {
-  // No ink is ever left over from an earlier stroke or tolerance.
-  claim result.inks.size == sample.strokes.size
-  claim every i, ink in result.inks { ink.stroke == sample.strokes[i] and ink.fit == sample.fit }
+  claim result.is_of(sample)
 
   var inks = List<Frozen<Ink>>()
   for stroke in sample.strokes {
@@ -53,7 +61,11 @@ pub fn Tracing.updated(self, sample: Sample) -> Tracing {
   Tracing { inks }
 }
 
-pub fn Tracing.outlines(self) -> List<Outline> { @inks.map(ink => ink.outline) }
+pub fn Tracing.outlines(self) -> List<Outline> {
+  claim result.size == @inks.size and every i, ink in @inks { result[i] == ink.outline }
+
+  @inks.map(ink => ink.outline)
+}
 
 // Thickens the nib of each stroke that has a hairline, a pixel at a time, until none has.
 pub fn thickened(take sample: Sample) -> Sample {
@@ -85,6 +97,8 @@ pub type Export {
 pub fn Export.new(outlines: [Outline]) -> Export {
   // The deviation that's shown is the worst of any piece.
   claim every outline in outlines { is_within(outline, result.deviation) }
+  claim result.deviation == 0 or any outline in outlines { reaches(outline, result.deviation) }
+  claim svg.shows(result.file, outlines) and result.point_count == outlines.sum(outline_points)
 
   var point_count = 0, deviation: Steps = 0
   for outline in outlines {
@@ -97,5 +111,16 @@ pub fn Export.new(outlines: [Outline]) -> Export {
     point_count,
     edge_point_count: outlines.sum(outline => outline.edge_point_count()),
     deviation,
+  }
+}
+
+// What the rules come to for a sample: its file has each of its strokes, within its tolerance.
+pub proof fn export_is_of_its_sample(sample: Sample, tracing: Tracing) {
+  require tracing.is_of(sample)
+  claim if tracing.outlines() returns outlines {
+    if Export(outlines) returns export {
+      svg.shows(export.file, tracing.inks.map(ink => ink.outline))
+        and export.deviation <= sample.fit.tolerance
+    }
   }
 }

@@ -12,6 +12,11 @@ const corner_steps = 3
 
 pub data Touch { place: Vector, pressure: F64 }
 
+// Only a stylus can tell how hard it's pressed. Half of its range is an ordinary touch.
+pub fn pressure_of(event: PointerEvent) -> F64 {
+  if event.pen { event.pressure * 200.0 } else { 100.0 }
+}
+
 // The pen that new strokes are drawn with.
 pub data Pen { nib: Nib = Nib {}, angle: Angle = 35 }
 

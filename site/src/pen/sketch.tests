@@ -35,6 +35,18 @@ test "a swell of pressure gets a knot of its own" {
   expect stroke_along(trail, Pen {}, 3.0).knots.map(knot => knot.pressure + 0) == [20, 150, 20]
 }
 
+// The knots' pressures, for a level line that's drawn with this force all along.
+fn pressures_for(event: PointerEvent) -> List<Int> {
+  trail = [100, 300].map(x => Touch { place: at(x, 100), pressure: pressure_of(event) })
+  stroke_along(trail, Pen {}, 3.0).knots.map(knot => knot.pressure + 0)
+}
+
+test "a stylus's range is the knots' range, and a mouse or a finger is always an ordinary touch" {
+  (force, percent) = each((0.0, 5), (0.1, 20), (0.5, 100), (0.83, 166), (1.0, 200))
+  expect pressures_for(PointerEvent { pen: true, pressure: force }) == [percent, percent]
+  expect pressures_for(PointerEvent { touch: each(false, true), pressure: force }) == [100, 100]
+}
+
 test "any scribble gives a stroke that starts where it did" (
   first: (u8, u8),
   rest: List<(u8, u8)>,

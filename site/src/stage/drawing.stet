@@ -1,6 +1,6 @@
 // The Draw tool, which adds strokes by hand.
 import ../geometry/vector { Vector }
-import ../pen/sketch { Pen, Touch, stroke_along }
+import ../pen/sketch { Pen, Touch, pressure_of, stroke_along }
 import ../pen/stroke { nib_axis, sheet_height, sheet_width }
 import ../studio
 import ./camera
@@ -32,9 +32,7 @@ pub fn set_pen(chosen: Pen) { @pen = chosen }
 pub fn extend(event: PointerEvent) {
   at = camera.place_of(event)
   place = Vector { x: at.x.clamp(0.0, F64(sheet_width)), y: at.y.clamp(0.0, F64(sheet_height)) }
-
-  // Only a stylus can tell how hard it's pressed. Half of its range is an ordinary touch.
-  @trail.push(Touch { place, pressure: if event.pen { event.pressure * 200.0 } else { 100.0 } })
+  @trail.push(Touch { place, pressure: pressure_of(event) })
 }
 
 pub fn finish() {

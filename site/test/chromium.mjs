@@ -1,0 +1,103 @@
+// Opens the built page in Chromium, for input that Stet's test tabs can't give.
+import { spawn } from "node:child_process";
+import { once } from "node:events";
+import { mkdtempSync, readFileSync, rmSync } from "node:fs";
+import { createServer } from "node:http";
+import { tmpdir } from "node:os";
+import { extname, join } from "node:path";
+import { setTimeout as sleep } from "node:timers/promises";
+
+const types = { ".html": "text/html", ".js": "text/javascript", ".css": "text/css" };
+
+function serveFile(request, response) {
+  const { pathname } = new URL(request.url, "http://127.0.0.1");
+  const file = join(process.env.SITE, pathname === "/" ? "index.html" : pathname);
+  try {
+    const body = readFileSync(file);
+    response.writeHead(200, { "content-type": types[extname(file)] ?? "text/plain" }).end(body);
+  } catch {
+    response.writeHead(404).end();
+  }
+}
+
+// DevTools messages are JSON, and each ends with a zero byte.
+function connect(browser) {
+  const waiting = new Map();
+  let lastId = 0;
+  let unread = "";
+  browser.stdio[4].setEncoding("utf8").on("data", (text) => {
+    const messages = (unread + text).split("\0");
+    unread = messages.pop();
+    for (const { id, result, error } of messages.map((message) => JSON.parse(message))) {
+      if (error) waiting.get(id)?.reject(new Error(error.message));
+      else waiting.get(id)?.resolve(result);
+    }
+  });
+  browser.on("exit", () => waiting.forEach(({ reject }) => reject(new Error("Chromium quit"))));
+
+  return (method, params = {}, sessionId) =>
+    new Promise((resolve, reject) => {
+      waiting.set(++lastId, { resolve, reject });
+      browser.stdio[3].write(JSON.stringify({ id: lastId, method, params, sessionId }) + "\0");
+    });
+}
+
+// Each tab has storage of its own, which starts with `stored`.
+async function openTab(call, address, stored) {
+  const context = await call("Target.createBrowserContext");
+  const { targetId } = await call("Target.createTarget", { url: "about:blank", ...context });
+  const { sessionId } = await call("Target.attachToTarget", { targetId, flatten: true });
+  const send = (method, params) => call(method, params, sessionId);
+
+  // Runs a function in the page.
+  async function run(code, ...values) {
+    const { result, exceptionDetails } = await send("Runtime.evaluate", {
+      expression: `(${code})(...${JSON.stringify(values)})`,
+      returnByValue: true,
+      awaitPromise: true,
+    });
+    if (exceptionDetails) throw new Error(exceptionDetails.exception.description);
+    return result.value;
+  }
+
+  async function waitFor(code) {
+    for (let tries = 0; tries < 600; tries++) {
+      if (await run(code)) return;
+      await sleep(50);
+    }
+    throw new Error(`this never became true: ${code}`);
+  }
+
+  const screen = { width: 1400, height: 900, deviceScaleFactor: 1, mobile: false };
+  await send("Emulation.setDeviceMetricsOverride", screen);
+  await send("Page.enable");
+  await send("Page.addScriptToEvaluateOnNewDocument", {
+    source: `Object.assign(localStorage, ${JSON.stringify(stored)})`,
+  });
+  await send("Page.navigate", { url: address });
+  return { send, run, waitFor };
+}
+
+// Calls `use` with a function that opens a tab, and then stops the browser and the server.
+export async function withChromium(use) {
+  const server = createServer(serveFile).listen(0, "127.0.0.1");
+  await once(server, "listening");
+  const profile = mkdtempSync(join(tmpdir(), "nib-"));
+  const flags = ["--headless", "--remote-debugging-pipe", `--user-data-dir=${profile}`];
+  if (process.env.STET_NO_BROWSER_SANDBOX === "1") flags.push("--no-sandbox");
+  const browser = spawn(process.env.CHROME_PATH ?? process.env.CHROME ?? "chromium", flags, {
+    stdio: ["ignore", "ignore", "ignore", "pipe", "pipe"],
+    timeout: 300_000,
+  });
+
+  const exit = once(browser, "exit");
+  try {
+    const call = connect(browser);
+    await use((stored) => openTab(call, `http://127.0.0.1:${server.address().port}/`, stored));
+  } finally {
+    browser.kill();
+    await exit;
+    server.close();
+    rmSync(profile, { recursive: true, force: true, maxRetries: 20 });
+  }
+}

@@ -1,0 +1,69 @@
+#!/usr/bin/env node
+// Draws on the built page with a stylus that Chromium simulates.
+import { deepEqual } from "node:assert/strict";
+import { withChromium } from "./chromium.mjs";
+
+// A blank sample, with the Draw tool chosen. Its pen is 32 pixels wide and 4 thick, at 35°.
+async function blankSheet(openTab) {
+  const tab = await openTab({ library: `{"samples":[{"name":"blank"}],"open":0}` });
+  await tab.waitFor(() => document.querySelector(".invitation") !== null);
+  await tab.send("Input.dispatchKeyEvent", { type: "keyDown", key: "d", text: "d" });
+  await tab.send("Input.dispatchKeyEvent", { type: "keyUp", key: "d" });
+  await tab.waitFor(() => document.querySelector(".invitation").textContent.startsWith("Write"));
+
+  const { a: scale, e: left, f: top } = await tab.run(() => {
+    const { a, e, f } = document.querySelector("#sheet").getScreenCTM();
+    return { a, e, f };
+  });
+  const onScreen = (x, y) => ({ x: left + x * scale, y: top + y * scale });
+  const stylus = (type) => (x, y, force) =>
+    tab.send("Input.dispatchMouseEvent", {
+      ...onScreen(x, y),
+      type,
+      force,
+      pointerType: "pen",
+      button: "left",
+      buttons: type === "mouseReleased" ? 0 : 1,
+    });
+
+  return {
+    press: stylus("mousePressed"),
+    move: stylus("mouseMoved"),
+
+    // Lifts the stylus, and gives the x, y and pressure of each knot that's saved.
+    async lift(x, y) {
+      await stylus("mouseReleased")(x, y, 0);
+      await tab.waitFor(() => JSON.parse(localStorage.library).samples[0].strokes?.length > 0);
+      const { samples } = JSON.parse(await tab.run(() => localStorage.library));
+      return samples[0].strokes.flatMap((it) => it.knots).map((it) => [it.x, it.y, it.pressure]);
+    },
+
+    async hasInk(places) {
+      await tab.waitFor(() => document.querySelector("#sheet .ink") !== null);
+      return tab.run((places) => {
+        const ink = document.querySelector("#sheet .ink");
+        return places.map(([x, y]) => ink.isPointInFill(new DOMPoint(x * 100, y * 100)));
+      }, places);
+    },
+  };
+}
+
+const tests = {
+  async "a stylus's pressure is saved, and sets the width of the ink"(sheet) {
+    await sheet.press(400, 200, 0.25);
+    await sheet.move(400, 350, 1);
+    await sheet.move(400, 500, 0.1);
+    deepEqual(await sheet.lift(400, 500), [[400, 200, 50], [400, 350, 200], [400, 500, 20]]);
+
+    // At its widest, the nib reaches 32 cos 35° + 2 sin 35° to each side, which is 27.4 pixels.
+    const places = [[426, 333], [429, 333], [405, 197], [410, 197]];
+    deepEqual(await sheet.hasInk(places), [true, false, true, false]);
+  },
+};
+
+await withChromium(async (openTab) => {
+  for (const [title, test] of Object.entries(tests)) {
+    console.log(title);
+    await test(await blankSheet(openTab));
+  }
+});

@@ -59,11 +59,20 @@ const tests = {
     const places = [[426, 333], [429, 333], [405, 197], [410, 197]];
     deepEqual(await sheet.hasInk(places), [true, false, true, false]);
   },
+
+  async "a stylus that's pressed harder without moving makes a larger dot"(sheet) {
+    await sheet.press(400, 200, 0.1);
+    await sheet.move(400, 200, 0.75);
+    await sheet.move(400, 200, 0.2);
+    deepEqual(await sheet.lift(400, 200), [[400, 200, 150]]);
+  },
 };
 
 await withChromium(async (openTab) => {
   for (const [title, test] of Object.entries(tests)) {
-    console.log(title);
-    await test(await blankSheet(openTab));
+    await test(await blankSheet(openTab)).catch((error) => {
+      console.error(`failed: ${title}\n${error.message}`);
+      process.exitCode = 1;
+    });
   }
 });

@@ -46,6 +46,12 @@ fn evenly_spaced(trail: [Touch], step: F64) -> List<Touch> {
   for touch in trail {
     from = touches[touches.size - 1]
     count = (from.place.distance_to(touch.place) / step).to_int_clamped(low: 0)
+
+    // Pressing harder on the spot spreads the ink, and easing off doesn't take it back.
+    if count == 0 {
+      touches[touches.size - 1].pressure = max(from.pressure, touch.pressure)
+    }
+
     for i in 1..=count {
       share = F64(i) / F64(count)
       touches.push(Touch {

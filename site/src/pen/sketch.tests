@@ -1,4 +1,5 @@
 import ./spine { stations }
+import ./stroke { Pressure }
 
 fn trail_of(places: [Vector]) -> List<Touch> {
   places.map(place => Touch { place, pressure: 100.0 })
@@ -45,6 +46,27 @@ test "a stylus's range is the knots' range, and a mouse or a finger is always an
   (force, percent) = each((0.0, 5), (0.1, 20), (0.5, 100), (0.83, 166), (1.0, 200))
   expect pressures_for(PointerEvent { pen: true, pressure: force }) == [percent, percent]
   expect pressures_for(PointerEvent { touch: each(false, true), pressure: force }) == [100, 100]
+}
+
+test "a dot has the hardest pressure of its touch" {
+  trail = [20.0, 150.0, 40.0].map(pressure => Touch { place: at(100, 100), pressure })
+  expect stroke_along(trail, Pen {}, 3.0).knots.map(knot => knot.pressure + 0) == [150]
+}
+
+type Pressures = List<Pressure> where 2 <= it.size <= 12
+
+test "the knots follow every change of pressure that's wider than the slack" (drawn: Pressures) {
+  trail = List.filled_by(drawn.size, i => Touch { place: at(60 * i, 100), pressure: F64(drawn[i]) })
+  Stroke { nib, knots } = stroke_along(trail, Pen {}, 3.0)
+  for touch in trail {
+    next = knots.partition_point(knot => F64(knot.x) < touch.place.x).clamp(1, knots.size - 1)
+    (a, b) = (knots[next - 1], knots[next])
+    share = (touch.place.x - F64(a.x)) / F64(b.x - a.x)
+    kept = F64(a.pressure) + F64(b.pressure - a.pressure) * share
+
+    // A knot's pressure is rounded to a percent, which is 0.32 pixels of this nib.
+    expect nib.width_at(kept).is_near(nib.width_at(touch.pressure), 3.0 + 0.17)
+  }
 }
 
 test "any scribble gives a stroke that starts where it did" (

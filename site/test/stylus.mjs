@@ -29,6 +29,11 @@ async function blankSheet(openTab) {
   return {
     press: stylus("mousePressed"),
     move: stylus("mouseMoved"),
+    palm: (type, ...place) =>
+      tab.send("Input.dispatchTouchEvent", {
+        type,
+        touchPoints: type === "touchEnd" ? [] : [onScreen(...place)],
+      }),
 
     // Lifts the stylus, and gives the x, y and pressure of each knot that's saved.
     async lift(x, y) {
@@ -65,6 +70,24 @@ const tests = {
     await sheet.move(400, 200, 0.75);
     await sheet.move(400, 200, 0.2);
     deepEqual(await sheet.lift(400, 200), [[400, 200, 150]]);
+  },
+
+  async "a palm that lands, slides and lifts doesn't disturb the stylus"(sheet) {
+    await sheet.press(400, 200, 0.25);
+    await sheet.palm("touchStart", 800, 500);
+    await sheet.palm("touchMove", 850, 550);
+    await sheet.move(400, 350, 0.25);
+    await sheet.palm("touchEnd");
+    await sheet.move(400, 500, 0.25);
+    deepEqual(await sheet.lift(400, 500), [[400, 200, 50], [400, 500, 50]]);
+  },
+
+  async "nor does a palm that was resting before the stylus landed"(sheet) {
+    await sheet.palm("touchStart", 800, 500);
+    await sheet.press(400, 200, 0.25);
+    await sheet.palm("touchMove", 850, 550);
+    await sheet.move(400, 500, 0.25);
+    deepEqual(await sheet.lift(400, 500), [[400, 200, 50], [400, 500, 50]]);
   },
 };
 

@@ -49,6 +49,9 @@ pub fn press(event: PointerEvent) {
   if event.button != 0 or is_palm(event) { return }
   replay.play.stop()
   abandon()
+
+  // A palm may have landed first, and doesn't make a pinch with the stylus.
+  if event.pen { @fingers = gestures.Pointers.new() }
   @fingers.press(event)
   (@leader, @is_stylus) = (event.id, event.pen)
 

@@ -1,6 +1,11 @@
-import ../pen/stroke { Stroke }
+import random
+import ../fit/search { Style }
+import ../outline/reader { paths_in, read_path, run_of_ink }
+import ../outline/svg
+import ../pen/stroke { Knot, Nib, Stroke }
+import ../samples/starters
 import ./ink { Fit }
-import ./model { through }
+import ./model { Tangle, through }
 
 fn found_in(strokes: [Stroke], size: LetterSize) -> List<Hairline> {
   find(strokes.map(stroke => Frozen.of(Ink(stroke, Fit {}))), size)
@@ -42,4 +47,115 @@ test "a hairline stops where it runs through another stroke" {
 
 test "a single thin touch is a hairline too" {
   expect found_in([through([(100, 100)], Nib { width: 40, thickness: 2 })], 14).size == 1
+}
+
+test "a dab is a hairline if it's thin, whichever way the nib slipped" {
+  // The nib is 2 pixels thick and slips by 2, so its mark is 4 at most. A hairline is under 5.
+  end = each((102, 100), (102, 102), (100, 102))
+  dab = through([(100, 100), end], Nib { width: 40, thickness: 2 }, angle: 0)
+  [hairline] = found_in([dab], 14) else panic("there should be one")
+  expect hairline.thinnest.is_near(F64(end.1 - 98) / 10.0, 0.001)
+}
+
+test "a round nib leaves a hairline where a square one doesn't" {
+  // At 45°, the round one's line is 6 pixels wide, and the square one's 8.5. A hairline is under 7.
+  nib = Nib { shape: each(:oval, :flat), width: 6, thickness: 6 }
+  line = through([(100, 100), (400, 100)], nib, angle: 45)
+  expect found_in([line], 10).size == if nib.shape == :oval { 1 } else { 0 }
+}
+
+// The least and the most that the ink's width could be at a station, across the spine or across the
+// nib's edge. It's read a little to each side too, since a curve is only measured to 0.03 pixels.
+fn width_range(shapes: [List<List<Vector>>], station: Station) -> (F64, F64) {
+  var low = F64.infinity(), high = F64.infinity()
+  for along in [station.heading, station.axis()].filter(it => it != Vector {}) {
+    runs = [-0.05, 0.0, 0.05].map(
+      by => run_of_ink(shapes, station.center + along * by, along.perpendicular())
+    )
+    low = min(low, runs.min() else 0.0)
+    high = min(high, runs.max() else 0.0)
+  }
+
+  (low - 0.1, high + 0.1)
+}
+
+// Compares the marks with the ink in the exported file, at every station of every stroke.
+fn expect_marks_match_file(strokes: [Stroke], fit: Fit, size: LetterSize) {
+  inks = strokes.map(stroke => Frozen.of(Ink(stroke, fit)))
+  file = svg.file(inks.map(ink => ink.outline))
+  shapes = paths_in(file).map(path => read_path(path).map(it => it.trace(steps: 192)))
+  found = find(inks, size)
+
+  // The sheet's letters are 140 pixels tall.
+  scale = F64(size) / 140.0
+  for at, ink in inks {
+    marks = found.filter(hairline => hairline.stroke == at)
+    for station in ink.stations {
+      if width_range(shapes, station).1 * scale < 0.5 {
+        expect marks.any(hairline => hairline.places.has(station.center))
+      }
+    }
+
+    for hairline in marks {
+      var low = F64.infinity(), high = F64.infinity()
+      for place in hairline.places {
+        // A spine can pass one place twice, and be thin only one of those times.
+        passes = ink.stations.filter(station => station.center == place)
+        narrowest = passes.map(it => width_range(shapes[at..=at], it).0).min()
+          else panic("a mark is at a station")
+        expect narrowest * scale < 0.5
+        low = min(low, narrowest)
+        high = min(high, passes.map(it => width_range(shapes, it).1).max() else 0.0)
+      }
+
+      expect low * scale <= hairline.thinnest <= min(high * scale, 0.5)
+    }
+  }
+}
+
+test "the marks are where a tangle's exported ink is under half a pixel wide" (
+  tangle: Tangle,
+  fit: Fit,
+  size: LetterSize,
+) {
+  set_time_limit(120s)
+  expect_marks_match_file([tangle.stroke()], fit, size)
+}
+
+test "the marks are where the ink of drawn strokes is under half a pixel wide" (seed: u16) {
+  set_time_limit(120s)
+  var rng = random.new(seed)
+
+  // These are dabs, small letters or large ones, and their nibs are thin enough to leave hairlines.
+  span = [6, 40, 300][rng.below(3)]
+  strokes = List.filled_by(1 + rng.below(2), _ => {
+    angle = rng.below(300) - 180
+    knots = List.filled_by(1 + rng.below(4), _ => Knot {
+      x: 300 + rng.below(span),
+      y: 200 + rng.below(span),
+      angle: angle + rng.below(30),
+      pressure: 5 + rng.below(196),
+      is_corner: rng.below(4) == 0,
+    })
+
+    nib = Nib {
+      shape: if rng.below(2) == 0 { :flat } else { :oval },
+      width: 4 + rng.below(50),
+      thickness: 1 + rng.below(12),
+    }
+
+    Stroke { nib, knots }
+  })
+
+  fit = Fit { tolerance: 10 + rng.below(391), style: Style.all[rng.below(3)] }
+  expect_marks_match_file(strokes, fit, 6 + rng.below(19))
+}
+
+test "the marks are where each starter's ink is under half a pixel wide" {
+  set_time_limit(120s)
+  expect_marks_match_file(
+    starters.samples()[each(0..4)].strokes,
+    Fit { tolerance: each(25, 400) },
+    10,
+  )
 }

@@ -86,3 +86,35 @@ pub fn distance(place: Vector, trace: [Vector]) -> F64 {
 
   least
 }
+
+// How far the ink runs unbroken through a place, along a line in this direction. Each shape is the
+// traces of one path.
+pub fn run_of_ink(shapes: [List<List<Vector>>], place: Vector, direction: Vector) -> F64 {
+  var spans = List<(F64, F64)>()
+  for traces in shapes {
+    var hits = List<F64>()
+    for trace in traces {
+      var before = direction.cross(trace[0] - place)
+      for i in 1..trace.size {
+        after = direction.cross(trace[i] - place)
+        if (before > 0.0) != (after > 0.0) {
+          (a, b) = (direction.dot(trace[i - 1] - place), direction.dot(trace[i] - place))
+          hits.push((a * after - b * before) / (after - before))
+        }
+
+        before = after
+      }
+    }
+
+    hits.sort_with((a, b) => a < b)
+    for pair in hits.chunks(2) { spans.push((pair[0], pair[1])) }
+  }
+
+  var from = 0.0, to = 0.0
+  while spans.first_where(((a, b)) => a <= to and from <= b and (a < from or to < b))
+      is some((a, b)) {
+    (from, to) = (min(from, a), max(to, b))
+  }
+
+  to - from
+}

@@ -67,8 +67,24 @@ pub fn Tracing.outlines(self) -> List<Outline> {
   @inks.map(ink => ink.outline)
 }
 
+// The two differ only in that some nibs may be thicker.
+spec fn is_thickening(sample: Sample, earlier: Sample) -> Bool {
+  sample.name == earlier.name
+    and sample.fit == earlier.fit
+    and sample.letter_size == earlier.letter_size
+    and sample.strokes.size == earlier.strokes.size
+    and every i, stroke in earlier.strokes {
+      sample.strokes[i].knots == stroke.knots
+        and sample.strokes[i].nib.shape == stroke.nib.shape
+        and sample.strokes[i].nib.width == stroke.nib.width
+        and sample.strokes[i].nib.thickness >= stroke.nib.thickness
+    }
+}
+
 // Thickens the nib of each stroke that has a hairline, a pixel at a time, until none has.
 pub fn thickened(take sample: Sample) -> Sample {
+  claim is_thickening(result, old sample)
+
   var tracing = Tracing(sample)
   loop {
     thin = hairlines.find(tracing.inks, sample.letter_size)

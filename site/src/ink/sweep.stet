@@ -15,8 +15,10 @@ import ../pen/stroke { Nib }
 // An oval's rim is a polygon, which is inside the true oval by at most this many pixels.
 const most_rim_sag = 0.03
 
-// A flat nib's long sides are cut into parts, so that its triangles stay close to it as it turns.
+// A flat nib's sides are cut into parts, so that its triangles stay close to it as it turns. Only a
+// thick nib needs that for its short sides.
 const longest_part = 3.0
+const longest_short_part = 12.0
 
 // The track's lines come in no order, and may cross or overlap each other.
 pub fn track(nib: Nib, stations: [Station]) -> List<Line> {
@@ -79,7 +81,11 @@ fn rim(nib: Nib, width: F64) -> List<Vector> {
     :flat => {
       parts = (width / longest_part).ceil().to_int_clamped(low: 1)
       top = List.filled_by(parts + 1, i => Vector { x: 2.0 * F64(i) / F64(parts) - 1.0, y: -1.0 })
-      top + top.map(corner => -corner)
+      ends = (F64(nib.thickness) / longest_short_part).ceil().to_int_clamped(low: 1)
+      right =
+        List.filled_by(ends - 1, i => Vector { x: 1.0, y: 2.0 * F64(i + 1) / F64(ends) - 1.0 })
+      half = top + right
+      half + half.map(corner => -corner)
     }
   }
 }

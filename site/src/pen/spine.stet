@@ -25,8 +25,7 @@ pub fn stations(stroke: Stroke) -> List<Station> {
   var found: List<Station> = [first_station(stroke.knots[0], curves)]
   for span, curve in curves {
     count = step_count(curve, angles[span], pressures[span], stroke.nib)
-    for step in 1..=count {
-      t = F64(step) / F64(count)
+    for t in moments(count, pressures[span], stroke.nib) {
       (angle, pressure) = (angles[span].at(t), pressures[span].at(t))
       found.push(Station { span, center: curve.at(t), heading: heading(curve, t), angle, pressure })
     }
@@ -56,6 +55,21 @@ fn step_count(curve: Cubic, angle: Ramp, pressure: Ramp, nib: Nib) -> Int {
   for_sag = ((curve.most_acceleration() + 3.0 * spread) / (8.0 * most_sag)).sqrt()
   for_turning = angle.change().abs() / most_degrees_a_step
   max(for_sag, max(length / most_pixels_a_step, for_turning)).ceil().to_int_clamped(low: 1)
+}
+
+// The ends of some even steps. Under some pressure a nib stops narrowing, which puts a corner in
+// its edge, so a step that passes that pressure is cut in two there.
+fn moments(count: Int, pressure: Ramp, nib: Nib) -> List<F64> {
+  least = 100.0 * F64(nib.thickness) / F64(nib.width)
+  var found = List<F64>()
+  for step in 1..=count {
+    (from, to) = (F64(step - 1) / F64(count), F64(step) / F64(count))
+    (before, after) = (pressure.at(from) - least, pressure.at(to) - least)
+    if before * after < 0.0 { found.push(from + (to - from) * before / (before - after)) }
+    found.push(to)
+  }
+
+  found
 }
 
 // A nib looks the same after half a turn, so it never needs more than a quarter turn between knots.

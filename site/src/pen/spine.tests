@@ -1,5 +1,23 @@
 fn along(knots: List<Knot>) -> List<Station> { stations(Stroke { nib: Nib {}, knots }) }
 
+// The nib's true path, in even steps that owe nothing to `step_count`.
+pub fn fine_stations(stroke: Stroke, steps: Int) -> List<Station> {
+  curves = spline.curves(stroke.knots)
+  lengths = curves.map(curve => max(curve.a.distance_to(curve.d), 1.0))
+  angles = ramps(unwound_angles(stroke.knots), lengths)
+  pressures = ramps(stroke.knots.map(knot => F64(knot.pressure)), lengths)
+  var found: List<Station> = [first_station(stroke.knots[0], curves)]
+  for span, curve in curves {
+    for step in 1..=steps {
+      t = F64(step) / F64(steps)
+      (angle, pressure) = (angles[span].at(t), pressures[span].at(t))
+      found.push(Station { span, center: curve.at(t), heading: Vector {}, angle, pressure })
+    }
+  }
+
+  found
+}
+
 test "the spine passes through each knot, with that knot's angle and pressure" (stroke: Stroke) {
   found = stations(stroke)
   for knot in stroke.knots {

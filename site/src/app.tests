@@ -1,6 +1,8 @@
 import test_tabs { css, open_tab, wait }
+import ./geometry/vector { Vector }
 import ./helpers { bar, drag, exported, has_ink, open_with, points_in_file, text_of }
 import ./outline/reader { paths_in }
+import ./pen/editing { shifted }
 import ./pen/stroke { Knot, Nib, Stroke }
 
 with test_tabs
@@ -43,6 +45,21 @@ test "the count and the drawing are the file's, at any tolerance and in any styl
   }
 
   expect counts[0] > counts[1] > counts[2]
+}
+
+test "the sheet draws every path of the file, at the place and size that the file has it" {
+  tab = open_with([bar(), shifted(bar(), Vector { x: 200.0, y: 100.0 })])
+  paths = paths_in(exported(tab))
+  expect tab.count(css("#sheet .ink")) == 2
+  for path in paths { expect tab.count(css("#sheet .ink[d='{path}']")) == 1 }
+
+  paper = tab.bounding_box(css(".sheet"))
+  scale = 1200.0 / paper.width
+  for i, box in tab.bounding_boxes(css("#sheet .ink")) {
+    expect ((box.x - paper.x) * scale).is_near(380.0 + 200.0 * F64(i), 0.1)
+    expect ((box.y - paper.y) * scale).is_near(195.0 + 100.0 * F64(i), 0.1)
+    expect (box.height * scale).is_near(310.0, 0.1)
+  }
 }
 
 test "Lines exports no curves" {

@@ -41,6 +41,23 @@ test "a duplicate can be changed without changing the original" {
   expect saved_library(tab).samples.map(sample => sample.strokes[0].nib.width + 0) == [40, 80]
 }
 
+test "adding a sample is a step to undo" {
+  tab = open_with([bar()])
+  tab.click(each("New sample", "Duplicate sample"))
+  expect tab.count(css(".card-title")) == 2
+  tab.click("Undo")
+  expect text_of(tab, ".card-title") == "test" and tab.is_disabled("Undo")
+}
+
+test "deleting a sample opens the one that takes its place, or else the one before" {
+  tab = open_tab("/")
+  tab.click("Open ink")
+  tab.click("Delete sample")
+  expect tab.value("Sample name") == "flourish"
+  tab.click("Delete sample")
+  expect tab.value("Sample name") == "hello" and text_of(tab, ".card-title") == "ampersand|hello"
+}
+
 test "a name that's still being typed stays with its own sample" {
   tab = open_tab("/")
   tab.type("Sample name", "and")

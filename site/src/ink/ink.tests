@@ -119,6 +119,38 @@ test "curves take fewer points than lines, and so does a looser tolerance" {
   expect outline_of(stroke, Fit { tolerance: 200 }).point_count() < counts[0]
 }
 
+// The sharpest turn, in degrees, where one of an outline's segments meets the next.
+fn sharpest_join(outline: Outline) -> F64 {
+  var sharpest = 0.0
+  for written in read_path(svg.path_data(outline)) {
+    segments =
+      written.segments.filter(points => points[0].distance_to(points[points.size - 1]) > 0.001)
+    for i, points in segments {
+      next = segments[(i + 1) % segments.size]
+      (before, after) = (points[points.size - 1] - points[points.size - 2], next[1] - next[0])
+      sharpest = max(sharpest, before.cross(after).atan2(before.dot(after)).abs().to_degrees())
+    }
+  }
+
+  sharpest
+}
+
+test "a smooth outline has no angles where the ink has none, and Fewest saves points by having some" {
+  stroke = through([(100, 300), (200, 200), (300, 300), (400, 400), (500, 300)], Nib {
+    shape: :oval,
+    width: 40,
+    thickness: 30,
+  })
+
+  tolerance = each(25, 200)
+  (smooth, fewest) =
+    (outline_of(stroke, Fit { tolerance, style: :smooth }), outline_of(stroke, Fit { tolerance }))
+
+  // Each of the two segments may leave the edge's direction by six degrees.
+  expect sharpest_join(smooth) <= 12.0
+  expect fewest.point_count() < smooth.point_count()
+}
+
 // A tangle is small, so this has long spans, large numbers and hundreds of crossings.
 test "a scribble across the whole sheet is solid along its spine" (seed: u8) {
   set_time_limit(120s)

@@ -75,3 +75,13 @@ test "the verdict gives the thinnest of several hairlines" {
   tab = open_with([thread(), finer])
   expect text_of(tab, "#verdict") == "2 hairlines under 0.5 px, down to 0.20 px"
 }
+
+test "every stroke has its mark, and is in the preview" {
+  tab = open_with(List.filled_by(3, i => shifted(thread(), Vector { y: 100.0 * F64(i) })))
+  wait(100ms)
+  expect tab.count(css(".hairline")) == 3
+  for i in 0..3 {
+    expect tab.count(css(".hairline[d^='M600.00,{300 + 100 * i}.00']")) == 1
+    expect tab.color_at(css("#actual"), 15.5, 0.5 + 10.0 * F64(i)).a > 0
+  }
+}

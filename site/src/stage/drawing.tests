@@ -44,6 +44,15 @@ test "the stroke that was just drawn is ready to shape, and Undo removes it" {
   expect saved_strokes(tab) == [bar()]
 }
 
+test "a slight bend in the hand's line is kept" {
+  tab = open_with([])
+  tab.click("Draw")
+  pull(tab, (300.0, 300.0), (500.0, 312.0))
+  tab.point_at(css("#sheet"), 700.0, 300.0)
+  tab.pointer_up()
+  expect places(saved_strokes(tab)[0]).has((500, 312))
+}
+
 test "a click makes a dot" {
   tab = open_with([])
   tab.click("Draw")

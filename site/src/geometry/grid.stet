@@ -88,8 +88,6 @@ pub proof fn passes_as_its_copy(
   claim passings(path, first, first + count, point) == passings(other, from, from + count, point)
 
   if count > 0 {
-    prove path[first + count] == path[first..=first + count][count]
-    prove path[first + count - 1] == path[first..=first + count][count - 1]
     passes_as_its_copy(path, first, other, from, count - 1, point)
   }
 }

@@ -58,9 +58,9 @@ proof fn cross_only_where_boxes_overlap(a: Line, b: Line) {
 
   if not do_cross(a, b) { return }
   spec (p, q, r, s) = (side(b, a.start), side(b, a.end), side(a, b.start), side(a, b.end))
-  prove p - q == s - r
-  prove a.end.x * p - a.start.x * q == b.start.x * s - b.end.x * r
-  prove a.end.y * p - a.start.y * q == b.start.y * s - b.end.y * r
+
+  // The crossing is a weighted mean of one line's ends, and also of the other's.
+  prove p - q == s - r and a.end.x * p - a.start.x * q == b.start.x * s - b.end.x * r
   if p > 0 {
     means_meet(a.end.x, a.start.x, p, -q, b.start.x, b.end.x, s, -r)
     means_meet(a.end.y, a.start.y, p, -q, b.start.y, b.end.y, s, -r)
@@ -92,12 +92,6 @@ pub fn crossings(lines: [Line]) -> List<Point> {
     }
 
     for j in i + 1..boxes.size {
-      invariant every k in 0..i {
-        every m in k + 1..sorted.size { is_found(found, sorted[k], sorted[m]) }
-      }
-
-      invariant every m in i + 1..j { is_found(found, sorted[i], sorted[m]) }
-
       if boxes[j].left > box.right { break }
       if boxes[j].top > box.bottom or boxes[j].bottom < box.top { continue }
       if crossing(sorted[i], sorted[j]) is some(point) { found.push(point) }

@@ -86,6 +86,7 @@ pub fn spares(segment: Segment, edge: [Point], first: Int, last: Int, points: [P
   (top, bottom) = (min(drawn.top, cut.top), max(drawn.bottom, cut.bottom))
   for point in points {
     if point.y < top or point.y > bottom {
+      // Neither the segment nor the edge passes a point that's above or below them both.
       proof passes_only_its_rows(segment.path, 0, segment.path.size - 1, point, top, bottom)
       proof passes_only_its_rows(edge, first, last, point, top, bottom)
     } else if winding(segment.path, point) != winding_between(edge, first, last, point) {

@@ -86,18 +86,21 @@ export async function withChromium(use) {
   const flags = ["--headless", "--remote-debugging-pipe", `--user-data-dir=${profile}`];
   if (process.env.STET_NO_BROWSER_SANDBOX === "1") flags.push("--no-sandbox");
   const browser = spawn(process.env.CHROME_PATH ?? process.env.CHROME ?? "chromium", flags, {
-    stdio: ["ignore", "ignore", "ignore", "pipe", "pipe"],
+    stdio: ["ignore", "ignore", "pipe", "pipe", "pipe"],
     timeout: 300_000,
   });
 
-  const exit = once(browser, "exit");
+  // Chromium's helpers write to the profile too. Its error output closes once they've all ended.
+  browser.stderr.resume();
+  const closed = once(browser, "close");
+  const call = connect(browser);
   try {
-    const call = connect(browser);
     await use((stored) => openTab(call, `http://127.0.0.1:${server.address().port}/`, stored));
   } finally {
-    browser.kill();
-    await exit;
+    // It may quit before it answers.
+    call("Browser.close").catch(() => {});
+    await closed;
     server.close();
-    rmSync(profile, { recursive: true, force: true, maxRetries: 20 });
+    rmSync(profile, { recursive: true, force: true });
   }
 }

@@ -90,3 +90,10 @@ test "the edge turns where a lighter touch stops narrowing the nib" {
   (stroke.knots[0].pressure, stroke.knots[1].pressure) = (200, 5)
   expect_edge_near_nib(stroke, 1000)
 }
+
+test "the edge follows a sudden swell on a straight spine" {
+  nib = Nib { shape: each(:flat, :oval), width: 120, thickness: 1 }
+  var stroke = through([(300, 300), (300, 330), (300, 360)], nib, angle: 0)
+  for i, pressure in [5, 200, 5] { stroke.knots[i].pressure = pressure }
+  expect_edge_near_nib(stroke, 200)
+}

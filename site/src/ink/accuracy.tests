@@ -51,14 +51,18 @@ fn is_near_nib(place: Vector, nib: Nib, station: Station) -> Bool {
   at.distance_to(nearest) <= most_miss
 }
 
-test "the nib is never far outside the edge" (tangle: Tangle) {
-  set_time_limit(120s)
-  edges = edges_of(tangle.stroke())
-  for station in fine_stations(tangle.stroke(), 23) {
-    for place in rim(tangle.nib, station) {
+fn expect_nib_near_edge(stroke: Stroke) {
+  edges = edges_of(stroke)
+  for station in fine_stations(stroke, 23) {
+    for place in rim(stroke.nib, station) {
       expect is_filled(edges, place) or edges.any(edge => distance(place, edge) <= most_miss)
     }
   }
+}
+
+test "the nib is never far outside the edge" (tangle: Tangle) {
+  set_time_limit(120s)
+  expect_nib_near_edge(tangle.stroke())
 }
 
 // Tries about this many places around each edge.
@@ -93,7 +97,9 @@ test "the edge turns where a lighter touch stops narrowing the nib" {
 
 test "the edge follows a sudden swell on a straight spine" {
   nib = Nib { shape: each(:flat, :oval), width: 120, thickness: 1 }
-  var stroke = through([(300, 300), (300, 330), (300, 360)], nib, angle: 0)
+  gap = each(10, 30, 60)
+  var stroke = through([(300, 300), (300, 300 + gap), (300, 300 + 2 * gap)], nib, angle: 0)
   for i, pressure in [5, 200, 5] { stroke.knots[i].pressure = pressure }
   expect_edge_near_nib(stroke, 200)
+  expect_nib_near_edge(stroke)
 }

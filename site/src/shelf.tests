@@ -66,6 +66,13 @@ test "a name that's still being typed stays with its own sample" {
   expect text_of(tab, ".card-title") == "and|hello|ink|flourish"
 }
 
+test "a name outlasts a reload that comes before its field is left" {
+  tab = open_tab("/")
+  tab.type("Sample name", "and")
+  tab.reload()
+  expect tab.value("Sample name") == "and"
+}
+
 test "deleting the last sample leaves a blank one, and Undo brings it back" {
   tab = open_with([bar()])
   tab.click("Delete sample")

@@ -1,0 +1,71 @@
+import test_tabs { BrowserTab, css }
+import ./helpers { bar, drag, open_with }
+
+with test_tabs
+
+// Each of the ways that a person can change her work.
+type Step =
+  | name
+  | tolerance
+  | style
+  | width
+  | letter_size
+  | nudge
+  | add_knot
+  | pull_ink
+  | draw
+  | duplicate
+  | delete
+  | undo
+  | redo
+
+type Steps = List<Step> where 1 <= it.size <= 4
+
+// A different `number` makes a different change.
+fn take_step(tab: BrowserTab, step: Step, number: Int) {
+  match step {
+    :name => tab.type("Sample name", "name {number}")
+    :tolerance => tab.type("Tolerance", "{100 + 5 * number}")
+    :style => tab.click(if number % 2 == 0 { "Lines" } else { "Smooth" })
+    :width => if tab.is_visible("Width") { tab.type("Width", "{50 + number}") }
+    :letter_size => tab.type("x-height", "{15 + number}")
+    :nudge => tab.press_in(css("#sheet"), "shift+right")
+    :add_knot => tab.press_in(css("#sheet"), "a")
+    :pull_ink => drag(tab, (415.0, 350.0), (415.0, 380.0))
+    :draw => {
+      tab.click("Draw")
+      drag(tab, (700.0, 200.0), (800.0 + F64(number), 300.0))
+      tab.click("Shape")
+    }
+    :duplicate => tab.click("Duplicate sample")
+    :delete => tab.click("Delete sample")
+    :undo => tab.press_in(css("#sheet"), "ctrl+z")
+    :redo => tab.press_in(css("#sheet"), "ctrl+shift+z")
+  }
+}
+
+// What the page shows of her work. Reading it sends the page no event, which might save something.
+fn work_shown(tab: BrowserTab) -> List<Text> {
+  box = tab.attribute(css(`[aria-current="true"] svg`), "viewBox") else panic("it has a box")
+  tab.texts(css(".card-button, .tally, .figures, [aria-label^='Kind'] [aria-pressed='true']"))
+    + ["Sample name", "Tolerance", "x-height"].map(field => tab.value(field))
+    + [box]
+}
+
+fn expect_reload_loses_nothing(steps: [Step]) {
+  tab = open_with([bar()])
+  for number, step in steps { take_step(tab, step, number) }
+  shown = work_shown(tab)
+  tab.reload()
+  expect work_shown(tab) == shown
+}
+
+test "each kind of change outlasts a reload that comes straight after it" {
+  set_time_limit(120s)
+  expect_reload_loses_nothing([each(Step.all)])
+}
+
+test "so does any run of changes" (steps: Steps) {
+  set_time_limit(120s)
+  expect_reload_loses_nothing(steps)
+}

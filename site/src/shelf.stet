@@ -65,7 +65,7 @@ pub view SampleControls() {
       placeholder="untitled"
       maxlength="60"
       value={studio.open_sample.name}
-      on.input={studio.preview(sample => sample.name = value)}
+      on.input={studio.preview_name(value)}
       on.change={studio.commit()}
     />
     <IconButton label="Duplicate sample" on.click={studio.add_sample(studio.open_sample)}>

@@ -63,7 +63,7 @@ pub fn select(chosen: Selection?) {
 pub fn cancel() {
   @epoch += 1
   @now = @before.take() else return
-  retrace()
+  show_and_save()
 }
 
 pub fn commit() {
@@ -71,7 +71,7 @@ pub fn commit() {
   earlier = @before.take() else return
   if earlier.library == @now.library { return }
   @history.record(earlier)
-  @saved.set(@now.library)
+  save()
 }
 
 // Makes a change that's a step of its own.
@@ -79,6 +79,12 @@ pub fn apply(change: fn(edit Sample)) {
   commit()
   preview(change)
   commit()
+}
+
+// A page that's closed doesn't hear that the typing has ended, so each letter is saved at once.
+pub fn preview_name(name: Str) {
+  preview(sample => sample.name = name)
+  save()
 }
 
 pub fn add_stroke(stroke: Stroke) {
@@ -131,8 +137,10 @@ fn show_change_from(earlier: Library) {
 
 fn show_and_save() {
   retrace()
-  @saved.set(@now.library)
+  save()
 }
+
+fn save() { @saved.set(@now.library) }
 
 fn retrace() { @tracing = @tracing.updated(@now.library.sample()) }
 

@@ -1,3 +1,4 @@
+import random
 import test_tabs { BrowserTab, css }
 import ./helpers { bar, drag, open_with }
 
@@ -18,8 +19,6 @@ type Step =
   | delete
   | undo
   | redo
-
-type Steps = List<Step> where 1 <= it.size <= 4
 
 // A different `number` makes a different change.
 fn take_step(tab: BrowserTab, step: Step, number: Int) {
@@ -52,9 +51,7 @@ fn work_shown(tab: BrowserTab) -> List<Text> {
     + [box]
 }
 
-fn expect_reload_loses_nothing(steps: [Step]) {
-  tab = open_with([bar()])
-  for number, step in steps { take_step(tab, step, number) }
+fn expect_reload_loses_nothing(tab: BrowserTab) {
   shown = work_shown(tab)
   tab.reload()
   expect work_shown(tab) == shown
@@ -62,10 +59,23 @@ fn expect_reload_loses_nothing(steps: [Step]) {
 
 test "each kind of change outlasts a reload that comes straight after it" {
   set_time_limit(120s)
-  expect_reload_loses_nothing([each(Step.all)])
+  tab = open_with([bar()])
+  for number, step in Step.all {
+    // A reload leaves nothing to undo or redo.
+    if step is :undo | :redo { take_step(tab, :duplicate, number) }
+    if step is :redo { take_step(tab, :undo, number) }
+    take_step(tab, step, number)
+    expect_reload_loses_nothing(tab)
+  }
 }
 
-test "so does any run of changes" (steps: Steps) {
+// Opening a tab is slow, so each has many runs.
+test "so does any run of changes" {
   set_time_limit(120s)
-  expect_reload_loses_nothing(steps)
+  var rng = random.new(each(0..3))
+  tab = open_with([bar()])
+  for _ in 0..8 {
+    for number in 0..=rng.below(4) { take_step(tab, Step.all[rng.below(Step.all.size)], number) }
+    expect_reload_loses_nothing(tab)
+  }
 }

@@ -109,6 +109,16 @@ test "a second tab's change arrives, and Undo can't erase it" {
   expect exported(first) == exported(second)
 }
 
+test "a tab stays on its sample when another tab adds or deletes one before it" {
+  (first, second) = (open_tab("/"), open_tab("/"))
+  first.click("Open hello")
+  wait(100ms)
+  second.click(each("Delete sample", "Duplicate sample"))
+  wait(100ms)
+  expect first.texts(css(".card-title")) == second.texts(css(".card-title"))
+  expect first.value("Sample name") == "hello"
+}
+
 test "damaged storage gives the starters" {
   tab = open_with([])
   tab.store(:local, "library", `{"samples":[],"open":3}`)

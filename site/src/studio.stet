@@ -148,8 +148,7 @@ fn retrace() { @tracing = @tracing.updated(@now.library.sample()) }
 fn follow_other_tab() {
   samples = @saved.value.samples
   if samples == @now.library.samples { return }
-  at = min(@now.library.open, samples.size - 1)
-  @now = Snapshot { library: Library { samples, open: at }, selection: none }
+  @now = Snapshot { library: @now.library.following(samples), selection: none }
   @before = none
   @epoch += 1
   @history.clear()

@@ -31,6 +31,17 @@ pub fn Library.removed(self) -> Library {
   }
 }
 
+// Takes the samples that another tab has saved.
+pub fn Library.following(self, samples: [Sample]) -> Library {
+  require samples.size > 0
+  claim result.samples == samples
+
+  // Nobody is moved off a sample that's still there.
+  claim if samples.has(@samples[@open]) { result.samples[result.open] == @samples[@open] }
+
+  Library { samples, open: min(@open, samples.size - 1) }
+}
+
 // The name itself if it's free, or else the name with a number.
 pub fn Library.free_name(self, name: Str) -> Text {
   var tried: Text = name, number = 1

@@ -39,7 +39,10 @@ pub fn Library.following(self, samples: [Sample]) -> Library {
   // Nobody is moved off a sample that's still there.
   claim if samples.has(@samples[@open]) { result.samples[result.open] == @samples[@open] }
 
-  Library { samples, open: min(@open, samples.size - 1) }
+  // If it has been changed or deleted, the one in its place is opened.
+  place = min(@open, samples.size - 1)
+  if samples[place] == @sample() { return Library { samples, open: place } }
+  Library { samples, open: samples.find(@sample()) else place }
 }
 
 // The name itself if it's free, or else the name with a number.

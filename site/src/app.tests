@@ -1,9 +1,11 @@
+import json
 import test_tabs { css, open_tab, wait }
 import ./geometry/vector { Vector }
-import ./helpers { bar, drag, exported, has_ink, open_with, points_in_file, text_of }
+import ./helpers { bar, drag, exported, has_ink, open_with, points_in_file, saved_library, text_of }
 import ./outline/reader { paths_in }
 import ./pen/editing { shifted }
 import ./pen/stroke { Knot, Nib, Stroke }
+import ./samples/sample { Sample }
 
 with test_tabs
 
@@ -117,6 +119,15 @@ test "a tab stays on its sample when another tab adds or deletes one before it" 
   wait(100ms)
   expect first.texts(css(".card-title")) == second.texts(css(".card-title"))
   expect first.value("Sample name") == "hello"
+}
+
+test "a tab that slept through another's work doesn't erase it" {
+  tab = open_with([bar()])
+  newer = saved_library(tab).added(Sample { name: "new", strokes: [bar()] })
+  tab.store(:local, "library", json.encode(newer), is_heard: false)
+  tab.click(each("Open test", "Lines"))
+  expect saved_library(tab).samples.has(newer.sample())
+  expect tab.is_visible("Open new") and tab.value("Sample name") == "test"
 }
 
 test "damaged storage gives the starters" {

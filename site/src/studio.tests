@@ -1,6 +1,8 @@
+import json
 import random
 import test_tabs { BrowserTab, css }
-import ./helpers { bar, drag, open_with }
+import ./helpers { bar, drag, open_with, saved_library }
+import ./samples/sample { Sample }
 
 with test_tabs
 
@@ -77,5 +79,26 @@ test "so does any run of changes" {
   for _ in 0..8 {
     for number in 0..=rng.below(4) { take_step(tab, Step.all[rng.below(Step.all.size)], number) }
     expect_reload_loses_nothing(tab)
+  }
+}
+
+// Whatever the step, the other tab has changed the very sample that's open here, or added one.
+test "no change here erases another tab's, whether or not this tab heard of that" {
+  set_time_limit(120s)
+  (is_heard, is_added) = (each(false, true), each(false, true))
+  tab = open_with([bar()])
+  for number, step in Step.all {
+    if step is :undo | :redo { take_step(tab, :duplicate, number) }
+    if step is :redo { take_step(tab, :undo, number) }
+
+    var newer = saved_library(tab)
+    theirs = Sample { ..newer.sample(), name: "theirs {number}" }
+    if is_added { newer = newer.added(theirs) } else { newer.samples[newer.open] = theirs }
+    tab.store(:local, "library", json.encode(newer), is_heard: is_heard)
+
+    // Their sample is only this tab's to change once it's shown here.
+    if tab.value("Sample name") == theirs.name { tab.click("Duplicate sample") }
+    take_step(tab, step, number)
+    expect saved_library(tab).samples.has(theirs)
   }
 }

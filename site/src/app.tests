@@ -130,6 +130,20 @@ test "a tab that slept through another's work doesn't erase it" {
   expect tab.is_visible("Open new") and tab.value("Sample name") == "test"
 }
 
+test "work that can't be saved stays on the page, and is saved once there's room" {
+  tab = open_with([bar()])
+  tab.set_storage_full(true)
+  tab.click("Duplicate sample")
+  tab.type("Width", "60")
+  tab.type("Width", "80")
+  expect text_of(tab, ".card-title") == "test|test 2" and saved_library(tab).samples.size == 1
+  expect tab.is_visible("Your changes couldn't be saved on this device.")
+  tab.set_storage_full(false)
+  tab.click("Lines")
+  expect saved_library(tab).samples.map(sample => sample.strokes[0].nib.width + 0) == [40, 80]
+  expect tab.is_enabled("Undo")
+}
+
 test "damaged storage gives the starters" {
   tab = open_with([])
   tab.store(:local, "library", `{"samples":[],"open":3}`)

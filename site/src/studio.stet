@@ -140,15 +140,23 @@ fn show_and_save() {
   save()
 }
 
-fn save() { @saved.set(@now.library) }
+// A tab that has been frozen doesn't hear what other tabs save, and only finds that out here.
+fn save() {
+  (ours, known) = (@now.library, @saved.value.samples)
+  @saved.change(newest => newest = ours.merged(known, newest.samples))
+  if @saved.value != @now.library { take_in(@saved.value) }
+}
 
 fn retrace() { @tracing = @tracing.updated(@now.library.sample()) }
 
-// The history has to go, or Undo would erase the other tab's work.
 fn follow_other_tab() {
   samples = @saved.value.samples
-  if samples == @now.library.samples { return }
-  @now = Snapshot { library: @now.library.following(samples), selection: none }
+  if samples != @now.library.samples { take_in(@now.library.following(samples)) }
+}
+
+// The history has to go, or Undo would erase the other tab's work.
+fn take_in(next: Library) {
+  @now = Snapshot { library: next, selection: none }
   @before = none
   @epoch += 1
   @history.clear()

@@ -91,6 +91,8 @@ test "no change here erases another tab's, whether or not this tab heard of that
     if step is :undo | :redo { take_step(tab, :duplicate, number) }
     if step is :redo { take_step(tab, :undo, number) }
 
+    // Leaving a field saves, which would bring this tab up to date before its step.
+    tab.focus(css("#sheet"))
     var newer = saved_library(tab)
     theirs = Sample { ..newer.sample(), name: "theirs {number}" }
     if is_added { newer = newer.added(theirs) } else { newer.samples[newer.open] = theirs }

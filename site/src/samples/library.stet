@@ -8,6 +8,8 @@ pub Library is Json
 
 pub fn Library.new() -> Library { Library { samples: starters.samples(), open: 0 } }
 
+fn Library.blank() -> Library { Library { samples: [Sample { name: "sample" }], open: 0 } }
+
 pub fn Library.sample(self) -> read Sample { @samples[@open] }
 
 // Adds a sample after the open one, and opens it.
@@ -21,9 +23,7 @@ pub fn Library.added(self, sample: Sample) -> Library {
 pub fn Library.removed(self) -> Library {
   claim if @samples.size > 1 { result.samples == @samples.without(@open) }
 
-  if @samples.size == 1 {
-    return Library { samples: [Sample { name: "sample" }], open: 0 }
-  }
+  if @samples.size == 1 { return Library.blank() }
 
   Library {
     samples: @samples[..@open] + @samples[@open + 1..],
@@ -43,6 +43,27 @@ pub fn Library.following(self, samples: [Sample]) -> Library {
   place = min(@open, samples.size - 1)
   if samples[place] == @sample() { return Library { samples, open: place } }
   Library { samples, open: samples.find(@sample()) else place }
+}
+
+// What to save, given the samples that this tab last knew to be saved, and those that are saved
+// now. If both tabs changed one sample, both versions are kept.
+pub fn Library.merged(self, known: [Sample], theirs: [Sample]) -> Library {
+  claim if theirs == known { result == self }
+
+  // A sample can only go if both tabs had it, and one of them has changed or deleted it.
+  claim every it in theirs {
+    result.samples.has(it) or (known.has(it) and not @samples.has(it))
+  }
+
+  claim every it in @samples {
+    result.samples.has(it) or (known.has(it) and not theirs.has(it))
+  }
+
+  if theirs == known { return self }
+  kept = theirs.filter(it => @samples.has(it) or not known.has(it))
+  made_here = @samples.filter(it => not known.has(it) and not theirs.has(it))
+  if kept.is_empty() and made_here.is_empty() { return Library.blank() }
+  @following(kept + made_here)
 }
 
 // The name itself if it's free, or else the name with a number.

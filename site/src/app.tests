@@ -5,6 +5,7 @@ import ./helpers { bar, drag, exported, has_ink, open_with, points_in_file, save
 import ./outline/reader { paths_in }
 import ./pen/editing { shifted }
 import ./pen/stroke { Knot, Nib, Stroke }
+import ./samples/library { Library }
 import ./samples/sample { Sample }
 
 with test_tabs
@@ -142,6 +143,17 @@ test "work that can't be saved stays on the page, and is saved once there's room
   tab.click("Lines")
   expect saved_library(tab).samples.map(sample => sample.strokes[0].nib.width + 0) == [40, 80]
   expect tab.is_enabled("Undo")
+}
+
+test "work is kept where it outlasts a crash, and what was saved in :local is carried over" {
+  tab = open_tab("/")
+  earlier = Library { samples: [Sample { name: "earlier", strokes: [bar()] }], open: 0 }
+  tab.store(:local, "library", json.encode(earlier))
+  tab.reload()
+  tab.click("Duplicate sample")
+  expect json.try_decode<Library>(tab.stored(:unsent, "library") else "")?.samples.size == 2
+  tab.reload()
+  expect text_of(tab, ".card-title") == "earlier|earlier 2"
 }
 
 test "damaged storage gives the starters" {

@@ -125,7 +125,7 @@ test "a tab stays on its sample when another tab adds or deletes one before it" 
 test "a tab that slept through another's work doesn't erase it" {
   tab = open_with([bar()])
   newer = saved_library(tab).added(Sample { name: "new", strokes: [bar()] })
-  tab.store(:local, "library", json.encode(newer), is_heard: false)
+  tab.store(:unsent, "library", json.encode(newer), is_heard: false)
   tab.click(each("Open test", "Lines"))
   expect saved_library(tab).samples.has(newer.sample())
   expect tab.is_visible("Open new") and tab.value("Sample name") == "test"
@@ -157,8 +157,8 @@ test "work is kept where it outlasts a crash, and what was saved in :local is ca
 }
 
 test "damaged storage gives the starters" {
-  tab = open_with([])
-  tab.store(:local, "library", `{"samples":[],"open":3}`)
+  tab = open_tab("/")
+  tab.store(each(:local, :unsent), "library", `{"samples":[],"open":3}`)
   tab.reload()
   expect tab.count(css("#sheet .ink")) == 1
 }

@@ -13,6 +13,7 @@ pub fn bar() -> Stroke {
   Stroke { nib: Nib { width: 40, thickness: 10 }, knots }
 }
 
+// The page carries this over from `:local`, since a blank tab can't write to `:unsent`.
 pub fn open_with(strokes: List<Stroke>) -> BrowserTab {
   tab = open_blank_tab()
   tab.store(:local, "library", json.encode(Library {
@@ -41,7 +42,8 @@ pub fn has_ink(file: Str, x: F64, y: F64) -> Bool {
 }
 
 pub fn saved_library(tab: BrowserTab) -> Library {
-  json.try_decode<Library>(tab.stored(:local, "library") else "") else panic("nothing is saved")
+  text = tab.stored(:unsent, "library") else tab.stored(:local, "library") else ""
+  json.try_decode<Library>(text) else panic("nothing is saved")
 }
 
 pub fn saved_strokes(tab: BrowserTab) -> List<Stroke> { saved_library(tab).sample().strokes }

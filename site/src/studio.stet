@@ -10,7 +10,11 @@ import ./samples/sample { Export, Sample, Selection, Tracing }
 // Undo brings back the selection too, so that it's plain what was undone.
 data Snapshot { library: Library, selection: Selection? }
 
-live saved = storage.slot("library", Library(), on.outside_change: follow_other_tab())
+// Only `:unsent` outlasts a crash. Until it has anything, what's in `:local` is carried over.
+live carried_over = storage.slot("library", Library(), on.outside_change: follow_other_tab())
+
+live saved =
+  storage.slot("library", @carried_over.value, area: :unsent, on.outside_change: follow_other_tab())
 
 var now = Snapshot { library: @saved.value, selection: first_knot(@saved.value.sample()) }
 var history = undo.History<Snapshot>.new(max_steps: 200)

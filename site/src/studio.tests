@@ -96,7 +96,7 @@ test "no change here erases another tab's, whether or not this tab heard of that
     var newer = saved_library(tab)
     theirs = Sample { ..newer.sample(), name: "theirs {number}" }
     if is_added { newer = newer.added(theirs) } else { newer.samples[newer.open] = theirs }
-    tab.store(:local, "library", json.encode(newer), is_heard: is_heard)
+    tab.store(:unsent, "library", json.encode(newer), is_heard: is_heard)
 
     // Their sample is only this tab's to change once it's shown here.
     if tab.value("Sample name") == theirs.name { tab.click("Duplicate sample") }

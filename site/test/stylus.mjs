@@ -3,6 +3,9 @@
 import { deepEqual } from "node:assert/strict";
 import { withChromium } from "./chromium.mjs";
 
+// This runs in the page. The key has a prefix for its area.
+const savedText = () => Object.entries(localStorage).find(([key]) => key.endsWith("/library"))?.[1];
+
 // A blank sample, with the Draw tool chosen. Its pen is 32 pixels wide and 4 thick, at 35°.
 async function blankSheet(openTab) {
   const tab = await openTab({ library: `{"samples":[{"name":"blank"}],"open":0}` });
@@ -38,8 +41,8 @@ async function blankSheet(openTab) {
     // Lifts the stylus, and gives the x, y and pressure of each knot that's saved.
     async lift(x, y) {
       await stylus("mouseReleased")(x, y, 0);
-      await tab.waitFor(() => JSON.parse(localStorage.library).samples[0].strokes?.length > 0);
-      const { samples } = JSON.parse(await tab.run(() => localStorage.library));
+      await tab.waitFor(savedText);
+      const { samples } = JSON.parse(await tab.run(savedText));
       return samples[0].strokes.flatMap((it) => it.knots).map((it) => [it.x, it.y, it.pressure]);
     },
 

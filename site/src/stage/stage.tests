@@ -81,7 +81,7 @@ test "a touch that's interrupted puts the knot back" {
 test "a drag ends if another tab takes its stroke away" {
   tab = open_with([bar()])
   pull(tab, (400.0, 500.0), (500.0, 500.0))
-  tab.store(:local, "library", `{"samples":[{"name":"blank"}],"open":0}`)
+  tab.store(:unsent, "library", `{"samples":[{"name":"blank"}],"open":0}`)
   tab.point_at(css("#sheet"), 600.0, 500.0)
   tab.pointer_up()
   expect saved_strokes(tab).is_empty() and text_of(tab, "#point-count") == "0"

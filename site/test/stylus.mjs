@@ -1,6 +1,6 @@
 #!/usr/bin/env node
 // Draws on the built page with a stylus that Chromium simulates.
-import { deepEqual } from "node:assert/strict";
+import { deepEqual, ok } from "node:assert/strict";
 import { withChromium } from "./chromium.mjs";
 
 // This runs in the page. The key has a prefix for its area.
@@ -10,8 +10,12 @@ const savedText = () => Object.entries(localStorage).find(([key]) => key.endsWit
 async function blankSheet(openTab) {
   const tab = await openTab({ library: `{"samples":[{"name":"blank"}],"open":0}` });
   await tab.waitFor(() => document.querySelector(".invitation") !== null);
-  await tab.send("Input.dispatchKeyEvent", { type: "keyDown", key: "d", text: "d" });
-  await tab.send("Input.dispatchKeyEvent", { type: "keyUp", key: "d" });
+  async function type(key) {
+    await tab.send("Input.dispatchKeyEvent", { type: "keyDown", key, text: key });
+    await tab.send("Input.dispatchKeyEvent", { type: "keyUp", key });
+  }
+
+  await type("d");
   await tab.waitFor(() => document.querySelector(".invitation").textContent.startsWith("Write"));
 
   const { a: scale, e: left, f: top } = await tab.run(() => {
@@ -30,8 +34,10 @@ async function blankSheet(openTab) {
     });
 
   return {
+    type,
     press: stylus("mousePressed"),
     move: stylus("mouseMoved"),
+    release: (x, y) => stylus("mouseReleased")(x, y, 0),
     palm: (type, ...place) =>
       tab.send("Input.dispatchTouchEvent", {
         type,
@@ -45,6 +51,13 @@ async function blankSheet(openTab) {
       const { samples } = JSON.parse(await tab.run(savedText));
       return samples[0].strokes.flatMap((it) => it.knots).map((it) => [it.x, it.y, it.pressure]);
     },
+
+    // All that the sheet draws, with its zoom and its selection, once the page has caught up.
+    picture: () =>
+      tab.run(async () => {
+        for (let frame = 0; frame < 2; frame++) await new Promise(requestAnimationFrame);
+        return document.querySelector("#sheet").innerHTML;
+      }),
 
     async hasInk(places) {
       await tab.waitFor(() => document.querySelector("#sheet .ink") !== null);
@@ -91,6 +104,15 @@ const tests = {
     await sheet.palm("touchMove", 850, 550);
     await sheet.move(400, 500, 0.25);
     deepEqual(await sheet.lift(400, 500), [[400, 200, 50], [400, 500, 50]]);
+  },
+
+  async "a palm doesn't zoom the sheet while the stylus is on bare paper"(sheet) {
+    await sheet.type("s");
+    const before = await sheet.picture();
+    await sheet.press(400, 200, 0.5);
+    await sheet.palm("touchStart", 500, 300);
+    await sheet.palm("touchMove", 600, 400);
+    ok((await sheet.picture()) === before, "the sheet moved");
   },
 };
 

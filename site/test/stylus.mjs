@@ -116,9 +116,49 @@ const tests = {
   },
 };
 
+// All that a stylus can do to an upright stroke from (400, 200) to (400, 500): the key that chooses
+// the tool, and where the stylus lands and lifts.
+const gestures = {
+  draws: ["d", [600, 200], [700, 400]],
+  "drags a knot": ["s", [400, 500], [500, 450]],
+  "pulls the spine": ["s", [400, 350], [500, 350]],
+  "moves the stroke": ["s", [410, 350], [510, 400]],
+  "drags the paper": ["s", [600, 200], [700, 250]],
+  "taps the paper": ["s", [600, 200], [600, 200]],
+};
+
+// The palm lands before the step that has this number, if there is one.
+async function pictureAfter(sheet, [tool, from, to], palmAt) {
+  await sheet.press(400, 200, 0.5);
+  await sheet.move(400, 500, 0.5);
+  await sheet.lift(400, 500);
+  await sheet.type(tool);
+  const steps = [() => sheet.press(...from, 0.5), () => sheet.move(...to, 0.5)];
+  for (const [at, step] of steps.entries()) {
+    if (at === palmAt) await sheet.palm("touchStart", 800, 500);
+    await step();
+    if (at >= palmAt) await sheet.palm("touchMove", 850 + 50 * at, 550);
+  }
+
+  await sheet.release(...to);
+  if (palmAt !== undefined) await sheet.palm("touchEnd");
+  return sheet.picture();
+}
+
+for (const [name, gesture] of Object.entries(gestures)) {
+  tests[`a palm makes no difference while the stylus ${name}`] = async (sheet, anotherSheet) => {
+    const alone = await pictureAfter(sheet, gesture);
+    for (const palmAt of [0, 1]) {
+      const picture = await pictureAfter(await anotherSheet(), gesture, palmAt);
+      ok(picture === alone, `it did when it landed before step ${palmAt}`);
+    }
+  };
+}
+
 await withChromium(async (openTab) => {
+  const newSheet = () => blankSheet(openTab);
   for (const [title, test] of Object.entries(tests)) {
-    await test(await blankSheet(openTab)).catch((error) => {
+    await test(await newSheet(), newSheet).catch((error) => {
       console.error(`failed: ${title}\n${error.message}`);
       process.exitCode = 1;
     });

@@ -43,7 +43,7 @@ fn hold_at(event: PointerEvent) -> Hold? {
 }
 
 // The hand that holds a stylus often rests on the screen.
-fn is_palm(event: PointerEvent) -> Bool { event.touch and @is_busy and @is_stylus }
+fn is_palm(event: PointerEvent) -> Bool { event.touch and @is_stylus and @fingers.count() > 0 }
 
 pub fn press(event: PointerEvent) {
   if event.button != 0 or is_palm(event) { return }

@@ -2,7 +2,7 @@ import ../geometry/grid { winding }
 import ../geometry/lines { crossings, lines_of }
 import ../geometry/vector { Vector }
 import ../pen/spine { stations }
-import ../pen/stroke { Nib, Stroke }
+import ../pen/stroke { Nib, Pressure, Stroke }
 import ./model { Model, Tangle, eight, probes, through }
 import ./sweep
 
@@ -43,4 +43,23 @@ test "a flat nib that slides along its own edge, there and back, leaves a bar" {
   stroke.knots[1].is_corner = true
   [edge] = edges_of(stroke) else panic("there should be one edge")
   expect edge.all(point => point.x is 9000 | 21_000 or point.y is 9800 | 10_200)
+}
+
+// Goes down and comes back alongside, where a lighter touch leaves a slit between the two passes.
+// On the way back it steps aside, which leaves a hole on that slit, to the right of x = 302.
+fn keyhole(pressure: Pressure, top: Int, width: Int, height: Int) -> Stroke {
+  (aside, bottom) = (304 + width, top + height)
+  back = [(304, 650), (304, bottom), (aside, bottom), (aside, top), (304, top), (304, 50)]
+  var stroke =
+    through([(300, 50), (300, 650)] + back + [(300, 50)], Nib { width: 4, thickness: 1 }, angle: 0)
+  for edit knot in stroke.knots {
+    knot.is_corner = true
+    if knot.x > 300 { knot.pressure = pressure }
+  }
+
+  stroke
+}
+
+test "a hole stays open though a long slit leads off it" {
+  expect coats(edges_of(keyhole(99, 326, 2, 4)), Vector { x: 303.0, y: 328.0 }) == 0
 }

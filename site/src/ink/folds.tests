@@ -63,3 +63,25 @@ fn keyhole(pressure: Pressure, top: Int, width: Int, height: Int) -> Stroke {
 test "a hole stays open though a long slit leads off it" {
   expect coats(edges_of(keyhole(99, 326, 2, 4)), Vector { x: 303.0, y: 328.0 }) == 0
 }
+
+type Touch = Pressure where 97 <= it <= 100
+type Top = Int where 60 <= it <= 630
+type Side = Int where 1 <= it <= 6
+
+// No tolerance is under a tenth of a pixel, so no gap that's wider may go unmeasured.
+test "resolving the folds fills no paper that's clear of the track" (
+  pressure: Touch,
+  top: Top,
+  width: Side,
+  height: Side,
+) {
+  stroke = keyhole(pressure, top, width, height)
+  (track, found) = (sweep.track(stroke.nib, stations(stroke)), edges_of(stroke))
+  for i in 0..64 {
+    place = Vector { x: 301.3 + F64(i % 8), y: F64(top + i / 8) - 0.1 }
+    if track.all(line => place.distance_to_line(line.start.place(), line.end.place()) > 0.06) {
+      is_touched = track.sum(line => passing(line.start, line.end, Point.nearest(place))) > 0
+      expect (coats(found, place) == 1) == is_touched
+    }
+  }
+}

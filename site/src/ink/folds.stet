@@ -1,6 +1,7 @@
 // Resolves the track's folds and crossings, leaving only the edge between ink and paper.
 import ../geometry/grid { Point, passing, turn }
 import ../geometry/lines { Line }
+import ../geometry/nearness { follows }
 import ../outline/contour { Edge }
 import ./snap { Fragment }
 
@@ -8,8 +9,9 @@ import ./snap { Fragment }
 const band_height = 800
 
 // Rounding can pinch a speck of paper off the tip of a narrow gap. A hole counts as such a speck if
-// it's no more than this many steps wide on average.
+// it's no more than this many steps wide on average, and nowhere wider than the least tolerance.
 const widest_speck = 3.0
+const widest_part_of_speck = 10
 
 // Each loop has the ink on its right, and none of them cross.
 pub fn edges(track: [Line]) -> List<Edge> {
@@ -92,5 +94,19 @@ fn is_speck(edge: Edge) -> Bool {
     perimeter += F64(edge[i].x - edge[i - 1].x).hypot(F64(edge[i].y - edge[i - 1].y))
   }
 
-  F64(twice_area.abs()) <= widest_speck * perimeter
+  F64(twice_area.abs()) <= widest_speck * perimeter and is_narrow_throughout(edge)
+}
+
+// Whether the two ways around a loop, from one of its far ends to the other, stay side by side.
+fn is_narrow_throughout(edge: Edge) -> Bool {
+  first = furthest_from_start(edge)
+  turned = edge[first..edge.size - 1] + edge[..=first]
+  last = furthest_from_start(turned)
+  (out, back) = (turned[..=last], turned[last..].reversed())
+  follows(out, back, widest_part_of_speck) and follows(back, out, widest_part_of_speck)
+}
+
+fn furthest_from_start(path: [Point]) -> Int {
+  distances = path.map(point => point.place().distance_to(path[0].place()))
+  distances.find(distances.max() else 0.0) else panic("a path has points")
 }

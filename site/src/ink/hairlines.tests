@@ -64,6 +64,22 @@ test "a round nib leaves a hairline where a square one doesn't" {
   expect found_in([line], 10).size == if nib.shape == :oval { 1 } else { 0 }
 }
 
+// An L, whose foot is a slide along the nib's own edge. The stem reaches to x = 340, so the spine
+// never leaves it, and the foot sticks out by the length of the slide.
+fn with_foot(slide: Int) -> Stroke {
+  places = [(300, 200), (300, 400), (300 + slide, 400)]
+  var stroke = through(places, Nib { width: 80, thickness: 2 }, angle: 0)
+  stroke.knots[1].is_corner = true
+  stroke
+}
+
+test "a thin serif is a hairline, though the spine stays in thick ink" {
+  [hairline] = found_in([with_foot(38)], 14) else panic("there should be one")
+  expect hairline.thinnest.is_near(0.2, 0.001)
+  expect hairline.places.all(place => 340.0 <= place.x <= 378.0 and place.y.is_near(400.0, 1.0))
+  expect hairline.places[0].distance_to(hairline.places[hairline.places.size - 1]) >= 30.0
+}
+
 // The least and the most that the ink's width could be at a station, across the spine or across the
 // nib's edge. It's read a little to each side too, since a curve is only measured to 0.03 pixels.
 fn width_range(shapes: [List<List<Vector>>], station: Station) -> (F64, F64) {

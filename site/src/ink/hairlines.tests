@@ -2,7 +2,8 @@ import random
 import ../fit/search { Style }
 import ../outline/reader { paths_in, read_path, run_of_ink }
 import ../outline/svg
-import ../pen/stroke { Knot, Nib, Stroke }
+import ../pen/editing { placed }
+import ../pen/stroke { Angle, Knot, Nib, Stroke, Thickness, nib_axis }
 import ../samples/starters
 import ./ink { Fit }
 import ./model { Tangle, through }
@@ -95,6 +96,24 @@ fn width_range(shapes: [List<List<Vector>>], station: Station) -> (F64, F64) {
   (low - 0.1, high + 0.1)
 }
 
+// The nib's edge at a station, from one tip to the other.
+fn tips(ink: Ink, station: Station) -> (Vector, Vector) {
+  arm = station.axis() * (ink.stroke.nib.width_at(station.pressure) / 2.0)
+  (station.center - arm, station.center + arm)
+}
+
+// Whether the ink is under half a screen pixel wide for a pixel and a half, from a tip inward.
+fn is_thin_from(tip: Vector, other: Vector, shapes: [List<List<Vector>>], scale: F64) -> Bool {
+  inward = (other - tip).unit()
+  for step in reverse 1..=(3.0 / scale).ceil().to_int_clamped(low: 1) {
+    place = tip + inward * (F64(step) / 2.0)
+    width = run_of_ink(shapes, place, inward.perpendicular())
+    if width == 0.0 or (width + 0.1) * scale >= 0.5 { return false }
+  }
+
+  tip.distance_to(other) * scale >= 1.5
+}
+
 // Compares the marks with the ink in the exported file, at every station of every stroke.
 fn expect_marks_match_file(strokes: [Stroke], fit: Fit, size: LetterSize) {
   inks = strokes.map(stroke => Frozen.of(Ink(stroke, fit)))
@@ -109,6 +128,12 @@ fn expect_marks_match_file(strokes: [Stroke], fit: Fit, size: LetterSize) {
     for station in ink.stations {
       if width_range(shapes, station).1 * scale < 0.5 {
         expect marks.any(hairline => hairline.places.has(station.center))
+      }
+
+      // A mark is drawn 22 pixels wide, and the ink may be 4 from where the nib left it.
+      (a, b) = tips(ink, station)
+      if not marks.any(it => it.places.any(place => place.distance_to_line(a, b) <= 15.0)) {
+        expect not is_thin_from(a, b, shapes, scale) and not is_thin_from(b, a, shapes, scale)
       }
     }
 
@@ -174,4 +199,24 @@ test "the marks are where each starter's ink is under half a pixel wide" {
     Fit { tolerance: each(25, 400) },
     10,
   )
+}
+
+type Slide = Int where -60 <= it <= 60
+type Thin = Thickness where it <= 12
+
+test "the marks are where a stem's serifs are under half a pixel wide" (
+  nib: Nib,
+  thickness: Thin,
+  slides: (Slide, Slide),
+  angle: Angle,
+  fit: Fit,
+  size: LetterSize,
+) {
+  set_time_limit(120s)
+  axis = nib_axis(F64(angle))
+  (top, foot) =
+    (Vector { x: 300.0, y: 300.0 }, Vector { x: 300.0, y: 300.0 } + axis.perpendicular() * 90.0)
+  places = [top + axis * F64(slides.0), top, foot, foot + axis * F64(slides.1)]
+  knots = places.map(place => placed(Knot { x: 0, y: 0, angle, is_corner: true }, place))
+  expect_marks_match_file([Stroke { nib: Nib { ..nib, thickness }, knots }], fit, size)
 }

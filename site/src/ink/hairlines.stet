@@ -1,6 +1,5 @@
 // Finds the stretches of ink that would be too thin to see on a small screen.
 import ../geometry/vector { Vector }
-import ../pen/spine { Station }
 import ../pen/stroke { letter_height }
 import ./ink { Ink }
 
@@ -10,10 +9,20 @@ pub type LetterSize = Int where 6 <= it <= 24
 // A line that's narrower than this part of a pixel is drawn as a pale gray, or not at all.
 pub const least_screen_width = 0.5
 
-const stations_at_a_time = 8
+const places_at_a_time = 8
 
-// A stretch of one stroke's spine, and the least width of the ink along it, in the screen's pixels.
+// Beside the spine, ink is measured every half of a screen pixel. Any sharp tip is thin, so it only
+// counts as a serif if it's thin this many times in a row.
+const least_places_in_serif = 3
+
+// A mark is drawn this many pixels to each side of its places.
+const mark_reach = 11.0
+
+// A stretch of one stroke's ink, and its least width, in the screen's pixels.
 pub data Hairline { stroke: Size, places: List<Vector>, thinnest: F64 }
+
+// A place where the ink is too thin, and its width there, in the sheet's pixels.
+data Spot { place: Vector, width: F64 }
 
 pub fn screen_scale(size: LetterSize) -> F64 { F64(size) / F64(letter_height) }
 
@@ -25,26 +34,73 @@ pub fn find(inks: [Frozen<Ink>], size: LetterSize) -> List<Hairline> {
   shapes = inks.map(ink => shape_of(ink))
   var found = List<Hairline>()
   for stroke, ink in inks {
-    // Measuring is slow, and needless unless the outline comes within half of the least width.
-    may_be_thin = are_near_outline(ink.stations, shapes[stroke], least / 2.0)
-    var was_thin = false
-    for at, station in ink.stations {
-      width = if may_be_thin[at] { thin_width(station, shapes, least) } else { none }
-      if width is some(thin) {
-        if not was_thin {
-          found.push(Hairline { stroke, places: [], thinnest: thin * scale })
-        }
+    var stretches = along_spine(ink, shapes[stroke], shapes, least)
 
-        edit hairline = found[found.size - 1]
-        hairline.places.push(station.center)
-        hairline.thinnest = min(hairline.thinnest, thin * scale)
-      }
+    // The nib lies along one serif at many stations, and the longest find stands for them all.
+    for serif in serifs(ink, shapes[stroke], shapes, least).sorted_by(spots => -spots.size) {
+      if not stretches.any(marked => is_under_mark(serif, marked)) { stretches.push(serif) }
+    }
 
-      was_thin = width is not none
+    for spots in stretches {
+      width = spots.map(spot => spot.width).min() else panic("a stretch has a spot")
+      found.push(Hairline {
+        stroke,
+        places: spots.map(spot => spot.place),
+        thinnest: width * scale,
+      })
     }
   }
 
   found
+}
+
+fn along_spine(ink: Ink, own: Shape, shapes: [Shape], least: F64) -> List<List<Spot>> {
+  // Measuring is slow, and needless unless the outline comes within half of the least width.
+  may_be_thin = are_near_outline(ink.stations.map(station => station.center), own, least / 2.0)
+  unbroken(List.filled_by(ink.stations.size, at => {
+    station = ink.stations[at]
+
+    // A line is thinnest across its spine. A nib that has hardly moved is thinnest across its edge.
+    headings = [station.axis(), station.heading].filter(heading => heading != Vector {})
+    if may_be_thin[at] { thin_spot(station.center, headings, shapes, least) } else { none }
+  }))
+}
+
+// A nib that slides along its own edge can leave thin ink that the spine never enters.
+fn serifs(ink: Ink, own: Shape, shapes: [Shape], least: F64) -> List<List<Spot>> {
+  var found = List<List<Spot>>()
+  for station in ink.stations {
+    axis = station.axis()
+    count = (ink.stroke.nib.width_at(station.pressure) / 2.0 / least).to_int_clamped(low: 0)
+    places = List.filled_by(2 * count + 1, i => station.center + axis * (least * F64(i - count)))
+    may_be_thin = are_near_outline(places, own, least / 2.0)
+    if may_be_thin.count(it => it) < least_places_in_serif { continue }
+
+    spots = List.filled_by(places.size, at => {
+      inked = if may_be_thin[at] { middle_of_ink(places[at], axis, own, least / 2.0) } else { none }
+      if inked is some(place) { thin_spot(place, [axis], shapes, least) } else { none }
+    })
+
+    found.append(unbroken(spots).filter(stretch => stretch.size >= least_places_in_serif))
+  }
+
+  found
+}
+
+// The stretches that have no gap.
+fn unbroken(spots: [Spot?]) -> List<List<Spot>> {
+  var stretches = List<List<Spot>>()
+  for at, found in spots {
+    spot = found else continue
+    if at == 0 or spots[at - 1] is none { stretches.push([]) }
+    stretches[stretches.size - 1].push(spot)
+  }
+
+  stretches
+}
+
+fn is_under_mark(spots: [Spot], marked: [Spot]) -> Bool {
+  spots.any(spot => marked.any(other => spot.place.distance_to(other.place) <= mark_reach))
 }
 
 // Some places in a row, and a circle that holds them.
@@ -69,14 +125,12 @@ fn shape_of(ink: Ink) -> Shape {
   }
 }
 
-// For each station, whether the shape's outline comes within `reach` of it. They're taken a few at
+// For each place, whether the shape's outline comes within `reach` of it. They're taken a few at
 // a time, so that one test rules out a far segment for all of those.
-fn are_near_outline(stations: [Station], shape: Shape, reach: F64) -> List<Bool> {
-  var found = List.filled(stations.size, false)
-  for first in 0..stations.size by stations_at_a_time {
-    few = path_through(
-      stations[first..min(first + stations_at_a_time, stations.size)].map(station => station.center)
-    )
+fn are_near_outline(places: [Vector], shape: Shape, reach: F64) -> List<Bool> {
+  var found = List.filled(places.size, false)
+  for first in 0..places.size by places_at_a_time {
+    few = path_through(copy places[first..min(first + places_at_a_time, places.size)])
     for path in shape.paths {
       if few.middle.distance_to(path.middle) > few.radius + path.radius + reach { continue }
       for i in 1..path.places.size {
@@ -92,31 +146,43 @@ fn are_near_outline(stations: [Station], shape: Shape, reach: F64) -> List<Bool>
   found
 }
 
-// The width of the ink at a station, if it's less than `least`.
-fn thin_width(station: Station, shapes: [Shape], least: F64) -> F64? {
-  // A line is thinnest across its spine. A nib that has hardly moved is thinnest across its edge.
-  var width = width_across(station.axis(), station.center, shapes)
-  if station.heading != Vector {} {
-    width = min(width, width_across(station.heading, station.center, shapes))
-  }
+// The place, if the ink there is less than `least` wide across any of these headings.
+fn thin_spot(place: Vector, headings: [Vector], shapes: [Shape], least: F64) -> Spot? {
+  width = try headings.map(heading => width_across(heading, place, shapes)).min()
 
   // The grid's rounding shouldn't tip a nib that's exactly thick enough.
-  if width < least - 0.02 { width } else { none }
+  if width < least - 0.02 { Spot { place, width } } else { none }
 }
 
 fn width_across(heading: Vector, place: Vector, shapes: [Shape]) -> F64 {
   var (behind, ahead) = (0.0, 0.0)
   for shape in shapes {
-    (from, to) = chord(shape, place, heading) else continue
-    (behind, ahead) = (min(behind, from), max(ahead, to))
+    Chord { from, to, is_ink } = chord(shape, place, heading)
+    if is_ink { (behind, ahead) = (min(behind, from), max(ahead, to)) }
   }
 
   ahead - behind
 }
 
-// How far a shape reaches to each side of a place, at right angles to `heading`. It's none if the
-// place isn't in the shape.
-fn chord(shape: Shape, place: Vector, heading: Vector) -> (F64, F64)? {
+// The middle of the nearest ink within `reach` of a place, at right angles to `heading`. Off the
+// spine, an outline may have moved thin ink away from where the nib left it.
+fn middle_of_ink(place: Vector, heading: Vector, shape: Shape, reach: F64) -> Vector? {
+  var inside = place, across = chord(shape, place, heading)
+  if not across.is_ink and min(across.to, -across.from) <= reach {
+    step = if across.to < -across.from { across.to + 0.01 } else { across.from - 0.01 }
+    inside += heading.perpendicular() * step
+    across = chord(shape, inside, heading)
+  }
+
+  if not across.is_ink { return none }
+  inside + heading.perpendicular() * ((across.from + across.to) / 2.0)
+}
+
+// How far it is to a shape's outline on each side of a place, and whether that stretch is ink.
+data Chord { from: F64, to: F64, is_ink: Bool }
+
+// It's taken at right angles to `heading`.
+fn chord(shape: Shape, place: Vector, heading: Vector) -> Chord {
   var from = -F64.infinity(), to = F64.infinity(), exits = 0
   level = place.dot(heading)
   for side in shape.paths {
@@ -136,5 +202,5 @@ fn chord(shape: Shape, place: Vector, heading: Vector) -> (F64, F64)? {
     }
   }
 
-  if exits == 0 { none } else { (from, to) }
+  Chord { from, to, is_ink: exits != 0 }
 }

@@ -3,6 +3,7 @@ import ../fit/search { Style }
 import ../outline/reader { paths_in, read_path, run_of_ink }
 import ../outline/svg
 import ../pen/editing { placed }
+import ../pen/spine { Station }
 import ../pen/stroke { Angle, Knot, Nib, Stroke, Thickness, nib_axis }
 import ../samples/starters
 import ./ink { Fit }
@@ -81,6 +82,17 @@ test "a thin serif is a hairline, though the spine stays in thick ink" {
   expect hairline.places[0].distance_to(hairline.places[hairline.places.size - 1]) >= 30.0
 }
 
+test "a serif's mark is on its ink, though a loose outline has moved that" {
+  var stroke = through(
+    [(300, 300), (286, 389), (263, 385)],
+    Nib { shape: :oval, width: 38, thickness: 5 },
+    angle: -9,
+  )
+  stroke.knots[1].is_corner = true
+  stroke.knots.insert(0, stroke.knots[0])
+  expect_marks_match_file([stroke], Fit { tolerance: 355, style: :smooth }, 23)
+}
+
 // The least and the most that the ink's width could be at a station, across the spine or across the
 // nib's edge. It's read a little to each side too, since a curve is only measured to 0.03 pixels.
 fn width_range(shapes: [List<List<Vector>>], station: Station) -> (F64, F64) {
@@ -114,6 +126,25 @@ fn is_thin_from(tip: Vector, other: Vector, shapes: [List<List<Vector>>], scale:
   tip.distance_to(other) * scale >= 1.5
 }
 
+// A mark that's off the spine lies along the nib's edge, on ink that's thin for a screen pixel.
+fn expect_serif_matches_file(serif: Hairline, ink: Ink, shapes: [List<List<Vector>>], scale: F64) {
+  (first, last) = (serif.places[0], serif.places[serif.places.size - 1])
+  expect first.distance_to(last) * scale >= 0.999
+  expect ink.stations.any(station => {
+    (a, b) = tips(ink, station)
+    if serif.places.any(it => it.distance_to_line(a, b) * scale > 0.501) {
+      false
+    } else {
+      // As on the spine, another stroke may touch its side and not count.
+      probes = serif.places.map(center => Station { ..station, center, heading: Vector {} })
+      lows = probes.map(it => width_range(shapes[serif.stroke..=serif.stroke], it).0 * scale)
+      lows.all(low => low < 0.5)
+        and lows.any(low => low <= serif.thinnest)
+        and probes.all(it => serif.thinnest <= width_range(shapes, it).1 * scale)
+    }
+  })
+}
+
 // Compares the marks with the ink in the exported file, at every station of every stroke.
 fn expect_marks_match_file(strokes: [Stroke], fit: Fit, size: LetterSize) {
   inks = strokes.map(stroke => Frozen.of(Ink(stroke, fit)))
@@ -130,14 +161,20 @@ fn expect_marks_match_file(strokes: [Stroke], fit: Fit, size: LetterSize) {
         expect marks.any(hairline => hairline.places.has(station.center))
       }
 
-      // A mark is drawn 22 pixels wide, and the ink may be 4 from where the nib left it.
+      // A mark is drawn 22 pixels wide, and thin ink's middle may be a little off the nib's edge.
       (a, b) = tips(ink, station)
-      if not marks.any(it => it.places.any(place => place.distance_to_line(a, b) <= 15.0)) {
+      reach = 11.0 + 0.5 / scale
+      if not marks.any(it => it.places.any(place => place.distance_to_line(a, b) <= reach)) {
         expect not is_thin_from(a, b, shapes, scale) and not is_thin_from(b, a, shapes, scale)
       }
     }
 
     for hairline in marks {
+      if hairline.places.any(place => ink.stations.all(station => station.center != place)) {
+        expect_serif_matches_file(hairline, ink, shapes, scale)
+        continue
+      }
+
       var low = F64.infinity(), high = F64.infinity()
       for place in hairline.places {
         // A spine can pass one place twice, and be thin only one of those times.

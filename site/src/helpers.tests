@@ -14,8 +14,8 @@ pub fn bar() -> Stroke {
 }
 
 // The page carries this over from `:local`, since a blank tab can't write to `:unsent`.
-pub fn open_with(strokes: List<Stroke>) -> BrowserTab {
-  tab = open_blank_tab()
+pub fn open_with(strokes: List<Stroke>, browser: Str = "tab") -> BrowserTab {
+  tab = open_blank_tab(browser: browser)
   tab.store(:local, "library", json.encode(Library {
     samples: [Sample { name: "test", strokes, letter_size: 14 }],
     open: 0,

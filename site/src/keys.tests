@@ -1,5 +1,5 @@
-import test_tabs { css }
-import ./helpers { bar, open_with, places, saved_strokes }
+import test_tabs { BrowserTab, css }
+import ./helpers { bar, click_at, drag, open_with, places, saved_strokes }
 
 with test_tabs
 
@@ -17,4 +17,52 @@ test "the keyboard can bring the side of a zoomed sheet into view" {
   for _ in 0..6 { tab.press_in(css("#sheet"), "left") }
   expect tab.attribute(css("#sheet > g"), "transform") == "translate(0 -350) scale(2)"
   expect saved_strokes(tab) == [bar()]
+}
+
+// All that a pointer can do on the sheet. The nib's two handles have sliders.
+type Gesture = draw | drag_knot | pull_spine | move_stroke | select_nothing | pan
+
+fn by_pointer(tab: BrowserTab, gesture: Gesture) {
+  match gesture {
+    :draw => {
+      tab.click("Draw")
+      drag(tab, (600.0, 290.0), (600.0, 430.0))
+      tab.click("Shape")
+    }
+    :drag_knot => drag(tab, (400.0, 500.0), (420.0, 500.0))
+    :pull_spine => drag(tab, (400.0, 348.0), (420.0, 348.0))
+    :move_stroke => drag(tab, (415.0, 350.0), (435.0, 350.0))
+    :select_nothing => click_at(tab, 800.0, 350.0)
+    :pan => {
+      tab.click("Zoom in")
+      drag(tab, (400.0, 100.0), (1100.0, 100.0))
+    }
+  }
+}
+
+fn by_keys(tab: BrowserTab, gesture: Gesture) {
+  if gesture == :pan { tab.press_in("Zoom in", "enter") }
+  keys: Str = match gesture {
+    :draw => "i shift+down"
+    :drag_knot => "n shift+right shift+right"
+    :pull_spine => "a shift+right shift+right"
+    :move_stroke => "w shift+right shift+right"
+    :select_nothing => "escape"
+    :pan => "escape left left left left left left n"
+  }
+
+  for key in keys.words() { tab.press_in(css("#sheet"), key) }
+}
+
+test "the keys can do whatever a pointer can" {
+  set_time_limit(120s)
+  gesture = each(Gesture.all)
+  outcomes = [false, true].map(uses_keys => {
+    tab = open_with([bar()], browser: "{uses_keys}")
+    if uses_keys { by_keys(tab, gesture) } else { by_pointer(tab, gesture) }
+    zoom = tab.attribute(css("#sheet > g"), "transform")
+    (saved_strokes(tab), zoom, tab.texts(css("aside h2")))
+  })
+
+  expect outcomes[1] == outcomes[0]
 }

@@ -67,6 +67,11 @@ pub fn delete_stroke() {
   studio.select(none)
 }
 
+pub fn select_whole_stroke() {
+  chosen = studio.selection else return
+  studio.select(Selection { stroke: chosen.stroke })
+}
+
 // Steps through all of the sample's knots, from one stroke on to the next.
 pub fn select_neighbor(step: Int) {
   var all = List<Selection>()

@@ -3,6 +3,7 @@ import widgets/dialog
 import widgets/shortcuts { Command }
 import ./edits
 import ./geometry/vector { Vector }
+import ./stage/camera
 import ./stage/drawing
 import ./stage/pointer
 import ./studio
@@ -10,6 +11,8 @@ import ./studio
 table Act       | label: Str                                | keys: shortcuts.Keys {
   shape         | "Shape strokes"                           | "s"
   draw          | "Draw strokes"                            | "d"
+  insert_stroke | "Insert a short stroke"                   | "i"
+  whole_stroke  | "Select the whole stroke"                 | "w"
   next_knot     | "Next knot"                               | "n"
   previous_knot | "Previous knot"                           | "p"
   add_knot      | "Add a knot"                              | "a"
@@ -40,13 +43,16 @@ pub fn press(event: KeyEvent) {
 
 fn run(act: Act) {
   // The knots are hidden while drawing, so their keys would change things unseen.
-  if drawing.is_chosen and act is :next_knot | :previous_knot | :add_knot | :corner | :delete {
+  if drawing.is_chosen
+      and act is :whole_stroke | :next_knot | :previous_knot | :add_knot | :corner | :delete {
     return
   }
 
   match act {
     :shape => pointer.choose_tool(false)
     :draw => pointer.choose_tool(true)
+    :insert_stroke => insert_stroke()
+    :whole_stroke => edits.select_whole_stroke()
     :next_knot => edits.select_neighbor(1)
     :previous_knot => edits.select_neighbor(-1)
     :add_knot => edits.add_knot()
@@ -59,11 +65,17 @@ fn run(act: Act) {
   }
 }
 
+// This stands in for drawing, and leaves the stroke ready for the arrow keys.
+fn insert_stroke() {
+  pointer.choose_tool(true)
+  drawing.add_upright()
+  pointer.choose_tool(false)
+  Window.focus("sheet")
+}
+
 // Sliders need the arrow keys too, so only the sheet listens for these.
 pub fn press_on_sheet(event: KeyEvent) {
-  if studio.selection is none or drawing.is_chosen or event.ctrl or event.meta or event.alt {
-    return
-  }
+  if event.ctrl or event.meta or event.alt { return }
 
   direction = match event.key {
     "ArrowLeft" => Vector { x: -1.0 }
@@ -73,8 +85,13 @@ pub fn press_on_sheet(event: KeyEvent) {
     else => return
   }
 
-  event.prevent_default()
-  edits.nudge(direction * (if event.shift { 10.0 } else { 1.0 }))
+  if studio.selection is not none and not drawing.is_chosen {
+    event.prevent_default()
+    edits.nudge(direction * (if event.shift { 10.0 } else { 1.0 }))
+  } else if camera.placement.scale > 1.0 {
+    event.prevent_default()
+    camera.look_toward(direction)
+  }
 }
 
 pub view Help() {
@@ -85,7 +102,8 @@ pub view Help() {
       "At the selected knot, the round handle turns the nib and the square one sets the pressure."
     </p>
     <p>
-      "While the sheet has the focus, the arrow keys nudge what’s selected, or by ten pixels with Shift."
+      "While the sheet has the focus, the arrow keys nudge what’s selected, or by ten pixels with Shift. "
+      "With nothing selected, they pan a sheet that’s zoomed in."
     </p>
     <shortcuts.Sheet commands={listed}/>
     <footer><button on.click={@shows_help = false}>"Close"</button></footer>

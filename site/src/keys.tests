@@ -10,6 +10,15 @@ test "a blank sample can be given a stroke from the keyboard" {
   expect saved_strokes(tab).map(places) == [[(601, 280), (601, 420)]]
 }
 
+test "a stroke is inserted in the part of the sheet that's in view" {
+  tab = open_with([])
+  tab.click("Zoom in")
+  for key in ["right", "up", "i"] { tab.press_in(css("#sheet"), key) }
+
+  // At this zoom, each press pans by 60 pixels of the sheet across, or 35 down.
+  expect saved_strokes(tab).map(places) == [[(660, 245), (660, 385)]]
+}
+
 test "the keyboard can bring the side of a zoomed sheet into view" {
   tab = open_with([bar()])
   tab.click("Zoom in")

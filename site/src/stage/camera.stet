@@ -36,6 +36,18 @@ pub fn place_of(event: PointerEvent) -> Vector {
   Vector { x, y }
 }
 
+// The place on the sheet that's in the middle of the view.
+pub fn middle() -> Vector {
+  (x, y) = @placement.point_under(sheet.x / 2.0, sheet.y / 2.0)
+  Vector { x, y }
+}
+
+// Pans by a tenth of the view.
+pub fn look_toward(direction: Vector) {
+  (dx, dy) = (-direction.x * sheet.x / 10.0, -direction.y * sheet.y / 10.0)
+  move(Motion { x: 0.0, y: 0.0, dx, dy })
+}
+
 // Follows a drag, a pinch or the wheel, which is measured on the screen.
 pub fn follow(motion: Motion) {
   (at, scale) = (in_view_box(motion.x, motion.y, @frame), fitting_scale(@frame))

@@ -1,7 +1,8 @@
 // The Draw tool, which adds strokes by hand.
 import ../geometry/vector { Vector }
+import ../pen/editing { placed }
 import ../pen/sketch { Pen, Touch, pressure_of, stroke_along }
-import ../pen/stroke { nib_axis, sheet_height, sheet_width }
+import ../pen/stroke { Knot, Stroke, letter_height, nib_axis, sheet_height, sheet_width }
 import ../studio
 import ./camera
 import ./handles { line_through }
@@ -41,6 +42,14 @@ pub fn finish() {
   // Knots lie on whole pixels, so a finer slack than one couldn't be met.
   studio.add_stroke(stroke_along(@trail, @pen, max(slack * camera.pixel, 1.0)))
   discard()
+}
+
+// Adds a stroke that's as tall as a small letter, in the middle of the view.
+pub fn add_upright() {
+  half = Vector { y: F64(letter_height) / 2.0 }
+  knot = Knot { x: 0, y: 0, angle: @pen.angle }
+  knots = [-half, half].map(by => placed(knot, camera.middle() + by))
+  studio.add_stroke(Stroke { nib: @pen.nib, knots })
 }
 
 pub fn discard() { @trail = [] }

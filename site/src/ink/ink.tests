@@ -39,6 +39,12 @@ test "the written curves and the edge are within the reported deviation" (
   for i, contour in outline.contours {
     (edge, written) = (contour.edge.map(point => point.place()), loops[i].trace(steps: 128))
     for at in 0..edge.size by 7 { expect distance(edge[at], written) <= allowed }
+
+    // The proofs only cover the edge's corners, and not its sides.
+    for at in 1..edge.size by 7 {
+      expect distance((edge[at - 1] + edge[at]) / 2.0, written) <= allowed
+    }
+
     for at in 0..written.size by 7 { expect distance(written[at], edge) <= allowed }
   }
 }

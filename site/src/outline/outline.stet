@@ -10,7 +10,12 @@ pub data Outline { contours: List<Contour> }
 // How many of a contour's pieces a file spells out. A file closes each contour with a straight
 // line, so a last piece that's straight needs no point of its own.
 pub fn written_count(contour: Contour) -> Size {
-  claim result <= contour.pieces.size
+  claim contour.pieces.size - 1 <= result <= contour.pieces.size
+
+  // Nothing is left out of a file but the very line that closes it.
+  claim every piece in contour.pieces[result..] {
+    piece.segment.bend is :straight and piece.segment.end == contour.edge[0]
+  }
 
   count = contour.pieces.size
   if contour.pieces[count - 1].segment.bend is :straight { count - 1 } else { count }

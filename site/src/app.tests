@@ -131,6 +131,17 @@ test "a tab that slept through another's work doesn't erase it" {
   expect tab.is_visible("Open new") and tab.value("Sample name") == "test"
 }
 
+test "a save puts her samples back if the storage was wiped or damaged unheard" {
+  tab = open_with([bar()])
+  tab.click("Duplicate sample")
+  text = each(none, some("junk"))
+  tab.store(:unsent, "library", text, is_heard: false)
+  if each(false, true) { tab.store(:local, "library", text, is_heard: false) }
+  tab.click("Duplicate sample")
+  expect text_of(tab, ".card-title") == "test|test 2|test 2 2"
+  expect saved_library(tab).samples.size == 3
+}
+
 test "work that can't be saved stays on the page, and is saved once there's room" {
   tab = open_with([bar()])
   tab.set_storage_full(true)

@@ -146,8 +146,13 @@ fn show_and_save() {
 
 // A tab that has been frozen doesn't hear what other tabs save, and only finds that out here.
 fn save() {
-  (ours, known) = (@now.library, @saved.value.samples)
-  @saved.change(newest => newest = ours.merged(known, newest.samples))
+  (ours, known, default) = (@now.library, @saved.value.samples, @carried_over.value)
+  @saved.change(newest => {
+    // The default stands in for storage that's wiped or damaged, and isn't another tab's work.
+    theirs = if newest == default { known } else { newest.samples }
+    newest = ours.merged(known, theirs)
+  })
+
   if @saved.value != @now.library { take_in(@saved.value) }
 }
 

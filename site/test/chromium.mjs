@@ -68,6 +68,12 @@ async function openTab(call, address, stored) {
     throw new Error(`this never became true: ${code}`);
   }
 
+  // Waits until the page has shown all that it's been sent.
+  const settle = () =>
+    run(async () => {
+      for (let frame = 0; frame < 2; frame++) await new Promise(requestAnimationFrame);
+    });
+
   const screen = { width: 1400, height: 900, deviceScaleFactor: 1, mobile: false };
   await send("Emulation.setDeviceMetricsOverride", screen);
   await send("Page.enable");
@@ -75,7 +81,7 @@ async function openTab(call, address, stored) {
     source: `Object.assign(localStorage, ${JSON.stringify(stored)})`,
   });
   await send("Page.navigate", { url: address });
-  return { send, run, waitFor };
+  return { send, run, waitFor, settle };
 }
 
 // Calls `use` with a function that opens a tab, and then stops the browser and the server.

@@ -52,12 +52,18 @@ async function blankSheet(openTab) {
       return samples[0].strokes.flatMap((it) => it.knots).map((it) => [it.x, it.y, it.pressure]);
     },
 
+    // The x and y of each knot that's saved, stroke by stroke.
+    async strokes() {
+      await tab.settle();
+      const { samples } = JSON.parse(await tab.run(savedText));
+      return (samples[0].strokes ?? []).map(({ knots }) => knots.map((it) => [it.x, it.y]));
+    },
+
     // All that the sheet draws, with its zoom and its selection, once the page has caught up.
-    picture: () =>
-      tab.run(async () => {
-        for (let frame = 0; frame < 2; frame++) await new Promise(requestAnimationFrame);
-        return document.querySelector("#sheet").innerHTML;
-      }),
+    async picture() {
+      await tab.settle();
+      return tab.run(() => document.querySelector("#sheet").innerHTML);
+    },
 
     async hasInk(places) {
       await tab.waitFor(() => document.querySelector("#sheet .ink") !== null);
@@ -67,6 +73,20 @@ async function blankSheet(openTab) {
       }, places);
     },
   };
+}
+
+const upright = [[400, 200], [400, 500]];
+
+async function stylusStroke(sheet, [from, to]) {
+  await sheet.press(...from, 0.5);
+  await sheet.move(...to, 0.5);
+  await sheet.release(...to);
+}
+
+async function swipe(sheet, [from, to]) {
+  await sheet.palm("touchStart", ...from);
+  await sheet.palm("touchMove", ...to);
+  await sheet.palm("touchEnd");
 }
 
 const tests = {
@@ -114,6 +134,15 @@ const tests = {
     await sheet.palm("touchMove", 600, 400);
     ok((await sheet.picture()) === before, "the sheet moved");
   },
+
+  async "a palm that rests between strokes neither draws nor drags"(sheet) {
+    await stylusStroke(sheet, upright);
+    await swipe(sheet, [[800, 500], [850, 550]]);
+    deepEqual(await sheet.strokes(), [upright]);
+    await sheet.type("s");
+    await swipe(sheet, [[400, 500], [450, 550]]);
+    deepEqual(await sheet.strokes(), [upright]);
+  },
 };
 
 // All that a stylus can do to an upright stroke from (400, 200) to (400, 500): the key that chooses
@@ -129,9 +158,7 @@ const gestures = {
 
 // The palm lands before the step that has this number, if there is one.
 async function pictureAfter(sheet, [tool, from, to], palmAt) {
-  await sheet.press(400, 200, 0.5);
-  await sheet.move(400, 500, 0.5);
-  await sheet.lift(400, 500);
+  await stylusStroke(sheet, upright);
   await sheet.type(tool);
   const steps = [() => sheet.press(...from, 0.5), () => sheet.move(...to, 0.5)];
   for (const [at, step] of steps.entries()) {

@@ -11,7 +11,7 @@ async function blankSheet(openTab) {
   const tab = await openTab({ library: `{"samples":[{"name":"blank"}],"open":0}` });
   await tab.waitFor(() => document.querySelector(".invitation") !== null);
   async function type(key) {
-    await tab.send("Input.dispatchKeyEvent", { type: "keyDown", key, text: key });
+    await tab.send("Input.dispatchKeyEvent", { type: "keyDown", key });
     await tab.send("Input.dispatchKeyEvent", { type: "keyUp", key });
   }
 
@@ -35,6 +35,7 @@ async function blankSheet(openTab) {
 
   return {
     type,
+    click: (selector) => tab.run((it) => document.querySelector(it).click(), selector),
     press: stylus("mousePressed"),
     move: stylus("mouseMoved"),
     release: (x, y) => stylus("mouseReleased")(x, y, 0),
@@ -178,6 +179,21 @@ for (const [name, gesture] of Object.entries(gestures)) {
     for (const palmAt of [0, 1]) {
       const picture = await pictureAfter(await anotherSheet(), gesture, palmAt);
       ok(picture === alone, `it did when it landed before step ${palmAt}`);
+    }
+  };
+}
+
+// Each gesture is tried with the stroke selected, and then with nothing. The sheet is zoomed in, so
+// that there's somewhere to pan.
+for (const [name, [tool, ...line]] of Object.entries(gestures)) {
+  tests[`after a stylus, no touch ${name}`] = async (sheet) => {
+    await stylusStroke(sheet, upright);
+    await sheet.click(`[aria-label="Zoom in"]`);
+    for (const key of [tool, "Escape"]) {
+      await sheet.type(key);
+      const before = await sheet.picture();
+      await swipe(sheet, line.map(([x, y]) => [2 * x - 600, 2 * y - 350]));
+      ok((await sheet.picture()) === before, `it changed the sheet after the key ${key}`);
     }
   };
 }

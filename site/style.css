@@ -43,7 +43,25 @@
 
 .toolbar { display: flex; flex-wrap: wrap; justify-content: space-between; gap: 8px; padding: 10px 16px }
 .toolbar .segmented { background: color-mix(in srgb, var(--foreground) 8%, transparent) }
-.views { display: flex; align-items: center; gap: 6px }
+.tools, .views { display: flex; align-items: center; gap: 6px }
+.finger-switch { margin-left: 6px; white-space: nowrap }
+
+/* The switch appears as a stroke begins, so it mustn't add a row, which would move the sheet under
+   the stylus. Where there's no room beside the tools, it floats below them. */
+@media (width >= 76em) { .toolbar { flex-wrap: nowrap } }
+
+@media (width < 76em) {
+  .toolbar { position: relative }
+
+  .finger-switch {
+    position: absolute;
+    top: calc(100% + 6px);
+    z-index: 2;
+    padding: 4px 8px;
+    border-radius: 8px;
+    background: var(--desk);
+  }
+}
 
 .stage {
   position: relative;

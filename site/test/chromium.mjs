@@ -43,7 +43,7 @@ function connect(browser) {
 }
 
 // Each tab has storage of its own, which starts with `stored`.
-async function openTab(call, address, stored) {
+async function openTab(call, address, stored, width = 1400) {
   const context = await call("Target.createBrowserContext");
   const { targetId } = await call("Target.createTarget", { url: "about:blank", ...context });
   const { sessionId } = await call("Target.attachToTarget", { targetId, flatten: true });
@@ -74,14 +74,21 @@ async function openTab(call, address, stored) {
       for (let frame = 0; frame < 2; frame++) await new Promise(requestAnimationFrame);
     });
 
-  const screen = { width: 1400, height: 900, deviceScaleFactor: 1, mobile: false };
+  // The window's marker goes with the old page.
+  async function reload() {
+    await run(() => (window.isOld = true));
+    await send("Page.reload");
+    await waitFor(() => !window.isOld && document.querySelector("#sheet") !== null);
+  }
+
+  const screen = { width, height: 900, deviceScaleFactor: 1, mobile: false };
   await send("Emulation.setDeviceMetricsOverride", screen);
   await send("Page.enable");
   await send("Page.addScriptToEvaluateOnNewDocument", {
     source: `Object.assign(localStorage, ${JSON.stringify(stored)})`,
   });
   await send("Page.navigate", { url: address });
-  return { send, run, waitFor, settle };
+  return { send, run, waitFor, settle, reload };
 }
 
 // Calls `use` with a function that opens a tab, and then stops the browser and the server.
@@ -101,7 +108,8 @@ export async function withChromium(use) {
   const closed = once(browser, "close");
   const call = connect(browser);
   try {
-    await use((stored) => openTab(call, `http://127.0.0.1:${server.address().port}/`, stored));
+    const address = `http://127.0.0.1:${server.address().port}/`;
+    await use((stored, width) => openTab(call, address, stored, width));
   } finally {
     // It may quit before it answers.
     call("Browser.close").catch(() => {});

@@ -7,8 +7,8 @@ import { withChromium } from "./chromium.mjs";
 const savedText = () => Object.entries(localStorage).find(([key]) => key.endsWith("/library"))?.[1];
 
 // A blank sample, with the Draw tool chosen. Its pen is 32 pixels wide and 4 thick, at 35°.
-async function blankSheet(openTab) {
-  const tab = await openTab({ library: `{"samples":[{"name":"blank"}],"open":0}` });
+async function blankSheet(openTab, width) {
+  const tab = await openTab({ library: `{"samples":[{"name":"blank"}],"open":0}` }, width);
   await tab.waitFor(() => document.querySelector(".invitation") !== null);
   async function type(key) {
     await tab.send("Input.dispatchKeyEvent", { type: "keyDown", key });
@@ -23,18 +23,20 @@ async function blankSheet(openTab) {
     return { a, e, f };
   });
   const onScreen = (x, y) => ({ x: left + x * scale, y: top + y * scale });
-  const stylus = (type) => (x, y, force) =>
+  const pointer = (pointerType, type) => (x, y, force) =>
     tab.send("Input.dispatchMouseEvent", {
       ...onScreen(x, y),
       type,
       force,
-      pointerType: "pen",
+      pointerType,
       button: "left",
       buttons: type === "mouseReleased" ? 0 : 1,
     });
+  const stylus = (type) => pointer("pen", type);
 
   return {
     type,
+    reload: tab.reload,
     click: (selector) => tab.run((it) => document.querySelector(it).click(), selector),
     press: stylus("mousePressed"),
     move: stylus("mouseMoved"),
@@ -44,6 +46,27 @@ async function blankSheet(openTab) {
         type,
         touchPoints: type === "touchEnd" ? [] : [onScreen(...place)],
       }),
+
+    mouse: (type, x, y) => pointer("mouse", type)(x, y),
+    fingers: (type, ...places) =>
+      tab.send("Input.dispatchTouchEvent", {
+        type,
+        touchPoints: places.map(([x, y, id]) => ({ ...onScreen(x, y), id })),
+      }),
+
+    async zoom() {
+      await tab.settle();
+      return tab.run(() => document.querySelector("#sheet > g").getAttribute("transform"));
+    },
+
+    // The switch's label and whether it's on, or null if there's no switch.
+    async fingerSwitch() {
+      await tab.settle();
+      return tab.run(() => {
+        const input = document.querySelector("[role=switch]");
+        return input && [input.labels[0].innerText, input.checked];
+      });
+    },
 
     // Lifts the stylus, and gives the x, y and pressure of each knot that's saved.
     async lift(x, y) {
@@ -143,6 +166,84 @@ const tests = {
     await sheet.type("s");
     await swipe(sheet, [[400, 500], [450, 550]]);
     deepEqual(await sheet.strokes(), [upright]);
+    await sheet.click(`[aria-label="Undo"]`);
+    deepEqual(await sheet.strokes(), []);
+  },
+
+  async "two fingers still pinch and pan, but not the one that's left"(sheet) {
+    await stylusStroke(sheet, upright);
+    await sheet.fingers("touchStart", [500, 350, 1], [700, 350, 2]);
+    await sheet.fingers("touchMove", [450, 350, 1], [850, 350, 2]);
+    const zoom = await sheet.zoom();
+    deepEqual(zoom.match(/-?[\d.]+/g).map(Math.round), [-550, -350, 2]);
+    await sheet.fingers("touchEnd", [850, 350, 2]);
+    await sheet.fingers("touchMove", [600, 500, 1]);
+    await sheet.fingers("touchEnd");
+    deepEqual([await sheet.zoom(), await sheet.strokes()], [zoom, [upright]]);
+  },
+
+  async "two fingers don't pinch while the stylus is down, whichever landed first"(sheet, anotherSheet) {
+    for (const [it, landsFirst] of [[sheet, true], [await anotherSheet(), false]]) {
+      await stylusStroke(it, upright);
+      const zoom = await it.zoom();
+      if (!landsFirst) await it.press(600, 200, 0.5);
+      await it.fingers("touchStart", [800, 500, 1], [900, 500, 2]);
+      if (landsFirst) await it.press(600, 200, 0.5);
+      await it.fingers("touchMove", [700, 500, 1], [1000, 500, 2]);
+      deepEqual(await it.zoom(), zoom);
+    }
+  },
+
+  async "a resting palm doesn't disturb the mouse"(sheet) {
+    await stylusStroke(sheet, upright);
+    await sheet.fingers("touchStart", [800, 500, 1]);
+    await sheet.mouse("mousePressed", 600, 200);
+    await sheet.fingers("touchStart", [800, 500, 1], [900, 500, 2]);
+    await sheet.mouse("mouseMoved", 700, 400);
+    await sheet.fingers("touchEnd");
+    await sheet.mouse("mouseReleased", 700, 400);
+    deepEqual(await sheet.strokes(), [upright, [[600, 200], [700, 400]]]);
+  },
+
+  async "the switch comes with the stylus, lets a finger edit, and goes at a reload"(sheet) {
+    const line = [[800, 500], [850, 550]];
+    deepEqual(await sheet.fingerSwitch(), null);
+    await stylusStroke(sheet, upright);
+    deepEqual(await sheet.fingerSwitch(), ["Edit with a finger", false]);
+    await sheet.click("[role=switch]");
+    await stylusStroke(sheet, upright);
+    deepEqual(await sheet.fingerSwitch(), ["Edit with a finger", true]);
+    await swipe(sheet, line);
+    deepEqual(await sheet.strokes(), [upright, upright, line]);
+    await sheet.click("[role=switch]");
+    await sheet.reload();
+    deepEqual(await sheet.fingerSwitch(), null);
+    await sheet.type("d");
+    await swipe(sheet, line);
+    deepEqual(await sheet.strokes(), [upright, upright, line, line]);
+  },
+
+  async "turning the switch off drops what a palm has begun"(sheet) {
+    await stylusStroke(sheet, upright);
+    await sheet.click("[role=switch]");
+    const before = await sheet.picture();
+    await sheet.palm("touchStart", 800, 500);
+    await sheet.palm("touchMove", 850, 550);
+    ok((await sheet.picture()) !== before, "the palm didn't begin a stroke");
+    await sheet.click("[role=switch]");
+    await sheet.palm("touchEnd");
+    ok((await sheet.picture()) === before, "the stroke is still there");
+  },
+
+  async "the switch doesn't move the sheet under the first stroke"(_, anotherSheet) {
+    for (const width of [390, 820, 1024, 1215, 1216]) {
+      const sheet = await anotherSheet(width);
+      await sheet.press(400, 200, 0.5);
+      ok(await sheet.fingerSwitch(), "there's no switch");
+      await sheet.move(400, 500, 0.5);
+      await sheet.release(400, 500);
+      deepEqual(await sheet.strokes(), [upright]);
+    }
   },
 };
 
@@ -199,7 +300,7 @@ for (const [name, [tool, ...line]] of Object.entries(gestures)) {
 }
 
 await withChromium(async (openTab) => {
-  const newSheet = () => blankSheet(openTab);
+  const newSheet = (width) => blankSheet(openTab, width);
   for (const [title, test] of Object.entries(tests)) {
     await test(await newSheet(), newSheet).catch((error) => {
       console.error(`failed: ${title}\n${error.message}`);

@@ -17,12 +17,17 @@ data Drag { epoch: Int, hold: Hold, stroke: Stroke, from: Vector, has_moved: Boo
 var drag: Drag? = none
 
 // The pointer that was pressed last. No other can drag or draw.
-var leader = 0
-var is_stylus = false
+var leader = PointerEvent {}
 
 // These pan and zoom, whenever nothing is being dragged.
 var fingers = gestures.Pointers.new()
 var is_panning = false
+
+// The switch "Edit with a finger", which is none until a stylus has pressed on the sheet.
+pub var finger_edits: Bool? = none
+
+// While that's off, touches go here in place of `fingers`. All that they can do is pinch.
+var pinch = gestures.Pointers.new()
 
 var hovered: Hold? = none
 
@@ -43,17 +48,34 @@ fn hold_at(event: PointerEvent) -> Hold? {
 }
 
 // The hand that holds a stylus often rests on the screen.
-fn is_palm(event: PointerEvent) -> Bool { event.touch and @is_stylus and @fingers.count() > 0 }
+fn is_palm(event: PointerEvent) -> Bool {
+  event.touch and @fingers.count() > 0 and (@leader.pen or only_pinches(event))
+}
+
+fn only_pinches(event: PointerEvent) -> Bool { event.touch and @finger_edits == false }
+
+pub fn let_finger_edit(is_on: Bool) {
+  @finger_edits = is_on
+
+  // A palm may be on the sheet already.
+  if only_pinches(@leader) {
+    abandon()
+    @fingers = gestures.Pointers.new()
+  }
+}
 
 pub fn press(event: PointerEvent) {
+  if event.pen and @finger_edits is none { let_finger_edit(false) }
   if event.button != 0 or is_palm(event) { return }
   replay.play.stop()
+  if only_pinches(event) { return @pinch.press(event) }
   abandon()
 
   // A palm may have landed first, and doesn't make a pinch with the stylus.
+  @pinch = gestures.Pointers.new()
   if event.pen { @fingers = gestures.Pointers.new() }
   @fingers.press(event)
-  (@leader, @is_stylus) = (event.id, event.pen)
+  @leader = event
 
   // A second finger makes a pinch, and so the first wasn't meant as a drag.
   @is_panning = @fingers.count() > 1 or (not drawing.is_chosen and hold_at(event) is none)
@@ -70,13 +92,15 @@ fn take_hold(event: PointerEvent) {
 }
 
 pub fn move(event: PointerEvent) {
+  if @pinch.move(event) is some(motion) and motion.pointer_count > 1 { camera.follow(motion) }
+  if only_pinches(event) { return }
   if @fingers.move(event) is some(motion) and @is_panning { return camera.follow(motion) }
 
   // Something else, such as Undo or another tab, may have changed the stroke that was held.
   if @drag is some(held) and held.epoch != studio.epoch { @drag = none }
   if not @is_busy {
     @hovered = hold_at(event)
-  } else if event.id == @leader {
+  } else if event.id == @leader.id {
     if drawing.is_under_way { drawing.extend(event) } else { pull(event) }
   }
 }
@@ -93,16 +117,19 @@ fn pull(event: PointerEvent) {
 }
 
 pub fn lift(event: PointerEvent) {
+  @pinch.lift(event)
+  if only_pinches(event) { return }
   if @fingers.lift(event) and @is_panning { studio.select(none) }
-  if event.id != @leader { return }
+  if event.id != @leader.id { return }
   drawing.finish()
   if @drag.take() is not none { studio.commit() }
   @hovered = hold_at(event)
 }
 
 pub fn cancel(event: PointerEvent) {
+  @pinch.cancel(event)
   @fingers.cancel(event)
-  if event.id == @leader { abandon() }
+  if event.id == @leader.id { abandon() }
 }
 
 // Until the sheet is zoomed in, a plain turn of the wheel is left to scroll the page.

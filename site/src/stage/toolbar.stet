@@ -12,14 +12,7 @@ pub var layer = Layer.ink
 
 pub view Toolbar() {
   <div class="toolbar">
-    <div class="segmented" role="group" aria-label="Tool">
-      <button aria-pressed={not drawing.is_chosen} on.click={pointer.choose_tool(false)}>
-        <Icon name={icons.spline}/>"Shape"
-      </button>
-      <button aria-pressed={drawing.is_chosen} on.click={pointer.choose_tool(true)}>
-        <Icon name={icons.pen_line}/>"Draw"
-      </button>
-    </div>
+    <Tools/>
     <SampleControls/>
     <div class="views">
       <ReplayButton/>
@@ -34,6 +27,30 @@ pub view Toolbar() {
         }
       </div>
     </div>
+  </div>
+}
+
+view Tools() {
+  <div class="tools">
+    <div class="segmented" role="group" aria-label="Tool">
+      <button aria-pressed={not drawing.is_chosen} on.click={pointer.choose_tool(false)}>
+        <Icon name={icons.spline}/>"Shape"
+      </button>
+      <button aria-pressed={drawing.is_chosen} on.click={pointer.choose_tool(true)}>
+        <Icon name={icons.pen_line}/>"Draw"
+      </button>
+    </div>
+    if pointer.finger_edits is some(is_on) {
+      <label class="finger-switch">
+        <input
+          type="checkbox"
+          role="switch"
+          checked={is_on}
+          on.change={pointer.let_finger_edit(checked)}
+        />
+        "Edit with a finger"
+      </label>
+    }
   </div>
 }
 

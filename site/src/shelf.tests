@@ -91,3 +91,10 @@ test "Undo goes back to the sample that was changed" {
   tab.click("Redo")
   expect tab.value("Sample name") == "ampersand" and tab.value("Width") == "80"
 }
+
+test "one slip onto Delete sample loses nothing" {
+  tab = open_with([bar()])
+  tab.click("Delete sample")
+  tab.reload()
+  expect text_of(tab, ".card-title") == "test" and text_of(tab, "#point-count") == "4"
+}

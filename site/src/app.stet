@@ -1,4 +1,5 @@
 // Broad Nib Stroke Studio: sweeps a nib along a line, and fits a compact outline to the ink.
+import widgets/dialog
 import widgets/toasts
 import widgets/tooltips
 import ./header { Header }
@@ -6,9 +7,15 @@ import ./keys
 import ./panels/nib_panel { NibPanel }
 import ./panels/outline_panel { OutlinePanel }
 import ./panels/screen_panel { ScreenPanel }
+import ./samples/library { Library }
 import ./shelf { Shelf }
 import ./stage/stage { Stage }
 import ./stage/toolbar { Toolbar }
+
+// Nothing that she has drawn is taken off the shelf until she says so.
+claim before Library.removed(library) {
+  library.sample().strokes.is_empty() or dialog.confirm returned true
+}
 
 view Page() {
   <div class="studio" on.keydown={keys.press(event)}>

@@ -31,6 +31,7 @@ view Page() {
       <ScreenPanel/>
     </aside>
     if keys.shows_help { <keys.Help/> }
+    <dialog.ConfirmDialog/>
     <toasts.ToastList/>
     <tooltips.Tooltips/>
   </div>

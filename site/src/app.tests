@@ -1,7 +1,9 @@
 import json
 import test_tabs { css, open_tab, wait }
 import ./geometry/vector { Vector }
-import ./helpers { bar, drag, exported, has_ink, open_with, points_in_file, saved_library, text_of }
+import ./helpers {
+  bar, delete_sample, drag, exported, has_ink, open_with, points_in_file, saved_library, text_of,
+}
 import ./outline/reader { paths_in }
 import ./pen/editing { shifted }
 import ./pen/stroke { Knot, Nib, Stroke }
@@ -116,7 +118,7 @@ test "a tab stays on its sample when another tab adds or deletes one before it" 
   (first, second) = (open_tab("/"), open_tab("/"))
   first.click("Open hello")
   wait(100ms)
-  second.click(each("Delete sample", "Duplicate sample"))
+  if each(false, true) { delete_sample(second) } else { second.click("Duplicate sample") }
   wait(100ms)
   expect first.texts(css(".card-title")) == second.texts(css(".card-title"))
   expect first.value("Sample name") == "hello"

@@ -32,6 +32,12 @@ pub fn exported(tab: BrowserTab) -> Text {
   (tab.downloads().last() else panic("nothing was downloaded")).text()
 }
 
+// Says yes, if the page asks.
+pub fn delete_sample(tab: BrowserTab) {
+  tab.click("Delete sample")
+  if tab.is_visible(css("dialog")) { tab.click("Delete") }
+}
+
 pub fn points_in_file(file: Str) -> Int {
   paths_in(file).sum(path => read_path(path).sum(it => it.point_count))
 }

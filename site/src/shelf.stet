@@ -1,12 +1,17 @@
 // The row of samples under the sheet.
 import icons { Icon }
+import widgets/dialog
 import widgets/toasts
 import ./outline/outline { bounds }
 import ./panels/controls { IconButton }
+import ./samples/library { Library }
 import ./samples/sample { Sample, Tracing }
 import ./stage/paper { Inks }
 import ./stage/pointer
 import ./studio
+
+// The shelf as it was when Delete sample was clicked, for as long as the page is asking.
+var asked_about: Library? = none
 
 fn add_blank() {
   like = studio.open_sample
@@ -14,9 +19,25 @@ fn add_blank() {
   pointer.choose_tool(true)
 }
 
-fn delete() {
-  toasts.show("Deleted “{studio.open_sample.title()}”. Undo brings it back.")
-  studio.remove_sample()
+action delete(seen: Library) {
+  skip if running
+
+  title = seen.sample().title()
+  if not seen.sample().strokes.is_empty() {
+    @asked_about = seen
+    on_exit(() => @asked_about = none)
+    is_sure = await dialog.confirm("Delete “{title}”?", accept: "Delete", is_destructive: true)
+    if not is_sure { return }
+  }
+
+  if studio.remove_sample(seen) { toasts.show("Deleted “{title}”. Undo brings it back.") }
+}
+
+// The question closes if another tab changes or deletes the sample that it names.
+task withdraw_question {
+  run while @asked_about is some(seen) and not studio.shelf.is_still_on(seen)
+
+  delete.stop()
 }
 
 pub view Shelf() {
@@ -71,6 +92,8 @@ pub view SampleControls() {
     <IconButton label="Duplicate sample" on.click={studio.add_sample(studio.open_sample)}>
       <Icon name={icons.copy_plus}/>
     </IconButton>
-    <IconButton label="Delete sample" on.click={delete()}><Icon name={icons.trash_2}/></IconButton>
+    <IconButton label="Delete sample" on.click={delete(studio.shelf)}>
+      <Icon name={icons.trash_2}/>
+    </IconButton>
   </div>
 }

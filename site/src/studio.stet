@@ -107,10 +107,17 @@ pub fn add_sample(sample: Sample) {
   turn_to(@now.library.added(Sample { ..sample, name: @now.library.free_name(sample.title()) }))
 }
 
-pub fn remove_sample() {
+// Removes the sample that was open in `seen`, unless it has changed or gone since.
+pub fn remove_sample(seen: Library) -> Bool {
   commit()
+
+  // Saving finds out what another tab has done unheard.
+  save()
+  library = @now.library
+  if not library.is_still_on(seen) { return false }
   @history.record(@now)
-  turn_to(@now.library.removed())
+  turn_to(library.removed())
+  true
 }
 
 fn turn_to(next: Library) {

@@ -1,7 +1,7 @@
 import json
 import random
 import test_tabs { BrowserTab, css }
-import ./helpers { bar, drag, open_with, saved_library }
+import ./helpers { bar, delete_sample, drag, open_with, saved_library }
 import ./samples/sample { Sample }
 
 with test_tabs
@@ -39,7 +39,7 @@ fn take_step(tab: BrowserTab, step: Step, number: Int) {
       tab.click("Shape")
     }
     :duplicate => tab.click("Duplicate sample")
-    :delete => tab.click("Delete sample")
+    :delete => delete_sample(tab)
     :undo => tab.press_in(css("#sheet"), "ctrl+z")
     :redo => tab.press_in(css("#sheet"), "ctrl+shift+z")
   }

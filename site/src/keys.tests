@@ -75,3 +75,23 @@ test "the keys can do whatever a pointer can" {
 
   expect outcomes[1] == outcomes[0]
 }
+
+fn hold(tab: BrowserTab, key: Str, repeats: Int) {
+  tab.key_down(key)
+  for _ in 0..repeats { tab.key_repeat(key) }
+}
+
+test "a held arrow key is saved as it goes, and is one step to undo" {
+  set_time_limit(120s)
+  tab = open_with([bar()])
+  tab.focus(css("#sheet"))
+  hold(tab, "right", 249)
+  expect places(saved_strokes(tab)[0])[0] == (650, 200)
+  tab.key_up("right")
+  tab.click("Undo")
+  expect saved_strokes(tab) == [bar()]
+  for _ in 0..3 { tab.press_in(css("#sheet"), "right") }
+  expect places(saved_strokes(tab)[0])[0] == (403, 200)
+  tab.click("Undo")
+  expect places(saved_strokes(tab)[0])[0] == (402, 200)
+}

@@ -1,5 +1,9 @@
+import random
 import test_tabs { BrowserTab, css }
+import ./geometry/vector { Vector }
 import ./helpers { bar, click_at, drag, open_with, places, saved_strokes }
+import ./pen/editing { shifted }
+import ./pen/stroke { Stroke }
 
 with test_tabs
 
@@ -94,4 +98,33 @@ test "a held arrow key is saved as it goes, and is one step to undo" {
   expect places(saved_strokes(tab)[0])[0] == (403, 200)
   tab.click("Undo")
   expect places(saved_strokes(tab)[0])[0] == (402, 200)
+}
+
+// The knot starts near the sheet's corner, so that some presses and repeats can't move it. The keys
+// between the presses select something else, or make a change of their own.
+test "Undo takes back one press of an arrow key at a time, however long each was held" {
+  set_time_limit(120s)
+  var rng = random.new(each(0..3))
+  tab = open_with([shifted(bar(), Vector { x: -397.0, y: -197.0 })])
+  tab.focus(css("#sheet"))
+  var steps: List<List<Stroke>> = [saved_strokes(tab)]
+  for _ in 0..16 {
+    key = ["left", "left", "up", "up", "right", "down", "c", "w", "n"][rng.below(9)]
+    is_shifted = key.size > 1 and rng.below(4) == 0
+    if is_shifted { tab.key_down("shift") }
+    hold(tab, key, if key.size > 1 { rng.below(5) } else { 0 })
+    if steps.last() != saved_strokes(tab) { steps.push(saved_strokes(tab)) }
+    tab.key_up(key)
+    if is_shifted { tab.key_up("shift") }
+  }
+
+  for strokes in reverse steps {
+    expect saved_strokes(tab) == strokes
+    tab.press("ctrl+z")
+  }
+
+  for strokes in steps {
+    expect saved_strokes(tab) == strokes
+    tab.press("ctrl+y")
+  }
 }

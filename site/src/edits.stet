@@ -37,9 +37,16 @@ pub fn spread_angle() {
   change_stroke(stroke => for edit knot in stroke.knots { knot.angle = angle })
 }
 
-pub fn nudge(by: Vector) {
-  at = studio.selection?.knot else return change_stroke(stroke => stroke = shifted(stroke, by))
-  change_stroke(stroke => stroke.knots[at] = moved(stroke.knots[at], by))
+pub fn nudge(by: Vector, is_repeat: Bool) {
+  chosen = studio.selection else return
+  studio.apply_by_key(is_repeat, sample => {
+    edit stroke = sample.strokes[chosen.stroke]
+    if chosen.knot is some(at) {
+      stroke.knots[at] = moved(stroke.knots[at], by)
+    } else {
+      stroke = shifted(stroke, by)
+    }
+  })
 }
 
 // The new knot goes halfway to the next one, or halfway back if this is the last.

@@ -87,7 +87,7 @@ pub fn press_on_sheet(event: KeyEvent) {
 
   if studio.selection is not none and not drawing.is_chosen {
     event.prevent_default()
-    edits.nudge(direction * (if event.shift { 10.0 } else { 1.0 }))
+    edits.nudge(direction * (if event.shift { 10.0 } else { 1.0 }), event.repeat)
   } else if camera.placement.scale > 1.0 {
     event.prevent_default()
     camera.look_toward(direction)

@@ -128,3 +128,17 @@ test "Undo takes back one press of an arrow key at a time, however long each was
     tab.press("ctrl+y")
   }
 }
+
+test "a repeat that comes after something else is a step of its own" {
+  tab = open_with([bar()])
+  tab.click("Lines")
+  tab.focus(css("#sheet"))
+  hold(tab, "right", 2)
+  tab.press(each("c", "ctrl+z"))
+  strokes = saved_strokes(tab)
+  for _ in 0..2 { tab.key_repeat("right") }
+  tab.key_up("right")
+  expect saved_strokes(tab) != strokes
+  tab.click("Undo")
+  expect saved_strokes(tab) == strokes and tab.attribute("Lines", "aria-pressed") == "true"
+}

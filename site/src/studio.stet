@@ -26,6 +26,9 @@ var before: Snapshot? = none
 // short.
 pub var epoch = 0
 
+// The epoch that began when a key's press last made a step.
+var key_epoch: Int? = none
+
 pub var tracing = Tracing(@now.library.sample())
 
 // Whatever changes the open sample has to trace it again.
@@ -83,6 +86,18 @@ pub fn apply(change: fn(edit Sample)) {
   commit()
   preview(change)
   commit()
+}
+
+// A key's repeats join the step that its press made, unless anything else has been done since.
+pub fn apply_by_key(is_repeat: Bool, change: fn(edit Sample)) {
+  if is_repeat and @key_epoch == @epoch and @before is none {
+    change(edit @now.library.samples[@now.library.open])
+    return show_and_save()
+  }
+
+  earlier = @open_sample
+  apply(change)
+  if @open_sample != earlier { @key_epoch = @epoch }
 }
 
 // A page that's closed doesn't hear that the typing has ended, so each letter is saved at once.

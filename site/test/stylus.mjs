@@ -1,10 +1,7 @@
 #!/usr/bin/env node
 // Draws on the built page with a stylus that Chromium simulates.
 import { deepEqual, ok } from "node:assert/strict";
-import { withChromium } from "./chromium.mjs";
-
-// This runs in the page. The key has a prefix for its area.
-const savedText = () => Object.entries(localStorage).find(([key]) => key.endsWith("/library"))?.[1];
+import { savedText, withChromium } from "./chromium.mjs";
 
 // A blank sample, with the Draw tool chosen. Its pen is 32 pixels wide and 4 thick, at 35°.
 async function blankSheet(openTab, width) {

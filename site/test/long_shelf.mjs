@@ -24,6 +24,36 @@ function shelfOf(hello, count) {
 
 const click = (selector) => (tab) => tab.run((it) => document.querySelector(it).click(), selector);
 
+async function press(tab, key) {
+  await tab.run(() => document.querySelector("#sheet").focus());
+  for (const type of ["keyDown", "keyUp"]) await tab.send("Input.dispatchKeyEvent", { type, key });
+}
+
+// Moves the mouse from the selected knot, a frame at a time.
+const mouse = (type, moves) => async (tab) => {
+  const { x, y } = await tab.run(() => document.querySelector(".knot.selected").getBoundingClientRect().toJSON());
+  for (let move = 0; move < moves; move++) {
+    const place = { x: x + 4 + 2 * move, y: y + 4 };
+    await tab.send("Input.dispatchMouseEvent", { type, ...place, button: "left" });
+    await tab.run(() => new Promise(requestAnimationFrame));
+  }
+};
+
+const enter = (label, change) => (tab) =>
+  tab.run((label, change) => {
+    const field = document.querySelector(`input[aria-label="${label}"]`);
+    field.value = field.type === "range" ? field.valueAsNumber + change : field.value + change;
+    for (const type of ["input", "change"]) field.dispatchEvent(new Event(type, { bubbles: true }));
+  }, label, change);
+
+// Saves the shelf as another tab would, with its last sample moved to the front.
+function reorderElsewhere() {
+  const key = Object.keys(localStorage).find((key) => key.endsWith("/library"));
+  const { samples } = JSON.parse(localStorage[key]);
+  localStorage[key] = JSON.stringify({ samples: [samples.pop(), ...samples], open: 0 });
+  dispatchEvent(new StorageEvent("storage", { key, storageArea: localStorage }));
+}
+
 // Each is timed until the page has shown it. A round leaves the shelf as long as it found it.
 const steps = [
   ["reload", (tab) => tab.reload()],
@@ -32,6 +62,17 @@ const steps = [
   ["delete", click("dialog .danger")],
   ["undo", click(`[aria-label="Undo"]`)],
   ["redo", click(`[aria-label="Redo"]`)],
+  ["new", click(".card-button.new")],
+  ["delete blank", click(`[aria-label="Delete sample"]`)],
+  ["tool", (tab) => press(tab, "s")],
+  ["open", click(".card-button")],
+  ["grip", mouse("mousePressed", 1)],
+  ["drag 20 times", mouse("mouseMoved", 20)],
+  ["drop", mouse("mouseReleased", 1)],
+  ["nudge", (tab) => press(tab, "ArrowDown")],
+  ["rename", enter("Sample name", "x")],
+  ["slider", enter("Tolerance", 5)],
+  ["other tab", (tab) => tab.run(reorderElsewhere)],
 ];
 
 // The best of a few rounds, since the machine may be busy.
@@ -57,7 +98,8 @@ await withChromium(async (openTab) => {
     times[count] = await timesOf(tab);
   }
 
-  console.table(times);
-  const slow = steps.map(([name]) => name).filter((it) => times[200][it] > 3 * times[4][it] + 300);
+  const names = steps.map(([name]) => name);
+  console.table(names.map((step) => ({ step, four: times[4][step], long: times[200][step] })));
+  const slow = names.filter((step) => times[200][step] > 3 * times[4][step] + 300);
   ok(slow.length === 0, `a long shelf slows these: ${slow.join(", ")}`);
 });

@@ -168,8 +168,8 @@
 
 .card-button[aria-current="true"] { box-shadow: 0 0 0 2px var(--primary-text) }
 .card-button > svg { grid-column: 1 / -1; align-self: stretch; width: 100%; height: 100% }
-.card-title { overflow: hidden; text-overflow: ellipsis; white-space: nowrap }
-.card-count { color: var(--muted-foreground) }
+.card-title { grid-row: 2; overflow: hidden; text-overflow: ellipsis; white-space: nowrap }
+.card-count { grid-row: 2; color: var(--muted-foreground) }
 
 .card-button.new {
   display: flex;

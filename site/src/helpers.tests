@@ -1,6 +1,6 @@
 // What the page tests share.
 import json
-import test_tabs { BrowserTab, css, open_blank_tab }
+import test_tabs { BrowserTab, becomes_true, css, open_blank_tab }
 import ./geometry/vector { Vector }
 import ./outline/reader { is_filled, paths_in, read_path }
 import ./pen/stroke { Knot, Nib, Stroke }
@@ -26,6 +26,11 @@ pub fn open_with(strokes: List<Stroke>, browser: Str = "tab") -> BrowserTab {
 }
 
 pub fn text_of(tab: BrowserTab, selector: Str) -> Text { tab.texts(css(selector)).join("|") }
+
+// The cards get their pictures and counts a little after their names.
+pub fn wait_for_cards(tab: BrowserTab) {
+  expect becomes_true(5s, () => tab.count(css(".card-count")) == tab.count(css(".card-title")))
+}
 
 pub fn exported(tab: BrowserTab) -> Text {
   tab.click("Export SVG")

@@ -2,11 +2,10 @@
 import icons { Icon }
 import widgets/dialog
 import widgets/toasts
-import ./outline/outline { bounds }
+import ./cards { Card }
 import ./panels/controls { IconButton }
 import ./samples/library { Library }
-import ./samples/sample { Sample, Tracing }
-import ./stage/paper { Inks }
+import ./samples/sample { Sample }
 import ./stage/pointer
 import ./studio
 
@@ -43,40 +42,12 @@ task withdraw_question {
 pub view Shelf() {
   <nav class="shelf" aria-label="Samples">
     for i, sample in studio.shelf.samples key i {
-      <button
-        class="plain card-button"
-        aria-label="Open {sample.title()}"
-        aria-current={i == studio.shelf.open}
-        on.click={studio.open(i)}
-      >
-        if i == studio.shelf.open {
-          <Card title={sample.title()} tracing={studio.tracing}/>
-        } else {
-          <ClosedCard sample={sample}/>
-        }
-      </button>
+      <Card sample={sample} is_open={i == studio.shelf.open} on.open={studio.open(i)}/>
     }
     <button class="plain card-button new" on.click={add_blank()}>
       <Icon name={icons.plus}/>"New sample"
     </button>
   </nav>
-}
-
-view ClosedCard(sample: Sample) {
-  live tracing = Tracing(sample)
-
-  <Card title={sample.title()} tracing={@tracing}/>
-}
-
-view Card(title: Str, tracing: Tracing) {
-  live box = bounds(tracing.outlines())
-  live count = tracing.inks.sum(ink => ink.outline.point_count())
-
-  <svg viewBox="{@box.left} {@box.top} {@box.width()} {@box.height()}" aria-hidden="true">
-    <Inks tracing={tracing}/>
-  </svg>
-  <span class="card-title">{title}</span>
-  <small class="card-count">"{@count.with_commas()} pts"</small>
 }
 
 pub view SampleControls() {

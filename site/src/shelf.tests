@@ -2,12 +2,14 @@ import json
 import test_tabs { css, open_tab, wait }
 import ./helpers {
   bar, delete_sample, drag, exported, open_with, points_in_file, saved_library, text_of,
+  wait_for_cards,
 }
 
 with test_tabs
 
 test "each card has its own sample's count, and opens that sample" {
   tab = open_tab("/")
+  wait_for_cards(tab)
   counts = tab.texts(css(".card-count"))
   for i, name in ["ampersand", "hello", "ink", "flourish"] {
     tab.click("Open {name}")
@@ -34,6 +36,7 @@ test "a new sample is blank, and ready to draw on" {
 
   // A slanted flat nib that moves in a straight line makes a hexagon.
   drag(tab, (300.0, 300.0), (500.0, 300.0))
+  wait_for_cards(tab)
   expect text_of(tab, ".card-count") == "4 pts|0 pts|6 pts"
 }
 

@@ -45,6 +45,10 @@ tested claim if @before is none { @saved.value.samples == @now.library.samples }
 
 pub live shelf = @now.library
 pub live open_sample: Sample = @now.library.sample()
+
+// The samples, without a change that's still being made.
+pub live finished_samples = (@before else @now).library.samples
+
 pub live export = Export(@tracing.outlines())
 pub live thin_parts = hairlines.find(@tracing.inks, @open_sample.letter_size)
 pub live selection = @now.selection

@@ -1,8 +1,10 @@
 import json
 import random
-import test_tabs { BrowserTab, css }
-import ./helpers { bar, delete_sample, drag, open_with, saved_library }
-import ./samples/sample { Sample }
+import test_tabs { BrowserTab, css, wait }
+import ./helpers { bar, delete_sample, drag, open_with, saved_library, wait_for_cards }
+import ./outline/reader { paths_in }
+import ./pen/stroke { Nib, Stroke }
+import ./samples/sample { Export, Sample, Tracing }
 
 with test_tabs
 
@@ -47,6 +49,7 @@ fn take_step(tab: BrowserTab, step: Step, number: Int) {
 
 // What the page shows of her work. Reading it sends the page no event, which might save something.
 fn work_shown(tab: BrowserTab) -> List<Text> {
+  wait_for_cards(tab)
   box = tab.attribute(css(`[aria-current="true"] svg`), "viewBox") else panic("it has a box")
   tab.texts(css(".card-button, .tally, .figures, [aria-label^='Kind'] [aria-pressed='true']"))
     + ["Sample name", "Tolerance", "x-height"].map(field => tab.value(field))
@@ -103,4 +106,45 @@ test "no change here erases another tab's, whether or not this tab heard of that
     take_step(tab, step, number)
     expect saved_library(tab).samples.has(theirs)
   }
+}
+
+// A card may have no picture yet. If it has one, that and its count are its own sample's file's.
+fn expect_true_cards(tab: BrowserTab) {
+  for at, sample in saved_library(tab).samples {
+    card = ".card-button:nth-child({at + 1})"
+    expect tab.texts(css("{card} .card-title")) == [sample.title()]
+    if tab.count(css("{card} :is(svg, .card-count)")) == 0 { continue }
+    file = Export(Tracing(sample).outlines()).file
+    expect tab.texts(css("{card} .card-count")) == ["{file.bytes.count(it => it == ',')} pts"]
+    expect tab.count(css("{card} path")) == paths_in(file).size
+    for i, path in paths_in(file) {
+      expect tab.attribute(css("{card} path:nth-child({i + 1})"), "d") == path
+    }
+  }
+}
+
+// A picture takes 10 ms here, so the short waits leave some on their way as the shelf changes.
+test "no card ever shows another sample's ink or count, or an old one" {
+  set_time_limit(120s)
+  var rng = random.new(each(0..3))
+  tab = open_with([bar()])
+  for number in 0..12 {
+    step = [Step.duplicate, :draw, :nudge, :delete, :undo][rng.below(5)]
+    take_step(tab, step, number)
+    expect_true_cards(tab)
+
+    // Another tab adds a stroke to the first sample, and turns the shelf around.
+    if rng.below(3) == 0 {
+      var newer = saved_library(tab)
+      newer.samples[0].strokes.push(Stroke { ..bar(), nib: Nib { width: 50 + number } })
+      newer.samples.reverse()
+      tab.store(:unsent, "library", json.encode(newer))
+    }
+
+    wait(5ms * rng.below(4))
+    expect_true_cards(tab)
+  }
+
+  wait_for_cards(tab)
+  expect_true_cards(tab)
 }

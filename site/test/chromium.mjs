@@ -64,8 +64,8 @@ async function openTab(call, address, stored, width = 1400) {
     return result.value;
   }
 
-  async function waitFor(code) {
-    for (let tries = 0; tries < 600; tries++) {
+  async function waitFor(code, seconds = 30) {
+    for (let tries = 0; tries < 20 * seconds; tries++) {
       if (await run(code)) return;
       await sleep(50);
     }

@@ -1,6 +1,6 @@
 #!/usr/bin/env node
-// Times the built page with 200 samples and with four, and prints the milliseconds.
-import { ok } from "node:assert/strict";
+// Tries the built page with 200 samples, and prints its times in milliseconds beside those for four.
+import { deepEqual, equal, ok } from "node:assert/strict";
 import { savedText, withChromium } from "./chromium.mjs";
 
 const rounds = 3;
@@ -31,7 +31,9 @@ async function press(tab, key) {
 
 // Moves the mouse from the selected knot, a frame at a time.
 const mouse = (type, moves) => async (tab) => {
-  const { x, y } = await tab.run(() => document.querySelector(".knot.selected").getBoundingClientRect().toJSON());
+  const { x, y } = await tab.run(() =>
+    document.querySelector(".knot.selected").getBoundingClientRect().toJSON(),
+  );
   for (let move = 0; move < moves; move++) {
     const place = { x: x + 4 + 2 * move, y: y + 4 };
     await tab.send("Input.dispatchMouseEvent", { type, ...place, button: "left" });
@@ -76,7 +78,7 @@ const steps = [
 ];
 
 // The best of a few rounds, since the machine may be busy.
-async function timesOf(tab) {
+async function timesOf(tab, steps) {
   const best = {};
   for (let round = 0; round < rounds; round++) {
     for (const [name, step] of steps) {
@@ -89,17 +91,83 @@ async function timesOf(tab) {
   return best;
 }
 
-await withChromium(async (openTab) => {
-  const hello = await starterHello(openTab);
-  const times = {};
-  for (const count of [4, 200]) {
-    const tab = await openTab(shelfOf(hello, count));
-    await tab.waitFor(() => document.querySelector(".card-title") !== null);
-    times[count] = await timesOf(tab);
+async function openShelf(openTab, hello, count) {
+  const tab = await openTab(shelfOf(hello, count));
+  await tab.waitFor(() => document.querySelector(".card-title") !== null);
+  return tab;
+}
+
+const hasEveryPicture = () => document.querySelector(".card-title:last-child") === null;
+
+// The long shelf is timed while its pictures are coming, and again once it has them all.
+async function checkTimes(openTab, hello) {
+  const four = await timesOf(await openShelf(openTab, hello, 4), steps);
+  const tab = await openShelf(openTab, hello, 200);
+  const filling = await timesOf(tab, steps);
+  await tab.waitFor(hasEveryPicture, 240);
+  const full = await timesOf(tab, steps.filter(([name]) => name !== "reload"));
+  await tab.send("Page.close");
+
+  const rows = steps.map(([step]) => ({
+    step,
+    four: four[step],
+    filling: filling[step],
+    full: full[step] ?? filling[step],
+  }));
+  console.table(rows);
+  const slow = rows.filter((it) => Math.max(it.filling, it.full) > 3 * it.four + 300);
+  ok(slow.length === 0, `a long shelf slows these: ${slow.map((it) => it.step).join(", ")}`);
+}
+
+// This runs in the page.
+async function exportedText() {
+  let file;
+  const create = URL.createObjectURL;
+  URL.createObjectURL = (blob) => create((file = blob));
+  document.addEventListener("click", (event) => event.preventDefault(), true);
+  document.querySelector(`[aria-label="Export SVG"]`).click();
+  while (!file) await new Promise(requestAnimationFrame);
+  return file.text();
+}
+
+// A card that's scrolled to gets its picture ahead of those that were scrolled past.
+async function checkLastCard(openTab, hello, { hasWorkers }) {
+  const tab = await openShelf(openTab, hello, 200);
+  if (!hasWorkers) {
+    await tab.send("Page.addScriptToEvaluateOnNewDocument", {
+      source: `Worker = class extends Worker { constructor(_, options) { super("/gone.js", options) } }`,
+    });
+    await tab.reload();
   }
 
-  const names = steps.map(([name]) => name);
-  console.table(names.map((step) => ({ step, four: times[4][step], long: times[200][step] })));
-  const slow = names.filter((step) => times[200][step] > 3 * times[4][step] + 300);
-  ok(slow.length === 0, `a long shelf slows these: ${slow.join(", ")}`);
+  for (const name of ["duplicate", "ask", "delete", "undo"]) {
+    await new Map(steps).get(name)(tab);
+    await tab.settle();
+  }
+
+  equal(await tab.run(() => document.querySelectorAll(".card-title").length), 201);
+  await tab.run(() => {
+    window.last = document.querySelector(`[aria-label="Open hello 200"]`);
+    last.scrollIntoView();
+  });
+  await tab.waitFor(() => last.querySelector("svg") !== null);
+  const card = await tab.run(() => ({
+    count: last.querySelector(".card-count").textContent,
+    paths: [...last.querySelectorAll("path")].map((path) => path.getAttribute("d")),
+    waiting: document.querySelectorAll(".card-title:last-child").length,
+  }));
+  ok(card.waiting > 50, "the last card waited for the others");
+
+  await tab.run(() => last.click());
+  await tab.settle();
+  const file = await tab.run(exportedText);
+  equal(card.count, `${file.split(",").length - 1} pts`);
+  deepEqual(card.paths, [...file.matchAll(/ d="(.*?)"/g)].map((match) => match[1]));
+  await tab.send("Page.close");
+}
+
+await withChromium(async (openTab) => {
+  const hello = await starterHello(openTab);
+  await checkTimes(openTab, hello);
+  for (const hasWorkers of [true, false]) await checkLastCard(openTab, hello, { hasWorkers });
 });

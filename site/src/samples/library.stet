@@ -31,10 +31,12 @@ pub fn Library.removed(self) -> Library {
   }
 }
 
-// Whether the sample that was open is still open, and unchanged. An exact copy can't stand in for it.
+// Whether the sample that was open is still open, and unchanged. An exact copy can't stand in for
+// it.
 pub fn Library.is_still_on(self, earlier: Library) -> Bool {
   named = earlier.sample()
-  @sample() == named and @samples.count(it => it == named) >= earlier.samples.count(it => it == named)
+  @sample() == named
+    and @samples.count(it => it == named) >= earlier.samples.count(it => it == named)
 }
 
 // Takes the samples that another tab has saved.

@@ -1,0 +1,68 @@
+// The shelf's cards. Their pictures are traced in a worker, so that a long shelf holds nothing up.
+import page
+import worker
+import ./samples/pictures { Gallery, Picture, Portrait }
+import ./samples/sample { Sample }
+import ./studio
+
+var gallery = Gallery()
+
+// The open sample is among these, so that its picture is ready when she opens another.
+live missing = @gallery.missing(studio.finished_samples)
+
+task make_pictures {
+  loop {
+    await until not @missing.is_empty()
+    await next_draw()
+    middle = place_in_view()
+    at = @missing.min_by(place => (place - middle).abs()) else continue
+    portrait = await portrait_of(studio.finished_samples[at])
+    @gallery.add(portrait, studio.finished_samples)
+  }
+}
+
+fn portrait_of(sample: Sample) -> Portrait {
+  if await worker.run(() => Portrait(sample)) is some(portrait) { return portrait }
+
+  // The worker's script couldn't be loaded, so the page does the work between its frames.
+  _ = await Window.next_frame()
+  Portrait(sample)
+}
+
+// The place on the shelf of the card that's in the middle of the view. Cards are all one width.
+fn place_in_view() -> Int {
+  (some(shelf), some(first), some(end)) =
+    (page.rect(".shelf"), page.rect(".card-button"), page.rect(".card-button.new")) else return 0
+  count = studio.shelf.samples.size
+  share = (shelf.x + shelf.width / 2.0 - first.x) / (end.x - first.x)
+  (share * F64(count)).to_int_clamped(0, count)
+}
+
+pub view Card(sample: Sample, is_open: Bool, on.open) {
+  live picture: Picture? = if is_open {
+    Picture(studio.tracing)
+  } else {
+    @gallery.picture_of(sample)
+  }
+
+  <button
+    class="plain card-button"
+    aria-label="Open {sample.title()}"
+    aria-current={is_open}
+    on.click={on.open()}
+  >
+    if @picture is some(picture) { <Thumbnail picture={picture}/> }
+    <span class="card-title">{sample.title()}</span>
+    if @picture is some(picture) {
+      <small class="card-count">"{picture.point_count.with_commas()} pts"</small>
+    }
+  </button>
+}
+
+view Thumbnail(picture: Picture) {
+  box = picture.box
+
+  <svg viewBox="{box.left} {box.top} {box.width()} {box.height()}" aria-hidden="true">
+    for i, path in picture.paths key i { <path class="ink" d={path}/> }
+  </svg>
+}

@@ -176,6 +176,16 @@ test "damaged storage gives the starters" {
   expect tab.count(css("#sheet .ink")) == 1
 }
 
+test "the page says so when a saved knot has a pressure of 201" {
+  tab = open_with([bar()])
+  tab.type("Pressure", "200")
+  tab.click("Lines")
+  saved = tab.stored(:unsent, "library") else panic("it's saved")
+  tab.store(:unsent, "library", saved.replace(`"pressure":200`, `"pressure":201`))
+  tab.reload()
+  expect tab.has_text(css("body"), "couldn’t be read")
+}
+
 test "the page fits a phone" {
   tab = open_tab("/")
   tab.resize(360, 740)

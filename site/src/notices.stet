@@ -1,0 +1,1 @@
+// Tells her of anything that's saved and can't be read.

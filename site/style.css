@@ -39,6 +39,9 @@
 .studio > main { display: flex; flex-direction: column; background: var(--desk) }
 .studio > aside { overflow-y: auto; border-left: 1px solid var(--border) }
 
+.unreadable { display: flex; flex-wrap: wrap; align-items: center; gap: 6px 10px; margin: 10px 16px 0 }
+.unreadable p { flex: 1 1 20rem; margin: 0 }
+
 /* The sheet */
 
 .toolbar { display: flex; flex-wrap: wrap; justify-content: space-between; gap: 8px; padding: 10px 16px }
@@ -241,6 +244,7 @@ aside .segmented > button { flex: 1 }
   .studio > main { display: contents }
   .studio > aside { border-left: 0 }
   .studio > aside, .top { background: var(--background) }
+  .unreadable { margin: 8px 8px 0 }
   .toolbar { padding: 8px; gap: 4px }
   .toolbar .segmented > button { padding-inline: 9px }
   .sample-controls { order: -1; width: 100% }

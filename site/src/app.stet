@@ -4,6 +4,7 @@ import widgets/toasts
 import widgets/tooltips
 import ./header { Header }
 import ./keys
+import ./notices { Notices }
 import ./panels/nib_panel { NibPanel }
 import ./panels/outline_panel { OutlinePanel }
 import ./panels/screen_panel { ScreenPanel }
@@ -11,6 +12,7 @@ import ./samples/library { Library }
 import ./shelf { Shelf }
 import ./stage/stage { Stage }
 import ./stage/toolbar { Toolbar }
+import ./studio
 
 // Nothing that she has drawn is taken off the shelf until she says so.
 claim before Library.removed(library) {
@@ -21,6 +23,7 @@ view Page() {
   <div class="studio" on.keydown={keys.press(event)}>
     <Header/>
     <main>
+      <Notices stand_in={studio.stand_in}/>
       <Toolbar/>
       <Stage/>
       <Shelf/>

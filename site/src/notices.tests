@@ -1,5 +1,5 @@
 import json
-import test_tabs { BrowserTab, css, open_tab, role }
+import test_tabs { BrowserTab, css, open_tab, role, wait }
 import ./helpers { bar, open_with, saved_library, text_of }
 import ./samples/library { Library }
 import ./samples/sample { Sample }
@@ -62,10 +62,98 @@ test "so is a text that's damaged while the page is open, whether or not it hear
   tab = open_with([bar()])
   tab.click("Duplicate sample")
   tab.store(:unsent, "library", "junk", is_heard: is_heard)
-  if not is_heard { tab.click("Lines") }
+  if is_heard { expect_notice(tab, "junk", "Your latest") }
+  tab.click("Lines")
   for _ in 0..2 {
-    expect text_of(tab, ".card-title") == if is_heard { "test" } else { "test|test 2" }
-    expect_notice(tab, "junk", if is_heard { "an earlier release" } else { "Your latest" })
+    expect text_of(tab, ".card-title") == "test|test 2"
+    expect_notice(tab, "junk", "Your latest")
     tab.reload()
   }
+}
+
+test "each tab says which samples it's showing, until one of them saves its own" {
+  first = open_with([bar()])
+  first.click("Duplicate sample")
+  first.store(:unsent, "library", "junk")
+  second = open_tab("/")
+  expect text_of(first, ".card-title") == "test|test 2" and text_of(second, ".card-title") == "test"
+  expect_notice(first, "junk", "Your latest")
+  expect_notice(second, "junk", "an earlier release")
+  first.click("Lines")
+  wait(100ms)
+  expect text_of(second, ".card-title") == "test|test 2"
+  expect_notice(second, "junk", "Your latest")
+}
+
+test "storage that's empty or sound gets no notice" {
+  tab = if each(false, true) { open_with([bar()]) } else { open_tab("/") }
+  for _ in 0..2 {
+    expect not tab.is_visible(download)
+    tab.click("Lines")
+    tab.reload()
+  }
+
+  tab.store(:unsent, "library", none)
+  expect not tab.is_visible(download) and tab.stored_keys(:unsent).is_empty()
+}
+
+test "a notice that's dismissed before any work stays away, until the damage comes again" {
+  tab = open_tab("/")
+  tab.store(:unsent, "library", "junk")
+  tab.click("Dismiss")
+  for style in ["Lines", "Smooth"] {
+    tab.reload()
+    expect not tab.is_visible(download)
+    tab.click(style)
+  }
+
+  tab.store(:unsent, "library", "junk")
+  expect_notice(tab, "junk", "Your latest")
+}
+
+test "a second text doesn't push out the first, and every tab shows the same notices" {
+  (first, second) = (open_tab("/"), open_tab("/"))
+  first.store(:unsent, "library", "older")
+  second.click("Lines")
+  first.store(:unsent, "library", "newer")
+  second.click("Smooth")
+  wait(100ms)
+  expect first.count(role(:alert)) == 2
+  first.click(css(".unreadable:first-child .ghost"))
+  wait(100ms)
+  for tab in [first, second] { expect_notice(tab, "older", "Your latest") }
+}
+
+test "a text that the last release saved over without a word is told of" {
+  tab = open_with([bar()])
+  tab.click("Lines")
+  tab.store(each(:local, :unsent), "library.unread", "junk", is_heard: false)
+  for _ in 0..2 {
+    tab.reload()
+    expect_notice(tab, "junk", "Your latest")
+  }
+}
+
+test "the text isn't lost when there's no room to copy it" {
+  tab = open_tab("/")
+  tab.store(:unsent, "library", "junk", is_heard: false)
+  tab.set_storage_full(true)
+  tab.reload()
+  expect_notice(tab, "junk", "The starter samples")
+  tab.click("Lines")
+  tab.set_storage_full(false)
+  if each(false, true) { tab.click("Smooth") }
+  tab.reload()
+  expect_notice(tab, "junk", "in its place")
+}
+
+test "a handle is the same size on the screen, whether or not a notice takes room from the sheet" {
+  tab = open_with([bar()])
+  tab.resize(1400, 500)
+  wait(100ms)
+  size = tab.bounding_box(css(".knot.selected")).width
+  tab.store(:unsent, "library", "junk")
+  wait(100ms)
+  expect tab.is_visible(download)
+  expect tab.bounding_box(css(".knot.selected")).width.is_near(size, 0.01)
 }

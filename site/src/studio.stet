@@ -3,18 +3,32 @@ import storage
 import extra/undo
 import ./ink/hairlines
 import ./ink/ink { Ink }
+import ./notices { library_key }
 import ./pen/stroke { Stroke }
 import ./samples/library { Library }
 import ./samples/sample { Export, Sample, Selection, Tracing }
+import ./samples/unreadable { StandIn }
 
 // Undo brings back the selection too, so that it's plain what was undone.
 data Snapshot { library: Library, selection: Selection? }
 
 // Only `:unsent` outlasts a crash. Until it has anything, what's in `:local` is carried over.
-live carried_over = storage.slot("library", Library(), on.outside_change: follow_other_tab())
+live carried_over = storage.slot(library_key, Library(), on.outside_change: follow_other_tab())
 
-live saved =
-  storage.slot("library", @carried_over.value, area: :unsent, on.outside_change: follow_other_tab())
+live saved = storage.slot(
+  library_key,
+  @carried_over.value,
+  area: :unsent,
+  on.outside_change: follow_other_tab(),
+)
+
+// Where the samples came from, if it wasn't from what's saved now. The slot keeps its last value if
+// its text is damaged while the page is open.
+pub live stand_in: StandIn? = if @saved.found is not none {
+  if @saved.is_unreadable { :latest } else { none }
+} else {
+  if @carried_over.found is none { :starters } else { :earlier }
+}
 
 var now = Snapshot { library: @saved.value, selection: first_knot(@saved.value.sample()) }
 var history = undo.History<Snapshot>.new(max_steps: 200)
@@ -173,12 +187,14 @@ fn show_and_save() {
 // A tab that has been frozen doesn't hear what other tabs save, and only finds that out here.
 fn save() {
   (ours, known, default) = (@now.library, @saved.value.samples, @carried_over.value)
+  stood_in = @stand_in
   @saved.change(newest => {
     // The default stands in for storage that's wiped or damaged, and isn't another tab's work.
     theirs = if newest == default { known } else { newest.samples }
     newest = ours.merged(known, theirs)
   })
 
+  notices.look_after_saving(stood_in)
   if @saved.value != @now.library { take_in(@saved.value) }
 }
 

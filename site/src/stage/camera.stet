@@ -17,11 +17,10 @@ pub live transform = "translate({@placement.x} {@placement.y}) scale({@placement
 pub live pixel = 1.0 / (fitting_scale(@frame) * @placement.scale)
 
 task measure_frame {
-  loop {
-    await next_draw()
-    if page.rect("#sheet") is some(box) { @frame = Vector { x: box.width, y: box.height } }
-    await Window.wait_for(["resize"])
-  }
+  await next_draw()
+  await page.watch_rect("#sheet", found => {
+    if found is some(box) { @frame = Vector { x: box.width, y: box.height } }
+  })
 }
 
 fn fitting_scale(size: Vector) -> F64 { max(min(size.x / sheet.x, size.y / sheet.y), 0.01) }

@@ -35,6 +35,20 @@ test "a plain bar is four points, with no deviation" {
   expect tab.downloads()[0].name == "test.svg"
 }
 
+test "a file states the exact size of its box" {
+  expect exported(open_with([bar()], browser: "bar"))
+    .contains(` width="40.2" height="310.2" viewBox="37990 19490 4020 31020" `)
+  tab = open_tab("/")
+  for (name, size, points, bytes) in [
+    ("ampersand", ` width="530.64" height="490.84" `, "88", "1,112 bytes"),
+    ("hello", ` width="995.52" height="343.82" `, "200", "2,355 bytes"),
+  ] {
+    tab.click("Open {name}")
+    expect exported(tab).contains(size)
+    expect text_of(tab, "#point-count") == points and text_of(tab, "#file-size") == bytes
+  }
+}
+
 test "the count and the drawing are the file's, at any tolerance and in any style" {
   tab = open_tab("/")
   tab.click(each("Fewest", "Smooth", "Lines"))

@@ -1,4 +1,5 @@
 import ./contour { Edge, Shortcut, simplify }
+import ./reader { numbers_in }
 
 fn outline_of(corners: [(Int, Int)], shortcuts: [Shortcut]) -> Outline {
   edge: Edge = corners.map(((x, y)) => Point { x, y })
@@ -27,8 +28,26 @@ test "control points are written and counted, and so is the end of a closing cur
 
 test "a file is cropped to its ink" {
   expect file([triangle()]).lines() == [
-    `<svg xmlns="http://www.w3.org/2000/svg" width="5" height="7" viewBox="90 190 420 620" fill="currentColor">`,
+    `<svg xmlns="http://www.w3.org/2000/svg" width="4.2" height="6.2" viewBox="90 190 420 620" fill="currentColor">`,
     `<path d="M100,200l400,0l-400,600z"/>`,
     `</svg>`,
   ]
+}
+
+// These have every possible number of hundredths, and sizes on both sides of one pixel and of ten.
+test "a file's size is its box's over 100, with no digit or point to spare" {
+  for steps in 21..=1100 {
+    (right, bottom) = (steps - 20, 1101 - steps)
+    text = file([outline_of([(0, 0), (right, 0), (0, bottom), (0, 0)], [])])
+    [_, _, width, height] = numbers_in(text, "viewBox") else panic("a box has four numbers")
+    expect text.contains(
+      " width=\"{shortest(width / 100.0)}\" height=\"{shortest(height / 100.0)}\" "
+    )
+  }
+}
+
+fn shortest(pixels: F64) -> Text {
+  places = [0, 1, 2].first_where(it => pixels.to_fixed(it).to_float() == pixels)
+    else panic("it's in hundredths")
+  pixels.to_fixed(places)
 }

@@ -22,8 +22,7 @@ fn expect_cropped_to_ink(sample: Sample) {
   places = paths_in(file).flat_map(path => read_path(path).flat_map(it => it.trace(steps: 256)))
   [left, top, width, height] =
     numbers_in(file, "viewBox").map(steps => steps / 100.0) else panic("a box has four numbers")
-  expect numbers_in(file, "width") == [width.ceil()]
-    and numbers_in(file, "height") == [height.ceil()]
+  expect numbers_in(file, "width") == [width] and numbers_in(file, "height") == [height]
 
   // Each side spares a tenth of a pixel, give or take a curve's slack.
   for gaps in [

@@ -25,7 +25,7 @@ pub fn file(outlines: [Outline]) -> Text {
   claim shows(result, outlines)
 
   box = bounds(outlines)
-  (width, height) = (box.width().ceil_div(steps_per_pixel), box.height().ceil_div(steps_per_pixel))
+  (width, height) = (in_pixels(box.width()), in_pixels(box.height()))
   var text = "<svg xmlns=\"http://www.w3.org/2000/svg\" width=\"{width}\" height=\"{height}\""
   text.add(
     " viewBox=\"{box.left} {box.top} {box.width()} {box.height()}\" fill=\"currentColor\">\n"
@@ -33,6 +33,15 @@ pub fn file(outlines: [Outline]) -> Text {
   for outline in outlines { text.add("<path d=\"{path_data(outline)}\"/>\n") }
   text.add("</svg>\n")
   text
+}
+
+// A step is a hundredth of a pixel, so this is exact.
+fn in_pixels(steps: Int) -> Text {
+  claim points_in(result) == 0
+
+  (whole, tenths, hundredths) = (steps / steps_per_pixel, steps / 10 % 10, steps % 10)
+  if hundredths != 0 { return "{whole}.{tenths}{hundredths}" }
+  if tenths != 0 { "{whole}.{tenths}" } else { "{whole}" }
 }
 
 // The `d` of a path, in steps of the grid. The page draws this same text.

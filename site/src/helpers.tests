@@ -76,3 +76,5 @@ pub fn click_at(tab: BrowserTab, x: F64, y: F64) { drag(tab, (x, y), (x, y)) }
 pub fn places(stroke: Stroke) -> List<(Int, Int)> {
   stroke.knots.map(knot => (knot.x + 0, knot.y + 0))
 }
+
+pub fn bar_named(name: Str) -> Sample { Sample { name, strokes: [bar()] } }

@@ -8,7 +8,7 @@ import ./segment { Segment }
 
 pub spec fn points_in(text: [u8]) -> Int { text.count_of(',') }
 
-spec fn view_box(box: Bounds) -> [u8] {
+pub spec fn view_box(box: Bounds) -> [u8] {
   "viewBox=\"{box.left} {box.top} {box.right - box.left} {box.bottom - box.top}\""
 }
 
@@ -36,7 +36,7 @@ pub fn file(outlines: [Outline]) -> Text {
 }
 
 // A step is a hundredth of a pixel, so this is exact.
-fn in_pixels(steps: Int) -> Text {
+pub fn in_pixels(steps: Int) -> Text {
   claim points_in(result) == 0
 
   (whole, tenths, hundredths) = (steps / steps_per_pixel, steps / 10 % 10, steps % 10)

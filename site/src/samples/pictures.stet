@@ -4,7 +4,12 @@ import ../outline/outline { bounds, outline_points }
 import ../outline/svg
 import ./sample { Sample, Tracing }
 
-pub data Picture { box: Bounds, paths: List<Text>, point_count: Int }
+pub type Picture {
+  pub readonly box: Bounds,
+  pub readonly paths: List<Text>,
+  pub readonly point_count: Int,
+}
+  claim @point_count == @paths.sum(path => svg.points_in(path))
 
 pub fn Picture.new(tracing: Tracing) -> Picture {
   // The count on a card is the count in the file that's written from the same ink.

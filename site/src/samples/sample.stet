@@ -12,6 +12,7 @@ pub data Sample {
   strokes: List<Stroke> = [],
   fit: Fit = Fit {},
   letter_size: LetterSize = 10,
+  is_ticked: Bool = true,  // Whether it goes in the set.
 }
 
 pub Sample is Json
@@ -72,6 +73,7 @@ spec fn is_thickening(sample: Sample, earlier: Sample) -> Bool {
   sample.name == earlier.name
     and sample.fit == earlier.fit
     and sample.letter_size == earlier.letter_size
+    and sample.is_ticked == earlier.is_ticked
     and sample.strokes.size == earlier.strokes.size
     and every i, stroke in earlier.strokes {
       sample.strokes[i].knots == stroke.knots

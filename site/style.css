@@ -32,7 +32,8 @@
   border-bottom: 1px solid var(--border);
 }
 
-.top h1 { margin: 0 auto 0 0; font-size: 1.35rem; font-weight: 600; white-space: nowrap }
+.top h1 { margin: 0 auto 0 0; font-size: 1.35rem; font-weight: 600; white-space: nowrap; overflow: hidden; text-overflow: ellipsis }
+.top button { flex: none }
 .top h1 svg { margin-right: 10px; color: var(--primary-text); vertical-align: -4px }
 .top h1 span { font-weight: 400; font-style: italic; color: var(--muted-foreground) }
 
@@ -235,6 +236,38 @@ aside .segmented > button { flex: 1 }
 .verdict::before { content: ""; flex: none; width: 10px; height: 10px; border-radius: 5px; background: var(--point) }
 .verdict.has-hairlines::before { background: var(--hairline) }
 
+/* The set */
+
+/* It hangs from the top, so that a longer message doesn't move what's above it. */
+.set-list[open] {
+  display: flex;
+  flex-direction: column;
+  gap: 12px;
+  width: 44rem;
+  max-width: calc(100vw - 2rem);
+  max-height: 92dvh;
+  margin-top: 4dvh;
+}
+
+.set-list > * { flex: none; margin: 0 }
+.set-list p, .set-list h2 { margin: 0 }
+.set-list > header { display: flex; align-items: center; gap: 2px }
+.set-list > header h2 { margin-right: auto }
+
+.set-list > .set-rows { flex: 0 1 auto; min-height: 7rem; max-height: 26rem; --edge: 0px }
+.set-rows table { width: 100%; min-width: 0; table-layout: fixed }
+.set-rows th:not(:first-child) { width: 6rem }
+.set-name { display: grid; grid-template-columns: auto minmax(0, 1fr); align-items: center; justify-items: start }
+.set-name button { display: block; max-width: 100%; overflow: hidden; text-overflow: ellipsis; white-space: nowrap }
+.set-name label { padding: 6px 10px 6px 3px }
+.set-name .badge { grid-column: 2 }
+.set-rows .has-hairlines::before { content: ""; display: inline-block; width: 8px; height: 8px; margin-right: 6px; border-radius: 4px; background: var(--hairline) }
+
+.set-download { display: flex; align-items: center; justify-content: space-between; gap: 12px }
+.set-download button { flex: none }
+#set-total { font: 600 1.25rem var(--font-heading); font-variant-numeric: lining-nums tabular-nums }
+#set-obstacles { min-height: 1.5em; color: var(--muted-foreground) }
+
 .help { max-width: 32rem }
 .help p { color: var(--muted-foreground) }
 
@@ -252,4 +285,15 @@ aside .segmented > button { flex: 1 }
   .stage { position: sticky; top: 0; z-index: 1; height: min(70vw, 45dvh); margin: 0; border-radius: 0 }
   .rule-label { display: none }
   .hint { height: 3.4em; font-size: 0.93rem }
+}
+
+@media (max-width: 520px) {
+  .top { gap: 0; padding-inline: 8px }
+  .top h1 svg { display: none }
+  .top button { width: 40px; min-width: 0; padding-inline: 0 }
+  .set-list[open] { width: 100vw; max-width: none; height: 100dvh; max-height: none; margin: 0; padding: 10px 12px; border-radius: 0 }
+  .set-rows :is(th, td) { padding-inline: 4px }
+  .set-rows th:not(:first-child) { width: 4rem }
+  .set-list > .set-rows { max-height: none }
+  #set-total { font-size: 1.05rem }
 }

@@ -9,6 +9,8 @@ import ./panels/nib_panel { NibPanel }
 import ./panels/outline_panel { OutlinePanel }
 import ./panels/screen_panel { ScreenPanel }
 import ./samples/library { Library }
+import ./set_list/set_list { SetList }
+import ./set_list/state as set_state
 import ./shelf { Shelf }
 import ./stage/stage { Stage }
 import ./stage/toolbar { Toolbar }
@@ -33,6 +35,7 @@ view Page() {
       <NibPanel/>
       <ScreenPanel/>
     </aside>
+    if set_state.is_open { <SetList/> }
     if keys.shows_help { <keys.Help/> }
     <dialog.ConfirmDialog/>
     <toasts.ToastList/>

@@ -1,6 +1,6 @@
 // The shelf's cards. Their pictures are traced in a worker, so that a long shelf holds nothing up.
 import page
-import worker
+import ./background { in_background }
 import ./samples/pictures { Gallery, Picture, Portrait }
 import ./samples/sample { Sample }
 import ./studio
@@ -16,17 +16,10 @@ task make_pictures {
     await next_draw()
     middle = place_in_view()
     at = @missing.min_by(place => (place - middle).abs()) else continue
-    portrait = await portrait_of(studio.finished_samples[at])
+    sample = studio.finished_samples[at]
+    portrait = await in_background(() => Portrait(sample))
     @gallery.add(portrait, studio.finished_samples)
   }
-}
-
-fn portrait_of(sample: Sample) -> Portrait {
-  if await worker.run(() => Portrait(sample)) is some(portrait) { return portrait }
-
-  // The worker's script couldn't be loaded, so the page does the work between its frames.
-  _ = await Window.next_frame()
-  Portrait(sample)
 }
 
 // The place on the shelf of the card that's in the middle of the view. Cards are all one width.

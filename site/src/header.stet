@@ -4,6 +4,7 @@ import icons { Icon }
 import widgets/toasts
 import ./keys
 import ./panels/controls { IconButton }
+import ./set_list/state as set_state
 import ./studio
 
 live is_blank = studio.open_sample.strokes.is_empty()
@@ -39,6 +40,9 @@ pub view Header() {
     </IconButton>
     <button class="ghost" aria-label="Copy SVG" disabled={@is_blank} on.click={copy_file()}>
       <Icon name={icons.clipboard_copy}/><span class="wide-only">"Copy SVG"</span>
+    </button>
+    <button class="ghost" aria-label="Export set" on.click={set_state.open()}>
+      <Icon name={icons.list_checks}/><span class="wide-only">"Export set"</span>
     </button>
     <button class="primary" aria-label="Export SVG" disabled={@is_blank} on.click={download()}>
       <Icon name={icons.download}/><span class="wide-only">"Export SVG"</span>

@@ -13,14 +13,14 @@ pub fn bar() -> Stroke {
   Stroke { nib: Nib { width: 40, thickness: 10 }, knots }
 }
 
-// The page carries this over from `:local`, since a blank tab can't write to `:unsent`.
 pub fn open_with(strokes: List<Stroke>, browser: Str = "tab") -> BrowserTab {
-  tab = open_blank_tab(browser: browser)
-  tab.store(:local, "library", json.encode(Library {
-    samples: [Sample { name: "test", strokes, letter_size: 14 }],
-    open: 0,
-  }))
+  open_shelf([Sample { name: "test", strokes, letter_size: 14 }], browser: browser)
+}
 
+// The page carries this over from `:local`, since a blank tab can't write to `:unsent`.
+pub fn open_shelf(samples: List<Sample>, browser: Str = "tab") -> BrowserTab {
+  tab = open_blank_tab(browser: browser)
+  tab.store(:local, "library", json.encode(Library { samples, open: 0 }))
   tab.visit("/")
   tab
 }

@@ -129,6 +129,13 @@ pub fn add_stroke(stroke: Stroke) {
   point_out(Selection { stroke: @open_sample.strokes.size - 1 })
 }
 
+pub fn tick(at: Size, is_ticked: Bool) {
+  commit()
+  @history.record(@now)
+  @now.library.samples[at].is_ticked = is_ticked
+  save()
+}
+
 pub fn open(at: Size) {
   commit()
   turn_to(Library { ..@now.library, open: at })

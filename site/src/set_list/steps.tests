@@ -1,0 +1,35 @@
+// What the tests of the set's list share.
+import test_tabs { BrowserTab, becomes_true, css }
+import ../helpers { open_shelf, text_of }
+import ../samples/sample { Sample }
+
+pub fn open_list(tab: BrowserTab) {
+  tab.click("Export set")
+  settle(tab)
+}
+
+pub fn open_set(samples: List<Sample>) -> BrowserTab {
+  tab = open_shelf(samples)
+  open_list(tab)
+  tab
+}
+
+// Waits until the figures have come.
+pub fn settle(tab: BrowserTab) {
+  expect becomes_true(10s, () => not obstacles(tab).contains("still coming"))
+}
+
+pub fn rows(tab: BrowserTab) -> List<Text> { tab.texts(css(".set-rows tr:has(.set-name)")) }
+pub fn total(tab: BrowserTab) -> Text { text_of(tab, "#set-total") }
+pub fn obstacles(tab: BrowserTab) -> Text { text_of(tab, "#set-obstacles") }
+
+// The file has to be what the page said that it would be.
+pub fn downloaded(tab: BrowserTab) -> Text {
+  (shown, count) = (total(tab), tab.downloads().size)
+  tab.click("Download set")
+  file = tab.downloads()[count]
+  points = file.body.count(byte => byte == ',')
+  expect file.name == "pen-set.svg"
+  expect shown == "{points.with_commas()} points, {file.body.size.with_commas()} bytes"
+  file.text()
+}

@@ -263,6 +263,10 @@ aside .segmented > button { flex: 1 }
 .set-name .badge { grid-column: 2 }
 .set-rows .has-hairlines::before { content: ""; display: inline-block; width: 8px; height: 8px; margin-right: 6px; border-radius: 4px; background: var(--hairline) }
 
+.set-settings { display: grid; grid-template-columns: 1fr 1fr; gap: 2px 12px }
+.set-settings input { width: 100%; min-width: 0 }
+#set-refusal { grid-column: 1 / -1; min-height: 1.5em }
+
 .set-download { display: flex; align-items: center; justify-content: space-between; gap: 12px }
 .set-download button { flex: none }
 #set-total { font: 600 1.25rem var(--font-heading); font-variant-numeric: lining-nums tabular-nums }

@@ -147,12 +147,15 @@ pub fn add_sample(sample: Sample) {
   turn_to(@now.library.added(Sample { ..sample, name: @now.library.free_name(sample.title()) }))
 }
 
+// Saving finds out what another tab has done unheard.
+pub fn catch_up() {
+  commit()
+  save()
+}
+
 // Removes the sample that was open in `seen`, unless it has changed or gone since.
 pub fn remove_sample(seen: Library) -> Bool {
-  commit()
-
-  // Saving finds out what another tab has done unheard.
-  save()
+  catch_up()
   library = @now.library
   if not library.is_still_on(seen) { return false }
   @history.record(@now)

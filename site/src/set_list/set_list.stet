@@ -5,6 +5,7 @@ import ../panels/controls { IconButton }
 import ../set/listing { Obstacle }
 import ../studio
 import ./rows { Rows }
+import ./settings_fields { SettingsFields }
 import ./state
 
 fn in_bytes(count: Int) -> Text { count.with_noun("byte", "bytes") }
@@ -32,6 +33,7 @@ pub view SetList() {
       </IconButton>
     </header>
     <Rows on.open={open_sample(value)}/>
+    <SettingsFields/>
     <Download/>
   </dialog.Dialog>
 }

@@ -1,10 +1,12 @@
 // The set's settings, and its figures, which are measured only while its list is open.
 import browser
 import storage
+import widgets/toasts
 import ../background { in_background }
+import ../ink/hairlines { LetterSize }
 import ../set/listing { Listing }
 import ../set/measures { Measured, Measures }
-import ../set/settings { Settings }
+import ../set/settings { Budget, Settings }
 import ../studio
 
 // With four cores, this leaves one for the page.
@@ -15,6 +17,7 @@ var measures = Measures()
 
 pub var is_open = false
 pub live settings = @saved.value
+pub live are_settings_unreadable = @saved.is_unreadable
 pub live listing = Listing(studio.shelf.samples, @settings, @measures)
 
 pub fn open() {
@@ -23,6 +26,15 @@ pub fn open() {
 }
 
 pub fn close() { @is_open = false }
+
+pub fn set_letter_size(size: LetterSize) { @saved.change(it => it.letter_size = size) }
+pub fn set_budget(budget: Budget?) { @saved.change(it => it.budget = budget) }
+
+// Finds out what another tab has done unheard.
+pub fn catch_up() {
+  studio.catch_up()
+  @saved.read_again()
+}
 
 task measure_rows {
   run while @is_open
@@ -42,6 +54,12 @@ task measure_rows {
 }
 
 pub fn download() {
-  file = @listing.file() else return
+  shown = @listing
+  catch_up()
+  if @listing != shown {
+    return toasts.show("Another tab has changed the set, so it wasn’t downloaded.", kind: :warning)
+  }
+
+  file = shown.file() else return
   Files.download(File([file], "pen-set.svg", type: "image/svg+xml"))
 }

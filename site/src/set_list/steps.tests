@@ -14,6 +14,15 @@ pub fn open_set(samples: List<Sample>) -> BrowserTab {
   tab
 }
 
+pub fn enter(tab: BrowserTab, field: Str, text: Str) {
+  tab.type(field, text)
+  tab.press("enter")
+  settle(tab)
+}
+
+pub fn set_budget(tab: BrowserTab, text: Str) { enter(tab, "Budget (bytes)", text) }
+pub fn set_x_height(tab: BrowserTab, text: Str) { enter(tab, "x-height (px)", text) }
+
 // Waits until the figures have come.
 pub fn settle(tab: BrowserTab) {
   expect becomes_true(10s, () => not obstacles(tab).contains("still coming"))

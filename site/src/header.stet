@@ -3,7 +3,7 @@ import browser
 import icons { Icon }
 import widgets/toasts
 import ./keys
-import ./panels/controls { IconButton }
+import ./panels/controls { IconButton, UndoButtons }
 import ./set_list/state as set_state
 import ./studio
 
@@ -29,12 +29,7 @@ pub view Header() {
     <h1>
       <Icon name={icons.pen_tool}/>"Broad Nib" <span class="wide-only">" Stroke Studio"</span>
     </h1>
-    <IconButton label="Undo" disabled={not studio.can_undo} on.click={studio.go_back()}>
-      <Icon name={icons.undo_2}/>
-    </IconButton>
-    <IconButton label="Redo" disabled={not studio.can_redo} on.click={studio.go_forward()}>
-      <Icon name={icons.redo_2}/>
-    </IconButton>
+    <UndoButtons/>
     <IconButton label="Help" on.click={keys.show_help()}>
       <Icon name={icons.circle_question_mark}/>
     </IconButton>

@@ -3,6 +3,7 @@ import widgets/dialog
 import widgets/shortcuts { Command }
 import ./edits
 import ./geometry/vector { Vector }
+import ./set_list/state as set_state
 import ./stage/camera
 import ./stage/drawing
 import ./stage/pointer
@@ -38,7 +39,8 @@ pub var shows_help = false
 pub fn show_help() { @shows_help = true }
 
 pub fn press(event: KeyEvent) {
-  if @listener.press(event, listed + unlisted) is some(act) { run(act) }
+  commands = (listed + unlisted).filter(it => not set_state.is_open or it.id is :undo | :redo)
+  if @listener.press(event, commands) is some(act) { run(act) }
 }
 
 fn run(act: Act) {

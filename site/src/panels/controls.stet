@@ -1,4 +1,5 @@
 // The controls that the panels share.
+import icons { Icon }
 import ../studio
 
 // The sample follows the slider as it moves, and the whole movement is one step to undo.
@@ -36,4 +37,13 @@ pub view IconButton(label: Str, children: view(), ...button) {
   <button type="button" class="ghost icon" aria-label={label} data-tip={label} ...>
     children()
   </button>
+}
+
+pub view UndoButtons() {
+  <IconButton label="Undo" disabled={not studio.can_undo} on.click={studio.go_back()}>
+    <Icon name={icons.undo_2}/>
+  </IconButton>
+  <IconButton label="Redo" disabled={not studio.can_redo} on.click={studio.go_forward()}>
+    <Icon name={icons.redo_2}/>
+  </IconButton>
 }

@@ -1,7 +1,8 @@
 // The dialog that Export set opens.
 import icons { Icon }
 import widgets/dialog
-import ../panels/controls { IconButton }
+import ../keys
+import ../panels/controls { IconButton, UndoButtons }
 import ../set/listing { Obstacle }
 import ../studio
 import ./rows { Rows }
@@ -25,9 +26,15 @@ fn open_sample(at: Size) {
 }
 
 pub view SetList() {
-  <dialog.Dialog aria-label="The set" class="set-list" on.close={state.close()}>
+  <dialog.Dialog
+    aria-label="The set"
+    class="set-list"
+    on.close={state.close()}
+    on.keydown={keys.press(event)}
+  >
     <header>
       <h2>"Export set"</h2>
+      <UndoButtons/>
       <IconButton label="Close" autofocus on.click={state.close()}>
         <Icon name={icons.x}/>
       </IconButton>

@@ -91,3 +91,37 @@ test "a duplicate has its original's tick, and a new sample is ticked" {
   tab.click("New sample")
   expect saved_library(tab).samples.map(sample => sample.is_ticked) == [false, false, true]
 }
+
+test "a tick is a step to undo, with the list's buttons or with the keys" {
+  tab = open_set([bar_named("a"), bar_named("b")])
+  uses_keys = each(false, true)
+  expect tab.is_disabled(css(`.set-list [aria-label="Undo"]`))
+  tab.click("Include b")
+  if uses_keys { tab.press("ctrl+z") } else { tab.click("Undo") }
+  expect tab.is_checked("Include b") and total(tab) == "8 points, 372 bytes"
+
+  // The button that had the focus is off by now.
+  tab.press("ctrl+shift+z")
+  expect not tab.is_checked("Include b") and total(tab) == "4 points, 210 bytes"
+  tab.press("ctrl+z")
+  if uses_keys { tab.press("ctrl+y") } else { tab.click("Redo") }
+  expect saved_library(tab).samples.map(sample => sample.is_ticked) == [true, false]
+}
+
+test "the sheet's keys do nothing while the list is open, wherever the focus is" {
+  tab = open_shelf([bar_named("bar")])
+  tab.click("Lines")
+  saved = saved_library(tab)
+  open_list(tab)
+  match each("button", "heading", "button that's off") {
+    "button" => {}
+    "heading" => tab.click(css("dialog h2"))
+    else => for label in ["Undo", "Redo"] { tab.click(label) }
+  }
+
+  for key in "backspace delete right a c n w i d ?".words() { tab.press(key) }
+  expect tab.count(css("dialog")) == 1
+  tab.press("escape")
+  expect tab.count(css("dialog")) == 0
+  expect saved_library(tab) == saved and tab.is_visible("Knot 1 of 2")
+}

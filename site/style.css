@@ -254,6 +254,11 @@ aside .segmented > button { flex: 1 }
 .set-list > header { display: flex; align-items: center; gap: 2px }
 .set-list > header h2 { margin-right: auto }
 
+/* Its height is fixed, so that a tick doesn't move the rows. */
+.set-preview { display: flex; height: 104px; overflow: auto; border: 1px solid var(--border); border-radius: 8px; background: white }
+.set-preview svg { flex: none; max-width: none; margin: auto; fill: black }
+.set-baseline { fill: #c9d8ee }
+
 .set-list > .set-rows { flex: 0 1 auto; min-height: 7rem; max-height: 26rem; --edge: 0px }
 .set-rows table { width: 100%; min-width: 0; table-layout: fixed }
 .set-rows th:not(:first-child) { width: 6rem }

@@ -5,6 +5,7 @@ import ../keys
 import ../panels/controls { IconButton, UndoButtons }
 import ../set/listing { Obstacle }
 import ../studio
+import ./preview { Preview }
 import ./rows { Rows }
 import ./settings_fields { SettingsFields }
 import ./state
@@ -39,6 +40,7 @@ pub view SetList() {
         <Icon name={icons.x}/>
       </IconButton>
     </header>
+    <Preview/>
     <Rows on.open={open_sample(value)}/>
     <SettingsFields/>
     <Download/>

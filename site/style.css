@@ -272,6 +272,11 @@ aside .segmented > button { flex: 1 }
 .set-settings input { width: 100%; min-width: 0 }
 #set-refusal { grid-column: 1 / -1; min-height: 1.5em }
 
+.set-jobs { display: flex; flex-wrap: wrap; align-items: center; gap: 4px 8px }
+.set-status { flex: 1 1 18rem; display: flex; align-items: center; gap: 8px; min-height: 3em }
+.set-status label { flex: 1; gap: 2px; font-weight: 400; font-variant-numeric: tabular-nums }
+.set-status progress { width: 100% }
+
 .set-download { display: flex; align-items: center; justify-content: space-between; gap: 12px }
 .set-download button { flex: none }
 #set-total { font: 600 1.25rem var(--font-heading); font-variant-numeric: lining-nums tabular-nums }

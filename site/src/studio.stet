@@ -129,11 +129,13 @@ pub fn add_stroke(stroke: Stroke) {
   point_out(Selection { stroke: @open_sample.strokes.size - 1 })
 }
 
-pub fn tick(at: Size, is_ticked: Bool) {
+// Changes any of the samples, as one step. So that the selection holds, no stroke or knot may go.
+pub fn apply_to_shelf(change: fn(edit List<Sample>)) {
   commit()
-  @history.record(@now)
-  @now.library.samples[at].is_ticked = is_ticked
-  save()
+  @before = @now
+  change(edit @now.library.samples)
+  retrace()
+  commit()
 }
 
 pub fn open(at: Size) {

@@ -85,9 +85,10 @@ pub fn Library.free_name(self, name: Str) -> Text {
   tried
 }
 
-// Which sample differs from before, unless some were added or removed.
+// Which sample differs from before, unless some were added or removed. The open one comes first.
 pub fn Library.changed_sample(self, earlier: Library) -> Size? {
   if @samples.size != earlier.samples.size { return none }
+  if @sample() != earlier.samples[@open] { return @open }
   for at, sample in @samples {
     if sample != earlier.samples[at] { return at }
   }

@@ -102,6 +102,13 @@ pub fn thickened(take sample: Sample) -> Sample {
   }
 }
 
+// What Thicken would do at another x-height. The sample keeps its own.
+pub fn thickened_at(sample: Sample, size: LetterSize) -> Sample {
+  claim is_thickening(result, sample)
+
+  Sample { ..thickened(Sample { ..sample, letter_size: size }), letter_size: sample.letter_size }
+}
+
 // A file, and the figures that are shown beside it.
 pub type Export {
   pub readonly file: Text,

@@ -62,7 +62,7 @@ view Name(row: Cells, on.open) {
         type="checkbox"
         aria-label="Include {row.name}"
         checked={row.is_ticked}
-        on.change={studio.tick(Size(row.place), checked)}
+        on.change={studio.apply_to_shelf(samples => samples[row.place].is_ticked = checked)}
       />
     </label>
     <button class="link" on.click={on.open()}>{row.name}</button>

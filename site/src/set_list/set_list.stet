@@ -5,6 +5,7 @@ import ../keys
 import ../panels/controls { IconButton, UndoButtons }
 import ../set/listing { Obstacle }
 import ../studio
+import ./jobs { Kind }
 import ./preview { Preview }
 import ./rows { Rows }
 import ./settings_fields { SettingsFields }
@@ -21,8 +22,13 @@ fn reason(obstacle: Obstacle) -> Text {
   }
 }
 
-fn open_sample(at: Size) {
+fn close() {
+  jobs.leave()
   state.close()
+}
+
+fn open_sample(at: Size) {
+  close()
   studio.open(at)
 }
 
@@ -30,21 +36,40 @@ pub view SetList() {
   <dialog.Dialog
     aria-label="The set"
     class="set-list"
-    on.close={state.close()}
+    on.close={close()}
     on.keydown={keys.press(event)}
   >
     <header>
       <h2>"Export set"</h2>
       <UndoButtons/>
-      <IconButton label="Close" autofocus on.click={state.close()}>
+      <IconButton label="Close" autofocus on.click={close()}>
         <Icon name={icons.x}/>
       </IconButton>
     </header>
     <Preview/>
     <Rows on.open={open_sample(value)}/>
     <SettingsFields/>
+    <Jobs/>
     <Download/>
   </dialog.Dialog>
+}
+
+view Jobs() {
+  <div class="set-jobs">
+    for kind in Kind.all {
+      <button disabled={not jobs.can_start(kind)} on.click={jobs.start(kind)}>{kind.label}</button>
+    }
+    <div class="set-status">
+      if jobs.is_running {
+        <label>
+          "{jobs.progress.stage}: {jobs.progress.done} of {jobs.progress.count}"
+          <progress value={jobs.progress.done} max={jobs.progress.count}></progress>
+        </label>
+        <button on.click={jobs.cancel()}>"Cancel"</button>
+      }
+      <p id="set-report" role="status">{jobs.sentence}</p>
+    </div>
+  </div>
 }
 
 view Download() {

@@ -2,15 +2,12 @@
 import browser
 import storage
 import widgets/toasts
-import ../background { in_background }
+import ../background { in_background, workers_at_once }
 import ../ink/hairlines { LetterSize }
 import ../set/listing { Listing }
 import ../set/measures { Measured, Measures }
 import ../set/settings { Budget, Settings }
 import ../studio
-
-// With four cores, this leaves one for the page.
-const workers_at_once = 3
 
 live saved = storage.slot("set", Settings {}, area: :unsent)
 var measures = Measures()

@@ -4,8 +4,7 @@ import ../helpers { open_shelf, text_of }
 import ../samples/sample { Sample }
 
 pub fn open_list(tab: BrowserTab) {
-  tab.click("Export set")
-  settle(tab)
+  run(tab, "Export set")
 }
 
 pub fn open_set(samples: List<Sample>) -> BrowserTab {
@@ -23,11 +22,18 @@ pub fn enter(tab: BrowserTab, field: Str, text: Str) {
 pub fn set_budget(tab: BrowserTab, text: Str) { enter(tab, "Budget (bytes)", text) }
 pub fn set_x_height(tab: BrowserTab, text: Str) { enter(tab, "x-height (px)", text) }
 
-// Waits until the figures have come.
+// Waits until any job has ended, and the figures have come.
 pub fn settle(tab: BrowserTab) {
-  expect becomes_true(10s, () => not obstacles(tab).contains("still coming"))
+  expect becomes_true(10s, () => not is_working(tab) and not obstacles(tab).contains("still coming"))
 }
 
+pub fn run(tab: BrowserTab, button: Str) {
+  tab.click(button)
+  settle(tab)
+}
+
+pub fn is_working(tab: BrowserTab) -> Bool { tab.count(css(".set-list progress")) > 0 }
+pub fn report(tab: BrowserTab) -> Text { text_of(tab, "#set-report") }
 pub fn rows(tab: BrowserTab) -> List<Text> { tab.texts(css(".set-rows tr:has(.set-name)")) }
 pub fn total(tab: BrowserTab) -> Text { text_of(tab, "#set-total") }
 pub fn obstacles(tab: BrowserTab) -> Text { text_of(tab, "#set-obstacles") }

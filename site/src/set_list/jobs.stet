@@ -1,13 +1,16 @@
 // The long changes to the whole set. Each works on a copy, which replaces the shelf in one step.
 import widgets/toasts
 import ../background { in_background, workers_at_once }
+import ../outline/svg
 import ../samples/sample { Sample, thickened_at }
+import ../set/fitting { Fitting }
 import ../set/settings { Settings }
 import ../studio
 import ./state
 
 pub table Kind | label: Str {
   thicken      | "Thicken all"
+  fit          | "Fit to budget"
 }
 
 // All that a job's answer depends on.
@@ -37,6 +40,7 @@ pub live sentence: Text = match @report {
 pub fn can_start(kind: Kind) -> Bool {
   not @is_running and match kind {
     :thicken => state.listing.ticked().any(row => row.has_hairline())
+    :fit => state.listing.excess() is not none
   }
 }
 
@@ -48,6 +52,7 @@ pub action start(kind: Kind) {
   on_exit(() => @job = none)
   outcome = match kind {
     :thicken => await thicken(before)
+    :fit => await fit(before)
   }
 
   state.catch_up()
@@ -108,4 +113,31 @@ fn thicken(before: Basis) -> Outcome {
   }
 
   Outcome { samples, sentence: "Thickened {count_changed(samples, before)}." }
+}
+
+fn fit(before: Basis) -> Outcome {
+  var measures = copy state.measures
+  var fitting = Fitting(before.samples, before.settings, measures)
+  while fitting.next_step() is some(step) {
+    missing = measures.missing(fitting.trials(), before.settings.letter_size)
+    @progress = Progress { stage: "Trying {svg.in_pixels(step)} px", count: missing.size }
+    for batch in missing.chunks(workers_at_once) {
+      for measured in await state.measure(batch) { measures.add(measured) }
+      @progress.done += batch.size
+    }
+
+    fitting.take_step(measures)
+  }
+
+  state.keep(measures)
+  samples = fitting.shelf()
+  smallest = fitting.byte_count.with_noun("byte", "bytes")
+  Outcome {
+    samples,
+    sentence: if fitting.fits() {
+      "Fit changed {count_changed(samples, before)}."
+    } else {
+      "No step fits, so nothing changed. The smallest is {smallest}."
+    },
+  }
 }

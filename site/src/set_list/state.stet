@@ -4,13 +4,14 @@ import storage
 import widgets/toasts
 import ../background { in_background, workers_at_once }
 import ../ink/hairlines { LetterSize }
+import ../samples/sample { Sample }
 import ../set/listing { Listing }
 import ../set/measures { Measured, Measures }
 import ../set/settings { Budget, Settings }
 import ../studio
 
 live saved = storage.slot("set", Settings {}, area: :unsent)
-var measures = Measures()
+pub var measures = Measures()
 
 pub var is_open = false
 pub live settings = @saved.value
@@ -33,6 +34,13 @@ pub fn catch_up() {
   @saved.read_again()
 }
 
+pub fn measure(drawings: [Sample]) -> List<Measured> {
+  await all_of(drawings, drawing => await in_background(() => Measured(drawing)))
+}
+
+// Fit has already measured the samples that it leaves.
+pub fn keep(found: Measures) { @measures = found }
+
 task measure_rows {
   run while @is_open
 
@@ -40,11 +48,7 @@ task measure_rows {
     await until @listing.rows.any(row => row.figures is none)
     (shelf, size) = (studio.shelf.samples, @settings.letter_size)
     missing = @measures.missing(shelf, size)
-    found = await all_of(
-      missing[..min(workers_at_once, missing.size)],
-      drawing => await in_background(() => Measured(drawing)),
-    )
-
+    found = await measure(missing[..min(workers_at_once, missing.size)])
     @measures.keep_only(shelf, size)
     for measured in found { @measures.add(measured) }
   }

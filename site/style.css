@@ -242,7 +242,7 @@ aside .segmented > button { flex: 1 }
 .set-list[open] {
   display: flex;
   flex-direction: column;
-  gap: 12px;
+  gap: 8px;
   width: 44rem;
   max-width: calc(100vw - 2rem);
   max-height: 92dvh;
@@ -252,6 +252,7 @@ aside .segmented > button { flex: 1 }
 .set-list > * { flex: none; margin: 0 }
 .set-list p, .set-list h2 { margin: 0 }
 .set-list > header { display: flex; align-items: center; gap: 2px }
+.set-list > header button { margin: 0 }
 .set-list > header h2 { margin-right: auto }
 
 /* Its height is fixed, so that a tick doesn't move the rows. */
@@ -259,7 +260,7 @@ aside .segmented > button { flex: 1 }
 .set-preview svg { flex: none; max-width: none; margin: auto; fill: black }
 .set-baseline { fill: #c9d8ee }
 
-.set-list > .set-rows { flex: 0 1 auto; min-height: 7rem; max-height: 26rem; --edge: 0px }
+.set-list > .set-rows { max-height: max(14rem, 92dvh - 28rem); --edge: 0px }
 .set-rows table { width: 100%; min-width: 0; table-layout: fixed }
 .set-rows th:not(:first-child) { width: 6rem }
 .set-name { display: grid; grid-template-columns: auto minmax(0, 1fr); align-items: center; justify-items: start }
@@ -277,10 +278,9 @@ aside .segmented > button { flex: 1 }
 .set-status label { flex: 1; gap: 2px; font-weight: 400; font-variant-numeric: tabular-nums }
 .set-status progress { width: 100% }
 
-.set-download { display: flex; align-items: center; justify-content: space-between; gap: 12px }
-.set-download button { flex: none }
+.set-download { display: grid; grid-template-columns: minmax(0, 1fr) auto; align-items: center; gap: 0 8px }
 #set-total { font: 600 1.25rem var(--font-heading); font-variant-numeric: lining-nums tabular-nums }
-#set-obstacles { min-height: 1.5em; color: var(--muted-foreground) }
+#set-obstacles { grid-column: 1 / -1; min-height: 1.5em; color: var(--muted-foreground) }
 
 .help { max-width: 32rem }
 .help p { color: var(--muted-foreground) }
@@ -308,6 +308,10 @@ aside .segmented > button { flex: 1 }
   .set-list[open] { width: 100vw; max-width: none; height: 100dvh; max-height: none; margin: 0; padding: 10px 12px; border-radius: 0 }
   .set-rows :is(th, td) { padding-inline: 4px }
   .set-rows th:not(:first-child) { width: 4rem }
-  .set-list > .set-rows { max-height: none }
+  .set-list > .set-rows { max-height: max(14rem, 100dvh - 28rem) }
+  .set-preview { height: 76px }
+  .set-jobs > button { flex: 1 }
+  .set-status, #set-obstacles { font-size: 0.87rem }
+  .set-status { min-height: 44px }
   #set-total { font-size: 1.05rem }
 }

@@ -18,7 +18,7 @@ fn reason(obstacle: Obstacle) -> Text {
     :nothing_ticked => "Nothing is ticked."
     :measuring(done, count) => "The figures are still coming: {done} of {count}."
     :over(excess) => "The file is {in_bytes(excess)} over budget."
-    :shared_name => "Ticked samples share a name. Rename or untick the marked ones."
+    :shared_name => "Ticked samples share a name."
   }
 }
 
@@ -76,16 +76,13 @@ view Download() {
   live obstacles = state.listing.obstacles()
 
   <div class="set-download">
-    <div>
-      <p id="set-total">
-        if state.listing.total() is some(total) {
-          "{total.point_count.with_noun("point", "points")}, {in_bytes(total.byte_count)}"
-        } else {
-          "No file yet"
-        }
-      </p>
-      <p id="set-obstacles">{@obstacles.map(reason).join(" ")}</p>
-    </div>
+    <p id="set-total">
+      if state.listing.total() is some(total) {
+        "{total.point_count.with_noun("point", "points")}, {in_bytes(total.byte_count)}"
+      } else {
+        "No file yet"
+      }
+    </p>
     <button
       class="primary"
       aria-describedby="set-obstacles"
@@ -94,5 +91,6 @@ view Download() {
     >
       <Icon name={icons.download}/>"Download set"
     </button>
+    <p id="set-obstacles">{@obstacles.map(reason).join(" ")}</p>
   </div>
 }

@@ -125,3 +125,31 @@ test "the sheet's keys do nothing while the list is open, wherever the focus is"
   expect tab.count(css("dialog")) == 0
   expect saved_library(tab) == saved and tab.is_visible("Knot 1 of 2")
 }
+
+test "the list can be worked with a finger on a phone" {
+  set_time_limit(120s)
+  tab = open_blank_tab()
+  tab.add_touch_screen()
+  (width, height) = each((320, 568), (390, 800))
+  tab.resize(width, height)
+  tab.visit("/")
+  expect not tab.overflows_horizontally(css("html"))
+  tab.type("Sample name", "a name that is far too long for its row on a phone")
+  tab.tap("Export set")
+  settle(tab)
+  tab.tap("Include hello")
+  tab.type("Budget (bytes)", "3000")
+
+  // A phone's pad of digits may have no Enter.
+  for button in ["Thicken all", "Fit to budget", "Download set"] {
+    tab.tap(button)
+    expect not tab.overflows_horizontally(css(".set-list, .set-rows"))
+    settle(tab)
+  }
+
+  box = tab.bounding_box(css(".set-list"))
+  expect box.x >= 0.0 and box.x + box.width <= F64(width) and box.y + box.height <= F64(height)
+  expect tab.downloads()[0].body.size <= 3000 and tab.downloads()[0].text().lines().size == 5
+  tab.tap("Close")
+  expect tab.count(css("dialog")) == 0
+}

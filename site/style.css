@@ -260,7 +260,7 @@ aside .segmented > button { flex: 1 }
 .set-preview svg { flex: none; max-width: none; margin: auto; fill: black }
 .set-baseline { fill: #c9d8ee }
 
-.set-list > .set-rows { max-height: max(14rem, 92dvh - 28rem); --edge: 0px }
+.set-list > .set-rows { max-height: max(14rem, 92dvh - 28rem); --edge: 0px; padding-right: 4px }
 .set-rows table { width: 100%; min-width: 0; table-layout: fixed }
 .set-rows th:not(:first-child) { width: 6rem }
 .set-name { display: grid; grid-template-columns: auto minmax(0, 1fr); align-items: center; justify-items: start }

@@ -46,10 +46,11 @@ function connect(browser) {
     });
 }
 
-// Each tab has storage of its own, which starts with `stored`.
-async function openTab(call, address, stored, width = 1400) {
-  const context = await call("Target.createBrowserContext");
-  const { targetId } = await call("Target.createTarget", { url: "about:blank", ...context });
+// Each tab has storage of its own, which starts with `stored`, unless it's given another's context.
+async function openTab(call, address, stored, width = 1400, context = undefined) {
+  context ??= await call("Target.createBrowserContext");
+  const target = { url: "about:blank", newWindow: true, ...context };
+  const { targetId } = await call("Target.createTarget", target);
   const { sessionId } = await call("Target.attachToTarget", { targetId, flatten: true });
   const send = (method, params) => call(method, params, sessionId);
 
@@ -92,7 +93,8 @@ async function openTab(call, address, stored, width = 1400) {
     source: `Object.assign(localStorage, ${JSON.stringify(stored)})`,
   });
   await send("Page.navigate", { url: address });
-  return { send, run, waitFor, settle, reload };
+  const openSecond = () => openTab(call, address, {}, width, context);
+  return { send, run, waitFor, settle, reload, openSecond };
 }
 
 // Calls `use` with a function that opens a tab, and then stops the browser and the server.

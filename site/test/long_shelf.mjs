@@ -1,45 +1,17 @@
 #!/usr/bin/env node
 // Tries the built page with 200 samples, and prints its times in milliseconds beside those for four.
 import { deepEqual, equal, ok } from "node:assert/strict";
-import { savedText, withChromium } from "./chromium.mjs";
+import { withChromium } from "./chromium.mjs";
+import {
+  click, downloadedText, hasEveryPicture, mouse, openShelf, starterHello,
+} from "./shelves.mjs";
 
 const rounds = 3;
-
-async function starterHello(openTab) {
-  const tab = await openTab({});
-  await tab.waitFor(() => document.querySelector(".card-title") !== null);
-  await click(`[aria-label="Open hello"]`)(tab);
-  return JSON.parse(await tab.run(savedText)).samples[1];
-}
-
-// Each copy has its first knot one pixel further right than the last.
-function shelfOf(hello, count) {
-  const samples = Array.from({ length: count }, (_, at) => {
-    const sample = structuredClone({ ...hello, name: `hello ${at + 1}` });
-    sample.strokes[0].knots[0].x += at;
-    return sample;
-  });
-  return { library: JSON.stringify({ samples, open: 0 }) };
-}
-
-const click = (selector) => (tab) => tab.run((it) => document.querySelector(it).click(), selector);
 
 async function press(tab, key) {
   await tab.run(() => document.querySelector("#sheet").focus());
   for (const type of ["keyDown", "keyUp"]) await tab.send("Input.dispatchKeyEvent", { type, key });
 }
-
-// Moves the mouse from the selected knot, a frame at a time.
-const mouse = (type, moves) => async (tab) => {
-  const { x, y } = await tab.run(() =>
-    document.querySelector(".knot.selected").getBoundingClientRect().toJSON(),
-  );
-  for (let move = 0; move < moves; move++) {
-    const place = { x: x + 4 + 2 * move, y: y + 4 };
-    await tab.send("Input.dispatchMouseEvent", { type, ...place, button: "left" });
-    await tab.run(() => new Promise(requestAnimationFrame));
-  }
-};
 
 const enter = (label, change) => (tab) =>
   tab.run((label, change) => {
@@ -91,14 +63,6 @@ async function timesOf(tab, steps) {
   return best;
 }
 
-async function openShelf(openTab, hello, count) {
-  const tab = await openTab(shelfOf(hello, count));
-  await tab.waitFor(() => document.querySelector(".card-title") !== null);
-  return tab;
-}
-
-const hasEveryPicture = () => document.querySelector(".card-title:last-child") === null;
-
 // The long shelf is timed while its pictures are coming, and again once it has them all.
 async function checkTimes(openTab, hello) {
   const four = await timesOf(await openShelf(openTab, hello, 4), steps);
@@ -117,17 +81,6 @@ async function checkTimes(openTab, hello) {
   console.table(rows);
   const slow = rows.filter((it) => Math.max(it.filling, it.full) > 3 * it.four + 300);
   ok(slow.length === 0, `a long shelf slows these: ${slow.map((it) => it.step).join(", ")}`);
-}
-
-// This runs in the page.
-async function exportedText() {
-  let file;
-  const create = URL.createObjectURL;
-  URL.createObjectURL = (blob) => create((file = blob));
-  document.addEventListener("click", (event) => event.preventDefault(), true);
-  document.querySelector(`[aria-label="Export SVG"]`).click();
-  while (!file) await new Promise(requestAnimationFrame);
-  return file.text();
 }
 
 // A card that's scrolled to gets its picture ahead of those that were scrolled past.
@@ -160,7 +113,7 @@ async function checkLastCard(openTab, hello, { hasWorkers }) {
 
   await tab.run(() => last.click());
   await tab.settle();
-  const file = await tab.run(exportedText);
+  const file = await tab.run(downloadedText, `[aria-label="Export SVG"]`);
   equal(card.count, `${file.split(",").length - 1} pts`);
   deepEqual(card.paths, [...file.matchAll(/ d="(.*?)"/g)].map((match) => match[1]));
   await tab.send("Page.close");

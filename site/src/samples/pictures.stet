@@ -1,6 +1,6 @@
 // What the shelf's cards show. Tracing is slow, so each sample's picture is made once and kept.
 import ../geometry/bounds as boxes { Bounds }
-import ../outline/outline { bounds, outline_points }
+import ../outline/outline { bounds, is_inside, outline_points }
 import ../outline/svg
 import ./sample { Sample, Tracing }
 
@@ -15,6 +15,11 @@ pub fn Picture.new(tracing: Tracing) -> Picture {
   // The count on a card is the count in the file that's written from the same ink.
   claim if tracing.outlines() returns outlines {
     if svg.file(outlines) returns file { result.point_count == svg.points_in(file) }
+  }
+
+  claim result.paths.size == tracing.inks.size
+  claim every at, ink in tracing.inks {
+    result.paths[at] == svg.path_data(ink.outline) and is_inside(ink.outline, result.box)
   }
 
   outlines = tracing.outlines()

@@ -1,7 +1,7 @@
 // The set as it's listed, and the file that it gives.
 import ../ink/hairlines { LetterSize }
-import ../outline/svg { points_in }
-import ../samples/sample { Sample }
+import ../outline/svg { path_data, points_in }
+import ../samples/sample { Sample, Tracing }
 import ./measures { Figures, Measures, drawing_of }
 import ./settings { Budget, Settings }
 import ./symbol { id_for }
@@ -35,6 +35,18 @@ pub fn Row.new(place: Size, sample: Sample, size: LetterSize, measures: Measures
 
 pub fn Row.point_count(self) -> Int { @figures?.picture.point_count else 0 }
 pub fn Row.has_hairline(self) -> Bool { (@figures?.hairline_count else 0) > 0 }
+
+// What a row's claims come to: its line has each of its sample's strokes, at its present tolerance.
+pub proof fn line_is_of_its_sample(row: Row, drawing: Sample) {
+  require row.figures is not none, drawing == drawing_of(row.sample, row.size)
+  claim if Figures(drawing) returns figures and Tracing(drawing) returns tracing {
+    if symbol.line(row.sample.title(), figures.picture, row.size) returns _ {
+      tracing.is_of(row.sample) and every ink in tracing.inks {
+        row.line.contains("<path d=\"{path_data(ink.outline)}\"/>")
+      }
+    }
+  }
+}
 
 pub data Listing { rows: List<Row>, budget: Budget? }
 
@@ -84,7 +96,10 @@ fn repeated(ids: [Text]) -> Set<Text> {
   claim result.is_empty() == are_distinct(ids)
 
   var seen = Set<Text>(), again = Set<Text>()
-  for id in ids {
+  for at, id in ids {
+    invariant again.is_empty() == are_distinct(ids[..at])
+    invariant every it: Text { seen.has(it) == ids[..at].has(it) }
+
     if seen.has(id) { again.add(id) } else { seen.add(id) }
   }
 
@@ -131,9 +146,24 @@ pub fn Listing.file(self) -> Text? {
     shown?.byte_count == file.size and shown?.point_count == points_in(file)
   }
 
+  proof sizes_add_up(ticked)
   if not @obstacles().is_empty() { return none }
   var file: Text = opening
-  for row in @ticked() { file.add(row.line) }
+  rows = @ticked()
+  for at, row in rows {
+    invariant file.bytes == opening.bytes + rows[..at].flat_map(it => it.line.bytes)
+    invariant file.size == opening.size + rows[..at].sum(it => it.line.size)
+    invariant points_in(file) == rows[..at].sum(it => it.point_count())
+
+    file.add(row.line)
+  }
+
   file.add(closing)
   file
+}
+
+proof fn sizes_add_up(rows: [Row]) {
+  claim rows.flat_map(row => row.line.bytes).size == rows.sum(row => row.line.size)
+
+  if rows.size > 0 { sizes_add_up(rows[..rows.size - 1]) }
 }

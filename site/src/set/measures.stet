@@ -1,5 +1,6 @@
 // What the set needs to know of each sample. Tracing is slow, so that's measured once and kept.
 import ../ink/hairlines { LetterSize }
+import ../outline/svg
 import ../samples/pictures { Picture }
 import ../samples/sample { Sample, Tracing }
 
@@ -11,6 +12,10 @@ pub fn drawing_of(sample: Sample, size: LetterSize) -> Sample {
 pub data Figures { picture: Picture, hairline_count: Int }
 
 pub fn Figures.new(drawing: Sample) -> Figures {
+  claim if Tracing(drawing) returns tracing {
+    every ink in tracing.inks { result.picture.paths.has(svg.path_data(ink.outline)) }
+  }
+
   tracing = Tracing(drawing)
   Figures {
     picture: Picture(tracing),

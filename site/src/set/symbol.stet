@@ -36,9 +36,19 @@ pub fn line(title: Str, picture: Picture, size: LetterSize) -> Text {
   rise = baseline * steps_per_pixel - box.top
   var text = "<symbol id=\"{id_for(title)}\" "
   text.add("viewBox=\"{box.left} {box.top} {box.width()} {box.height()}\"")
+  prove text.contains(svg.view_box(box))
   text.add(" width=\"{on_screen(box.width(), size)}\" height=\"{on_screen(box.height(), size)}\"")
   text.add(" data-baseline=\"{on_screen(rise, size)}\">")
-  for path in picture.paths { text.add("<path d=\"{path}\"/>") }
+  prove points_in(text) == 0
+  spec head = text
+  for at, path in picture.paths {
+    invariant text.starts_with(head)
+    invariant every done in picture.paths[..at] { text.contains("<path d=\"{done}\"/>") }
+    invariant points_in(text) == picture.paths[..at].sum(it => points_in(it))
+
+    text.add("<path d=\"{path}\"/>")
+  }
+
   text.add("</symbol>\n")
   text
 }

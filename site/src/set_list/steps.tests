@@ -3,9 +3,7 @@ import test_tabs { BrowserTab, becomes_true, css }
 import ../helpers { open_shelf, text_of }
 import ../samples/sample { Sample }
 
-pub fn open_list(tab: BrowserTab) {
-  run(tab, "Export set")
-}
+pub fn open_list(tab: BrowserTab) { run(tab, "Export set") }
 
 pub fn open_set(samples: List<Sample>) -> BrowserTab {
   tab = open_shelf(samples)
@@ -24,7 +22,10 @@ pub fn set_x_height(tab: BrowserTab, text: Str) { enter(tab, "x-height (px)", te
 
 // Waits until any job has ended, and the figures have come.
 pub fn settle(tab: BrowserTab) {
-  expect becomes_true(10s, () => not is_working(tab) and not obstacles(tab).contains("still coming"))
+  expect becomes_true(
+    10s,
+    () => not is_working(tab) and not obstacles(tab).contains("still coming"),
+  )
 }
 
 pub fn run(tab: BrowserTab, button: Str) {

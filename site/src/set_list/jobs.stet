@@ -47,6 +47,8 @@ pub fn can_start(kind: Kind) -> Bool {
 pub action start(kind: Kind) {
   skip if running
 
+  // The press that starts a job may also have left a field, and so changed a setting.
+  if not can_start(kind) { return }
   before = @basis
   (@job, @report) = (Job { kind, basis: before }, none)
   on_exit(() => @job = none)

@@ -227,3 +227,16 @@ test "Undo stops a job, and takes back the step before it" {
   expect report(tab) == "Fit to budget stopped, and changed nothing: {changed}."
   expect saved_library(tab).samples == earlier
 }
+
+test "when two tabs run jobs at once, one of them is done whole, and the other stops" {
+  set_time_limit(120s)
+  (first, second) = (open_tab("/"), open_tab("/"))
+  open_list(second)
+  start_on_nine(first, :thicken, 0)
+  second.click("Fit to budget")
+  expect is_working(first) and is_working(second)
+  wait(1s)
+  expect report(first) == "Thickened 9 samples."
+  expect report(second) == "Fit to budget stopped, and changed nothing: {changed}."
+  expect tolerances(first).all(it => it == 25) and rows(second).all(row => row.ends_with(" 0"))
+}

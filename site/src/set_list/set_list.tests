@@ -153,3 +153,12 @@ test "the list can be worked with a finger on a phone" {
   tab.tap("Close")
   expect tab.count(css("dialog")) == 0
 }
+
+test "a tick doesn't erase what another tab did unheard" {
+  tab = open_set([bar_named("a"), bar_named("b")])
+  theirs = Library { samples: [bar_named("a"), bar_named("renamed")], open: 0 }
+  tab.store(:unsent, "library", json.encode(theirs), is_heard: false)
+  tab.click("Include a")
+  expect saved_library(tab).samples.map(it => (it.title(), it.is_ticked)).sorted()
+    == [("a", false), ("renamed", true)]
+}

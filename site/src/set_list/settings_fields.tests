@@ -125,3 +125,18 @@ test "the list says when its saved settings can't be read" {
   set_budget(tab, "300")
   expect tab.count(css(".set-list .alert")) == 0
 }
+
+test "the figures are for the latest x-height, however soon it's changed again" {
+  tab = open_tab("/")
+  open_list(tab)
+  pause = each(0ms, 6ms)
+  for typed in ["24", "6", "10"] {
+    tab.type("x-height (px)", typed)
+    tab.press("enter")
+    wait(pause)
+  }
+
+  settle(tab)
+  expect rows(tab).map(row => row.words().list()[3]) == ["7", "15", "4", "13"]
+  expect downloaded(tab).size == 6137
+}

@@ -46,10 +46,9 @@ task measure_rows {
 
   loop {
     await until @listing.rows.any(row => row.figures is none)
-    (shelf, size) = (studio.shelf.samples, @settings.letter_size)
-    missing = @measures.missing(shelf, size)
+    missing = @measures.missing(studio.shelf.samples, @settings.letter_size)
     found = await measure(missing[..min(workers_at_once, missing.size)])
-    @measures.keep_only(shelf, size)
+    @measures.keep_only(studio.shelf.samples, @settings.letter_size)
     for measured in found { @measures.add(measured) }
   }
 }

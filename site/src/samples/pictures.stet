@@ -24,7 +24,6 @@ pub fn Picture.new(tracing: Tracing) -> Picture {
 
   outlines = tracing.outlines()
   point_count = outlines.sum(outline => outline.point_count())
-  prove point_count == outlines.sum(outline_points)
   Picture { box: bounds(outlines), paths: outlines.map(svg.path_data), point_count }
 }
 

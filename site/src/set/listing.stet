@@ -97,6 +97,7 @@ fn repeated(ids: [Text]) -> Set<Text> {
 
   var seen = Set<Text>(), again = Set<Text>()
   for at, id in ids {
+    // Nothing has come again for as long as the ids so far are all different.
     invariant again.is_empty() == are_distinct(ids[..at])
     invariant every it: Text { seen.has(it) == ids[..at].has(it) }
 

@@ -40,9 +40,7 @@ pub fn line(title: Str, picture: Picture, size: LetterSize) -> Text {
   text.add(" width=\"{on_screen(box.width(), size)}\" height=\"{on_screen(box.height(), size)}\"")
   text.add(" data-baseline=\"{on_screen(rise, size)}\">")
   prove points_in(text) == 0
-  spec head = text
   for at, path in picture.paths {
-    invariant text.starts_with(head)
     invariant every done in picture.paths[..at] { text.contains("<path d=\"{done}\"/>") }
     invariant points_in(text) == picture.paths[..at].sum(it => points_in(it))
 

@@ -118,3 +118,33 @@ pub fn run_of_ink(shapes: [List<List<Vector>>], place: Vector, direction: Vector
 
   to - from
 }
+
+// What XML makes of the first title in a text. It panics where an XML parser would give up.
+pub fn title_in(file: Str) -> Text? {
+  (source, rest) = (try file.cut_text("<title>").1).cut('<')
+  expect rest?.starts_with("/title>") == true and not source.contains("]]>")
+  parts = source.replace("\r\n", "\n").replace("\r", "\n").split('&').list().map(part => "{part}")
+  var title = copy parts[0]
+  for part in parts[1..] {
+    (name, some(after)) = part.cut(';') else panic("a reference ends with a semicolon")
+    title.add("{referred_to(name)}{after}")
+  }
+
+  for code in title.chars.list().map(letter => Int(letter)) {
+    expect code is 0x9 | 0xa | 0xd | 0x20..=0xd7ff | 0xe000..=0xfffd | 0x10000..=0x10ffff
+  }
+
+  title
+}
+
+fn referred_to(name: Str) -> Char {
+  match name {
+    "amp" => '&'
+    "lt" => '<'
+    "gt" => '>'
+    else => {
+      code = name.strip_prefix("#")?.parse_digits(10) else panic("an unknown reference")
+      Char.of(u32(code)) else panic("it's a code point")
+    }
+  }
+}

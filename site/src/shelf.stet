@@ -14,7 +14,7 @@ var asked_about: Library? = none
 
 fn add_blank() {
   like = studio.open_sample
-  studio.add_sample(Sample { name: "sample", fit: like.fit, letter_size: like.letter_size })
+  studio.add_sample(Sample { name: "sample", label: "", fit: like.fit, letter_size: like.letter_size })
   pointer.choose_tool(true)
 }
 

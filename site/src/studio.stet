@@ -63,7 +63,7 @@ pub live open_sample: Sample = @now.library.sample()
 // The samples, without a change that's still being made.
 pub live finished_samples = (@before else @now).library.samples
 
-pub live export = Export(@tracing.outlines())
+pub live export = Export(@tracing.outlines(), @open_sample.label)
 pub live thin_parts = hairlines.find(@tracing.inks, @open_sample.letter_size)
 pub live selection = @now.selection
 pub live selected_ink: Frozen<Ink>? = @tracing.inks.get(@selection?.stroke else -1)

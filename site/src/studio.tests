@@ -114,7 +114,7 @@ fn expect_true_cards(tab: BrowserTab) {
     card = ".card-button:nth-child({at + 1})"
     expect tab.texts(css("{card} .card-title")) == [sample.title()]
     if tab.count(css("{card} :is(svg, .card-count)")) == 0 { continue }
-    file = Export(Tracing(sample).outlines()).file
+    file = Export(Tracing(sample).outlines(), sample.label).file
     expect tab.texts(css("{card} .card-count")) == ["{file.bytes.count(it => it == ',')} pts"]
     expect tab.count(css("{card} path")) == paths_in(file).size
     for i, path in paths_in(file) {

@@ -148,7 +148,7 @@ fn expect_serif_matches_file(serif: Hairline, ink: Ink, shapes: [List<List<Vecto
 // Compares the marks with the ink in the exported file, at every station of every stroke.
 fn expect_marks_match_file(strokes: [Stroke], fit: Fit, size: LetterSize) {
   inks = strokes.map(stroke => Frozen.of(Ink(stroke, fit)))
-  file = svg.file(inks.map(ink => ink.outline))
+  file = svg.file(inks.map(ink => ink.outline), "")
   shapes = paths_in(file).map(path => read_path(path).map(it => it.trace(steps: 192)))
   found = find(inks, size)
 

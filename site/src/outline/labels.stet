@@ -31,10 +31,12 @@ pub fn title_element(label: Str) -> Text {
 }
 
 // Html's escaping won't do, since a comma would count as a point, and a break would split the line.
+// With no quote, a label can't pass for an attribute with a program that only searches the text.
 table reference(byte: u8) -> Str? {
   '&'  => "&amp;"
   '<'  => "&lt;"
   '>'  => "&gt;"
+  '"'  => "&quot;"
   ','  => "&#44;"
   '\n' => "&#10;"
   '\r' => "&#13;"

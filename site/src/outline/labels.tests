@@ -9,7 +9,8 @@ test title_element {
   " \u{a0}\u{200b}"           => ""
   "a & <b>, c"                => "<title>a &amp; &lt;b&gt;&#44; c</title>"
   "&amp;"                     => "<title>&amp;amp;</title>"
-  "\"é\" '😀'"                => "<title>\"é\" '😀'</title>"
+  "\"é\" '😀'"                => "<title>&quot;é&quot; '😀'</title>"
+  "a viewBox=\""              => "<title>a viewBox=&quot;</title>"
   "a\tb\r\nc"                 => "<title>a\tb&#13;&#10;c</title>"
   "\u{1} a\u{b}\u{0}b"        => "<title>ab</title>"
   "\u{1f} \u{ffff}"           => ""

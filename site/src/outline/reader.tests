@@ -142,6 +142,7 @@ fn referred_to(name: Str) -> Char {
     "amp" => '&'
     "lt" => '<'
     "gt" => '>'
+    "quot" => '"'
     else => {
       code = name.strip_prefix("#")?.parse_digits(10) else panic("an unknown reference")
       Char.of(u32(code)) else panic("it's a code point")

@@ -3,6 +3,7 @@
 import ../geometry/bounds as boxes { Bounds }
 import ../geometry/grid { Point, steps_per_pixel }
 import ./contour { Contour }
+import ./labels { title_element }
 import ./outline { Outline, bounds, contour_points, cost, is_inside, outline_points, written_count }
 import ./segment { Segment }
 
@@ -20,9 +21,10 @@ pub spec fn shows(text: [u8], outlines: [Outline]) -> Bool {
 }
 
 // A file that's cropped to the ink. It has a path for each outline, and takes the text's color.
-pub fn file(outlines: [Outline]) -> Text {
+pub fn file(outlines: [Outline], label: Str) -> Text {
   claim points_in(result) == outlines.sum(outline_points)
   claim shows(result, outlines)
+  claim result.contains(title_element(label))
 
   box = bounds(outlines)
   (width, height) = (in_pixels(box.width()), in_pixels(box.height()))
@@ -30,6 +32,8 @@ pub fn file(outlines: [Outline]) -> Text {
   text.add(
     " viewBox=\"{box.left} {box.top} {box.width()} {box.height()}\" fill=\"currentColor\">\n"
   )
+  title = title_element(label)
+  if not title.is_empty() { text.add("{title}\n") }
   for outline in outlines { text.add("<path d=\"{path_data(outline)}\"/>\n") }
   text.add("</svg>\n")
   text

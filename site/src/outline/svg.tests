@@ -27,18 +27,24 @@ test "control points are written and counted, and so is the end of a closing cur
 }
 
 test "a file is cropped to its ink" {
-  expect file([triangle()]).lines() == [
+  expect file([triangle()], "").lines() == [
     `<svg xmlns="http://www.w3.org/2000/svg" width="4.2" height="6.2" viewBox="90 190 420 620" fill="currentColor">`,
     `<path d="M100,200l400,0l-400,600z"/>`,
     `</svg>`,
   ]
 }
 
+test "a label has a line of its own, before the first path" {
+  lines = file([triangle(), triangle()], " a, b\nc ").lines().map(line => "{line}")
+  expect lines[1] == "<title>a&#44; b&#10;c</title>"
+  expect [lines[0]] + lines[2..] == file([triangle(), triangle()], "").lines().map(line => "{line}")
+}
+
 // These have every possible number of hundredths, and sizes on both sides of one pixel and of ten.
 test "a file's size is its box's over 100, with no digit or point to spare" {
   for steps in 21..=1100 {
     (right, bottom) = (steps - 20, 1101 - steps)
-    text = file([outline_of([(0, 0), (right, 0), (0, bottom), (0, 0)], [])])
+    text = file([outline_of([(0, 0), (right, 0), (0, bottom), (0, 0)], [])], "")
     [_, _, width, height] = numbers_in(text, "viewBox") else panic("a box has four numbers")
     expect text.contains(
       " width=\"{shortest(width / 100.0)}\" height=\"{shortest(height / 100.0)}\" "

@@ -3,6 +3,7 @@ import json { Json }
 import ../geometry/grid { Steps }
 import ../ink/hairlines { LetterSize }
 import ../ink/ink { Fit, Ink }
+import ../outline/labels { title_element }
 import ../outline/outline { Outline, is_within, outline_points, reaches }
 import ../outline/svg
 import ../pen/stroke { Stroke, Thickness }
@@ -13,6 +14,7 @@ pub data Sample {
   fit: Fit = Fit {},
   letter_size: LetterSize = 10,
   is_ticked: Bool = true,  // Whether it goes in the set.
+  label: Text = "",        // What a screen reader says for it, as she typed it.
 }
 
 pub Sample is Json
@@ -71,6 +73,7 @@ pub fn Tracing.outlines(self) -> List<Outline> {
 // The two differ only in that some nibs may be thicker.
 spec fn is_thickening(sample: Sample, earlier: Sample) -> Bool {
   sample.name == earlier.name
+    and sample.label == earlier.label
     and sample.fit == earlier.fit
     and sample.letter_size == earlier.letter_size
     and sample.is_ticked == earlier.is_ticked
@@ -119,11 +122,12 @@ pub type Export {
   // The count that's shown is the count in the file.
   claim @point_count == svg.points_in(@file)
 
-pub fn Export.new(outlines: [Outline]) -> Export {
+pub fn Export.new(outlines: [Outline], label: Str) -> Export {
   // The deviation that's shown is the worst of any piece.
   claim every outline in outlines { is_within(outline, result.deviation) }
   claim result.deviation == 0 or any outline in outlines { reaches(outline, result.deviation) }
   claim svg.shows(result.file, outlines) and result.point_count == outlines.sum(outline_points)
+  claim result.file.contains(title_element(label))
 
   var point_count = 0, deviation: Steps = 0
   for outline in outlines {
@@ -132,7 +136,7 @@ pub fn Export.new(outlines: [Outline]) -> Export {
   }
 
   Export {
-    file: svg.file(outlines),
+    file: svg.file(outlines, label),
     point_count,
     edge_point_count: outlines.sum(outline => outline.edge_point_count()),
     deviation,
@@ -143,7 +147,7 @@ pub fn Export.new(outlines: [Outline]) -> Export {
 pub proof fn export_is_of_its_sample(sample: Sample, tracing: Tracing) {
   require tracing.is_of(sample)
   claim if tracing.outlines() returns outlines {
-    if Export(outlines) returns export {
+    if Export(outlines, sample.label) returns export {
       svg.shows(export.file, tracing.inks.map(ink => ink.outline))
         and export.deviation <= sample.fit.tolerance
     }

@@ -1,3 +1,4 @@
+import crc
 import ../geometry/vector { Vector }
 import ../ink/model { Tangle }
 import ../outline/reader { numbers_in, paths_in, read_path }
@@ -6,11 +7,17 @@ import ./starters
 
 test "each starter's count is the number of points that a reader finds in its file" {
   sample = starters.samples()[each(0..4)]
-  export = Export(Tracing(sample).outlines())
+  export = Export(Tracing(sample).outlines(), sample.label)
   paths = paths_in(export.file)
   expect paths.size == sample.strokes.size
   expect paths.sum(path => read_path(path).sum(it => it.point_count)) == export.point_count
   expect 0 < export.deviation <= sample.fit.tolerance
+}
+
+test "with no label, each starter's file has the checksum that it had before there were labels" {
+  label = each("", "   ")
+  expect starters.samples().map(it => crc.crc32(0, Export(Tracing(it).outlines(), label).file))
+    == [2332937128, 2552128546, 366014581, 581778944]
 }
 
 // A tangle, and how far it's moved. That can take its ink over the sheet's edge.
@@ -18,7 +25,7 @@ data Placed { tangle: Tangle, x: i16, y: i16 }
 type Few = List<Placed> where 1 <= it.size <= 3
 
 fn expect_cropped_to_ink(sample: Sample) {
-  file = Export(Tracing(sample).outlines()).file
+  file = Export(Tracing(sample).outlines(), sample.label).file
   places = paths_in(file).flat_map(path => read_path(path).flat_map(it => it.trace(steps: 256)))
   [left, top, width, height] =
     numbers_in(file, "viewBox").map(steps => steps / 100.0) else panic("a box has four numbers")
@@ -71,7 +78,7 @@ test "an updated tracing is the same as a fresh one" {
 }
 
 test "a sample with no strokes has no points" {
-  expect Export(Tracing(Sample { name: "" }).outlines()).point_count == 0
+  expect Export(Tracing(Sample { name: "" }).outlines(), "1,2").point_count == 0
 }
 
 expect Sample { name: " größe 1/2 " }.file_name() == "größe-1-2.svg"

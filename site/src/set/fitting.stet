@@ -15,6 +15,7 @@ spec fn is_loosening(sample: Sample, earlier: Sample, size: LetterSize) -> Bool 
     or (earlier.is_ticked
       and sample.is_ticked
       and sample.name == earlier.name
+      and sample.label == earlier.label
       and sample.strokes == earlier.strokes
       and sample.letter_size == earlier.letter_size
       and sample.fit.style == earlier.fit.style
@@ -86,8 +87,9 @@ fn after_step(sample: Sample, step: Tolerance, size: LetterSize, measures: Measu
   looser = trial(sample, step) else return sample
   now = measures.figures_of(sample, size) else panic("the sample was measured")
   then = measures.figures_of(looser, size) else panic("its trial was measured")
-  title = sample.title()
-  shrinks = symbol.line(title, then.picture, size).size < symbol.line(title, now.picture, size).size
+  (title, label) = (sample.title(), sample.label)
+  shrinks = symbol.line(title, label, then.picture, size).size
+    < symbol.line(title, label, now.picture, size).size
   if shrinks and (now.hairline_count > 0 or then.hairline_count == 0) { looser } else { sample }
 }
 

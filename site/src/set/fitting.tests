@@ -38,7 +38,7 @@ data Plain { byte_count: Int, has_hairline: Bool }
 
 fn plainly(sample: Sample, size: LetterSize) -> Plain {
   tracing = Tracing(sample)
-  file = Export(tracing.outlines()).file
+  file = Export(tracing.outlines(), sample.label).file
   box = numbers_in(file, "viewBox")
   lengths = [box[2], box[3], 46000.0 - box[1]].map(steps => {
     text = ((steps * F64(size) / 140.0).round() / 100.0 + 0.0).to_fixed(2)
@@ -48,6 +48,7 @@ fn plainly(sample: Sample, size: LetterSize) -> Plain {
   frame = `<symbol id="pen-a" viewBox="" width="" height="" data-baseline=""></symbol>` + "\n"
   Plain {
     byte_count: frame.size
+      + file.lines().filter(line => line.starts_with("<title>")).sum(line => line.size)
       + box.map(steps => steps.to_fixed(0)).join(" ").size
       + lengths.sum(text => text.size)
       + paths_in(file).sum(path => `<path d=""/>`.size + path.size),
@@ -80,12 +81,13 @@ fn plain_steps(take shelf: List<Sample>, size: LetterSize) -> List<(List<Sample>
   after
 }
 
-data Entry { tangle: Tangle, fit: Fit, is_ticked: Bool, is_thickened: Bool }
+data Entry { tangle: Tangle, fit: Fit, label: Text, is_ticked: Bool, is_thickened: Bool }
 type Others = List<Entry> where it.size <= 2
 type Place = Int where 0 <= it < 8
 
 test "Fit agrees with the ticket's rule, at a budget that a step just meets or just misses" (
   first: Tangle,
+  label: Text,
   others: Others,
   size: LetterSize,
   place: Place,
@@ -95,11 +97,18 @@ test "Fit agrees with the ticket's rule, at a budget that a step just meets or j
 
   // A nib that's only just thick enough is the likeliest to get a hairline.
   var shelf: List<Sample> = [Sample { name: "a" }]
-  for entry in [Entry { tangle: first, fit: Fit {}, is_ticked: true, is_thickened: true }]
+  for entry in [Entry { tangle: first, fit: Fit {}, label, is_ticked: true, is_thickened: true }]
       + others {
     var stroke = entry.tangle.stroke()
     stroke.nib.thickness = 1 + stroke.nib.thickness % 4
-    sample = Sample { name: "a", strokes: [stroke], fit: entry.fit, is_ticked: entry.is_ticked }
+    sample = Sample {
+      name: "a",
+      strokes: [stroke],
+      fit: entry.fit,
+      label: entry.label,
+      is_ticked: entry.is_ticked,
+    }
+
     shelf.push(if entry.is_thickened { thickened_at(sample, size) } else { sample })
   }
 

@@ -21,7 +21,7 @@ pub type Row {
   claim @id == id_for(@sample.title())
   claim if @figures is some(figures) {
     figures == Figures(drawing_of(@sample, @size))
-      and @line == symbol.line(@sample.title(), figures.picture, @size)
+      and @line == symbol.line(@sample.title(), @sample.label, figures.picture, @size)
   }
   claim points_in(@line) == (@figures?.picture.point_count else 0)
 
@@ -29,7 +29,12 @@ pub fn Row.new(place: Size, sample: Sample, size: LetterSize, measures: Measures
   claim result.place == place and result.sample == sample and result.size == size
 
   (title, figures) = (sample.title(), measures.figures_of(sample, size))
-  line: Text = if figures is some(it) { symbol.line(title, it.picture, size) } else { "" }
+  line: Text = if figures is some(it) {
+    symbol.line(title, sample.label, it.picture, size)
+  } else {
+    ""
+  }
+
   Row { place, sample, id: id_for(title), figures, line, size }
 }
 
@@ -40,7 +45,7 @@ pub fn Row.has_hairline(self) -> Bool { (@figures?.hairline_count else 0) > 0 }
 pub proof fn line_is_of_its_sample(row: Row, drawing: Sample) {
   require row.figures is not none, drawing == drawing_of(row.sample, row.size)
   claim if Figures(drawing) returns figures and Tracing(drawing) returns tracing {
-    if symbol.line(row.sample.title(), figures.picture, row.size) returns _ {
+    if symbol.line(row.sample.title(), row.sample.label, figures.picture, row.size) returns _ {
       tracing.is_of(row.sample) and every ink in tracing.inks {
         row.line.contains("<path d=\"{path_data(ink.outline)}\"/>")
       }

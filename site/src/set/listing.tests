@@ -40,8 +40,11 @@ test "there's no total or file until every row has its figures" {
   expect listing.total() is none and listing.file() is none
 }
 
-test "a drawing is measured once, whatever its name, tick or own x-height" {
-  shelf = [bar_named("a"), Sample { ..bar_named("b"), is_ticked: false, letter_size: 6 }]
+test "a drawing is measured once, whatever its name, label, tick or own x-height" {
+  shelf = [
+    bar_named("a"),
+    Sample { ..bar_named("b"), label: "b", is_ticked: false, letter_size: 6 },
+  ]
   expect Measures().missing(shelf, 10).size == 1
   var measures = measured(shelf[..1], 10)
   expect measures.missing(shelf, 10).is_empty() and measures.missing(shelf, 11).size == 1
@@ -58,18 +61,27 @@ table Name | text: Str  | card: Str {
   comma    | "é, 2"     | "é, 2"
 }
 
-data Entry { name: Name, is_ticked: Bool, is_blank: Bool }
+table Label | text: Str   | byte_count: Int {
+  empty     | ""          | 0
+  spaces    | "  "        | 0
+  plain     | " tall bar" | 23
+  awkward   | "é, <"      | 27
+}
+
+data Entry { name: Name, label: Label, is_ticked: Bool, is_blank: Bool }
 type Entries = List<Entry> where it.size <= 5
 
 test "a file is given just when it's within budget and no name is shared" (entries: Entries) {
   shelf = entries.map(entry => Sample {
     name: entry.name.text,
+    label: entry.label.text,
     strokes: if entry.is_blank { [] } else { bar_named("").strokes },
     is_ticked: entry.is_ticked,
   })
 
-  cards = entries.filter(it => it.is_ticked and not it.is_blank).map(it => it.name.card)
-  size = 48 + cards.sum(card => 157 + id_for(card).size)
+  written = entries.filter(it => it.is_ticked and not it.is_blank)
+  cards = written.map(it => it.name.card)
+  size = 48 + written.sum(it => 157 + id_for(it.name.card).size + it.label.byte_count)
   spare = each(-1, 0, 1)
   listing = listed(shelf, settings: Settings { budget: size + spare })
 

@@ -4,9 +4,9 @@ import ../outline/svg
 import ../samples/pictures { Picture }
 import ../samples/sample { Sample, Tracing }
 
-// All that a sample's figures depend on. Its name, its tick and its own x-height are left out.
+// All that a sample's figures depend on. Its name, label, tick and own x-height are left out.
 pub fn drawing_of(sample: Sample, size: LetterSize) -> Sample {
-  Sample { name: "", strokes: sample.strokes, fit: sample.fit, letter_size: size, is_ticked: true }
+  Sample { name: "", label: "", strokes: sample.strokes, fit: sample.fit, letter_size: size, is_ticked: true }
 }
 
 pub data Figures { picture: Picture, hairline_count: Int }

@@ -1,6 +1,7 @@
 // Writes a sample's line in the set's file.
 import ../geometry/grid { steps_per_pixel }
 import ../ink/hairlines { LetterSize }
+import ../outline/labels { title_element }
 import ../outline/svg { points_in }
 import ../pen/stroke { baseline, letter_height }
 import ../samples/pictures { Picture }
@@ -21,16 +22,17 @@ pub fn id_for(title: Str) -> Text {
   id
 }
 
-// The line has the id, and the picture's box and paths, and no other points.
-pub spec fn is_line_of(text: [u8], title: Str, picture: Picture) -> Bool {
+// The line has the id, the label, and the picture's box and paths, and no other points.
+pub spec fn is_line_of(text: [u8], title: Str, label: Str, picture: Picture) -> Bool {
   text.starts_with("<symbol id=\"{id_for(title)}\" ")
+    and text.contains(title_element(label))
     and text.contains(svg.view_box(picture.box))
     and (every path in picture.paths { text.contains("<path d=\"{path}\"/>") })
     and points_in(text) == picture.point_count
 }
 
-pub fn line(title: Str, picture: Picture, size: LetterSize) -> Text {
-  claim is_line_of(result, title, picture)
+pub fn line(title: Str, label: Str, picture: Picture, size: LetterSize) -> Text {
+  claim is_line_of(result, title, label, picture)
 
   box = picture.box
   rise = baseline * steps_per_pixel - box.top
@@ -39,6 +41,7 @@ pub fn line(title: Str, picture: Picture, size: LetterSize) -> Text {
   prove text.contains(svg.view_box(box))
   text.add(" width=\"{on_screen(box.width(), size)}\" height=\"{on_screen(box.height(), size)}\"")
   text.add(" data-baseline=\"{on_screen(rise, size)}\">")
+  text.add(title_element(label))
   prove points_in(text) == 0
   for at, path in picture.paths {
     invariant every done in picture.paths[..at] { text.contains("<path d=\"{done}\"/>") }

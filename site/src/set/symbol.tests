@@ -1,3 +1,4 @@
+import crc
 import ../geometry/vector { Vector }
 import ../helpers { bar }
 import ../outline/reader { numbers_in, paths_in }
@@ -6,7 +7,7 @@ import ../samples/sample { Export, Sample, Tracing }
 import ../samples/starters
 
 fn line_for(sample: Sample, size: LetterSize) -> Text {
-  line(sample.title(), Picture(Tracing(sample)), size)
+  line(sample.title(), sample.label, Picture(Tracing(sample)), size)
 }
 
 test "the bar's line" {
@@ -14,6 +15,18 @@ test "the bar's line" {
     == `<symbol id="pen-bar" viewBox="37990 19490 4020 31020" width="2.87" height="22.16" `
       + `data-baseline="18.94"><path d="M42000,19500l0,31000l-4000,0l0,-31000z"/></symbol>`
       + "\n"
+}
+
+test "a label comes once, between the opening tag and the first path" {
+  sample = Sample { name: "bars", strokes: [bar(), bar()] }
+  expect line_for(Sample { ..sample, label: " 1,2 " }, 10)
+    == line_for(sample, 10).replace(`"><path`, `"><title>1&#44;2</title><path`)
+}
+
+test "with no label, each starter's line has the checksum that it had before there were labels" {
+  label = each("", "   ")
+  expect starters.samples().map(it => crc.crc32(0, line_for(Sample { ..it, label }, 10)))
+    == [2282640845, 4088679033, 1584826365, 88464916]
 }
 
 test "a box that starts under the baseline is a negative distance from it" {
@@ -25,7 +38,7 @@ test "a box that starts under the baseline is a negative distance from it" {
 
 test "a symbol has the box and the paths of its sample's own export" {
   sample = starters.samples()[each(0..4)]
-  (own, symbol) = (Export(Tracing(sample).outlines()).file, line_for(sample, 17))
+  (own, symbol) = (Export(Tracing(sample).outlines(), "").file, line_for(sample, 17))
   expect numbers_in(symbol, "viewBox") == numbers_in(own, "viewBox")
   paths = paths_in(own).map(path => "<path d=\"{path}\"/>").join("")
   expect symbol.ends_with("\">{paths}</symbol>\n") and paths_in(symbol) == paths_in(own)

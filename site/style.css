@@ -155,6 +155,9 @@
 
 .sample-controls input:not(:hover, :focus) { border-color: transparent }
 
+.sample-label { flex: 1 1 9rem; display: flex; align-items: center; gap: 8px; min-width: 0; max-width: 24rem; font-weight: 400 }
+.sample-label input { flex: 1; width: 0; min-width: 0 }
+
 .shelf { display: flex; flex: none; justify-content: safe center; gap: 10px; padding: 3px 16px 12px; overflow-x: auto }
 
 .card-button {
@@ -296,6 +299,7 @@ aside .segmented > button { flex: 1 }
   .toolbar .segmented > button { padding-inline: 9px }
   .sample-controls { order: -1; width: 100% }
   .sample-controls input { flex: 1; text-align: left }
+  .sample-label { order: -1; flex-basis: 100%; max-width: none; padding-left: 12px }
   .stage { position: sticky; top: 0; z-index: 1; height: min(70vw, 45dvh); margin: 0; border-radius: 0 }
   .rule-label { display: none }
   .hint { height: 3.4em; font-size: 0.93rem }

@@ -3,6 +3,7 @@ import icons { Icon }
 import widgets/dialog
 import widgets/toasts
 import ./cards { Card }
+import ./outline/labels
 import ./panels/controls { IconButton }
 import ./samples/library { Library }
 import ./samples/sample { Sample }
@@ -14,7 +15,13 @@ var asked_about: Library? = none
 
 fn add_blank() {
   like = studio.open_sample
-  studio.add_sample(Sample { name: "sample", label: "", fit: like.fit, letter_size: like.letter_size })
+  studio.add_sample(Sample {
+    name: "sample",
+    label: "",
+    fit: like.fit,
+    letter_size: like.letter_size,
+  })
+
   pointer.choose_tool(true)
 }
 
@@ -57,7 +64,7 @@ pub view SampleControls() {
       placeholder="untitled"
       maxlength="60"
       value={studio.open_sample.name}
-      on.input={studio.preview_name(value)}
+      on.input={studio.preview_typing(sample => sample.name = value)}
       on.change={studio.commit()}
     />
     <IconButton label="Duplicate sample" on.click={studio.add_sample(studio.open_sample)}>
@@ -67,4 +74,19 @@ pub view SampleControls() {
       <Icon name={icons.trash_2}/>
     </IconButton>
   </div>
+}
+
+pub view LabelField() {
+  <label class="sample-label">
+    "Label"
+    <input
+      id="label"
+      placeholder="for screen readers"
+      maxlength="60"
+      autocomplete="off"
+      value={studio.open_sample.label}
+      on.input={studio.preview_typing(sample => sample.label = labels.writable(value))}
+      on.change={studio.commit()}
+    />
+  </label>
 }

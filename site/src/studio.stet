@@ -119,8 +119,8 @@ pub fn apply_by_key(is_repeat: Bool, change: fn(edit Sample)) {
 }
 
 // A page that's closed doesn't hear that the typing has ended, so each letter is saved at once.
-pub fn preview_name(name: Str) {
-  preview(sample => sample.name = name)
+pub fn preview_typing(change: fn(edit Sample)) {
+  preview(change)
   save()
 }
 

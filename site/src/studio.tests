@@ -11,6 +11,7 @@ with test_tabs
 // Each of the ways that a person can change her work.
 type Step =
   | name
+  | label
   | tolerance
   | style
   | width
@@ -28,6 +29,7 @@ type Step =
 fn take_step(tab: BrowserTab, step: Step, number: Int) {
   match step {
     :name => tab.type("Sample name", "name {number}")
+    :label => tab.type("Label", "label {number}")
     :tolerance => tab.type("Tolerance", "{100 + 5 * number}")
     :style => tab.click(if number % 2 == 0 { "Lines" } else { "Smooth" })
     :width => if tab.is_visible("Width") { tab.type("Width", "{50 + number}") }
@@ -52,7 +54,7 @@ fn work_shown(tab: BrowserTab) -> List<Text> {
   wait_for_cards(tab)
   box = tab.attribute(css(`[aria-current="true"] svg`), "viewBox") else panic("it has a box")
   tab.texts(css(".card-button, .tally, .figures, [aria-label^='Kind'] [aria-pressed='true']"))
-    + ["Sample name", "Tolerance", "x-height"].map(field => tab.value(field))
+    + ["Sample name", "Label", "Tolerance", "x-height"].map(field => tab.value(field))
     + [box]
 }
 

@@ -12,7 +12,8 @@ pub type Picture {
   claim @point_count == @paths.sum(path => svg.points_in(path))
 
 pub fn Picture.new(tracing: Tracing) -> Picture {
-  // The count on a card is the count in the file that's written from the same ink, whatever its label.
+  // The count on a card is the count in the file that's written from the same ink, whatever its
+  // label.
   claim if tracing.outlines() returns outlines {
     every label: Text {
       if svg.file(outlines, label) returns file { result.point_count == svg.points_in(file) }

@@ -6,7 +6,14 @@ import ../samples/sample { Sample, Tracing }
 
 // All that a sample's figures depend on. Its name, label, tick and own x-height are left out.
 pub fn drawing_of(sample: Sample, size: LetterSize) -> Sample {
-  Sample { name: "", label: "", strokes: sample.strokes, fit: sample.fit, letter_size: size, is_ticked: true }
+  Sample {
+    name: "",
+    label: "",
+    strokes: sample.strokes,
+    fit: sample.fit,
+    letter_size: size,
+    is_ticked: true,
+  }
 }
 
 pub data Figures { picture: Picture, hairline_count: Int }

@@ -151,6 +151,7 @@ table Upset      | why: Str {
   budget         | changed
   x_height       | changed
   their_knot     | changed
+  their_label    | changed
   their_budget   | changed
   unheard_knot   | changed
   unheard_budget | changed
@@ -174,6 +175,10 @@ fn cause(tab: BrowserTab, upset: Upset) -> List<Sample> {
     :their_knot | :unheard_knot => {
       library.samples[8].strokes[0].knots[1].x += 1
       tab.store(:unsent, "library", json.encode(library), is_heard: upset is :their_knot)
+    }
+    :their_label => {
+      library.samples[8].label = "theirs"
+      tab.store(:unsent, "library", json.encode(library))
     }
     :their_budget | :unheard_budget =>
       tab.store(:unsent, "set", `{"budget":2}`, is_heard: upset is :their_budget)

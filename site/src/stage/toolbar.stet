@@ -1,7 +1,7 @@
 // The row of choices above the sheet.
 import icons { Icon }
 import ../panels/controls { Choice, IconButton }
-import ../shelf { SampleControls }
+import ../shelf { LabelField, SampleControls }
 import ../studio
 import ./drawing
 import ./layers { Layer }
@@ -14,6 +14,7 @@ pub view Toolbar() {
   <div class="toolbar">
     <Tools/>
     <SampleControls/>
+    <LabelField/>
     <div class="views">
       <ReplayButton/>
       <div class="segmented" role="group" aria-label="View">

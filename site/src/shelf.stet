@@ -65,7 +65,7 @@ pub view SampleControls() {
       maxlength="60"
       value={studio.open_sample.name}
       on.input={studio.preview_typing(sample => sample.name = value)}
-      on.change={studio.commit()}
+      on.change={studio.finish_typing()}
     />
     <IconButton label="Duplicate sample" on.click={studio.add_sample(studio.open_sample)}>
       <Icon name={icons.copy_plus}/>
@@ -86,7 +86,7 @@ pub view LabelField() {
       autocomplete="off"
       value={studio.open_sample.label}
       on.input={studio.preview_typing(sample => sample.label = labels.writable(value))}
-      on.change={studio.commit()}
+      on.change={studio.finish_typing()}
     />
   </label>
 }

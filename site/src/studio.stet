@@ -43,6 +43,9 @@ pub var epoch = 0
 // The epoch that began when a key's press last made a step.
 var key_epoch: Int? = none
 
+// The epoch in which she last typed in the name or the label.
+var typing_epoch: Int? = none
+
 pub var tracing = Tracing(@now.library.sample())
 
 // Whatever changes the open sample has to trace it again.
@@ -72,6 +75,11 @@ pub live can_redo = @history.can_redo()
 
 // Shows a change at once. All the previews up to the next `commit` are one step to undo.
 pub fn preview(change: fn(edit Sample)) {
+  finish_typing()
+  extend_change(change)
+}
+
+fn extend_change(change: fn(edit Sample)) {
   if @before is none { @before = @now }
   change(edit @now.library.samples[@now.library.open])
   retrace()
@@ -120,8 +128,14 @@ pub fn apply_by_key(is_repeat: Bool, change: fn(edit Sample)) {
 
 // A page that's closed doesn't hear that the typing has ended, so each letter is saved at once.
 pub fn preview_typing(change: fn(edit Sample)) {
-  preview(change)
+  extend_change(change)
+  @typing_epoch = @epoch
   save()
+}
+
+// A field hears that it's left only after the press that begins a drag, which has to go on.
+pub fn finish_typing() {
+  if @typing_epoch == @epoch { commit() }
 }
 
 pub fn add_stroke(stroke: Stroke) {

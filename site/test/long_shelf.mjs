@@ -13,12 +13,12 @@ async function press(tab, key) {
   for (const type of ["keyDown", "keyUp"]) await tab.send("Input.dispatchKeyEvent", { type, key });
 }
 
-const enter = (label, change) => (tab) =>
-  tab.run((label, change) => {
-    const field = document.querySelector(`input[aria-label="${label}"]`);
+const enter = (selector, change) => (tab) =>
+  tab.run((selector, change) => {
+    const field = document.querySelector(selector);
     field.value = field.type === "range" ? field.valueAsNumber + change : field.value + change;
     for (const type of ["input", "change"]) field.dispatchEvent(new Event(type, { bubbles: true }));
-  }, label, change);
+  }, selector, change);
 
 // Saves the shelf as another tab would, with its last sample moved to the front.
 function reorderElsewhere() {
@@ -44,8 +44,9 @@ const steps = [
   ["drag 20 times", mouse("mouseMoved", 20)],
   ["drop", mouse("mouseReleased", 1)],
   ["nudge", (tab) => press(tab, "ArrowDown")],
-  ["rename", enter("Sample name", "x")],
-  ["slider", enter("Tolerance", 5)],
+  ["rename", enter(`[aria-label="Sample name"]`, "x")],
+  ["label", enter("#label", "x")],
+  ["slider", enter(`[aria-label="Tolerance"]`, 5)],
   ["other tab", (tab) => tab.run(reorderElsewhere)],
 ];
 

@@ -52,9 +52,9 @@
 
 /* The switch appears as a stroke begins, so it mustn't add a row, which would move the sheet under
    the stylus. Where there's no room beside the tools, it floats below them. */
-@media (width >= 76em) { .toolbar { flex-wrap: nowrap } }
+@media (width >= 86em) { .toolbar { flex-wrap: nowrap } }
 
-@media (width < 76em) {
+@media (width < 86em) {
   .toolbar { position: relative }
 
   .finger-switch {

@@ -233,7 +233,7 @@ const tests = {
   },
 
   async "the switch doesn't move the sheet under the first stroke"(_, anotherSheet) {
-    for (const width of [390, 820, 1024, 1215, 1216]) {
+    for (const width of [390, 820, 1024, 1215, 1216, 1375, 1376]) {
       const sheet = await anotherSheet(width);
       await sheet.press(400, 200, 0.5);
       ok(await sheet.fingerSwitch(), "there's no switch");

@@ -32,11 +32,26 @@ pub fn file(outlines: [Outline], label: Str) -> Text {
   text.add(
     " viewBox=\"{box.left} {box.top} {box.width()} {box.height()}\" fill=\"currentColor\">\n"
   )
-  title = title_element(label)
-  if not title.is_empty() { text.add("{title}\n") }
-  for outline in outlines { text.add("<path d=\"{path_data(outline)}\"/>\n") }
+  prove points_in(text) == 0
+  prove text.contains(view_box(box))
+  text.add(title_line(label))
+  for at, outline in outlines {
+    invariant points_in(text) == outlines[..at].sum(outline_points)
+    invariant text.contains(view_box(box)) and text.contains(title_element(label))
+    invariant every done in outlines[..at] { text.contains("<path d=\"{path_data(done)}\"/>") }
+
+    text.add("<path d=\"{path_data(outline)}\"/>\n")
+  }
+
   text.add("</svg>\n")
   text
+}
+
+fn title_line(label: Str) -> Text {
+  claim points_in(result) == 0 and result.contains(title_element(label))
+
+  title = title_element(label)
+  if title.is_empty() { "" } else { "{title}\n" }
 }
 
 // A step is a hundredth of a pixel, so this is exact.

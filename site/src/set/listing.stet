@@ -1,5 +1,6 @@
 // The set as it's listed, and the file that it gives.
 import ../ink/hairlines { LetterSize }
+import ../outline/labels { title_element }
 import ../outline/svg { path_data, points_in }
 import ../samples/sample { Sample, Tracing }
 import ./measures { Figures, Measures, drawing_of }
@@ -41,14 +42,17 @@ pub fn Row.new(place: Size, sample: Sample, size: LetterSize, measures: Measures
 pub fn Row.point_count(self) -> Int { @figures?.picture.point_count else 0 }
 pub fn Row.has_hairline(self) -> Bool { (@figures?.hairline_count else 0) > 0 }
 
-// What a row's claims come to: its line has each of its sample's strokes, at its present tolerance.
+// What a row's claims come to: its line has its sample's label, and each of its strokes, at its
+// present tolerance.
 pub proof fn line_is_of_its_sample(row: Row, drawing: Sample) {
   require row.figures is not none, drawing == drawing_of(row.sample, row.size)
   claim if Figures(drawing) returns figures and Tracing(drawing) returns tracing {
     if symbol.line(row.sample.title(), row.sample.label, figures.picture, row.size) returns _ {
-      tracing.is_of(row.sample) and every ink in tracing.inks {
-        row.line.contains("<path d=\"{path_data(ink.outline)}\"/>")
-      }
+      tracing.is_of(row.sample)
+        and row.line.contains(title_element(row.sample.label))
+        and every ink in tracing.inks {
+          row.line.contains("<path d=\"{path_data(ink.outline)}\"/>")
+        }
     }
   }
 }

@@ -41,9 +41,10 @@ pub fn line(title: Str, label: Str, picture: Picture, size: LetterSize) -> Text 
   prove text.contains(svg.view_box(box))
   text.add(" width=\"{on_screen(box.width(), size)}\" height=\"{on_screen(box.height(), size)}\"")
   text.add(" data-baseline=\"{on_screen(rise, size)}\">")
-  text.add(title_element(label))
   prove points_in(text) == 0
+  text.add(title_element(label))
   for at, path in picture.paths {
+    invariant text.contains(title_element(label))
     invariant every done in picture.paths[..at] { text.contains("<path d=\"{done}\"/>") }
     invariant points_in(text) == picture.paths[..at].sum(it => points_in(it))
 

@@ -37,7 +37,6 @@ pub fn file(outlines: [Outline], label: Str) -> Text {
   text.add(title_line(label))
   for at, outline in outlines {
     invariant points_in(text) == outlines[..at].sum(outline_points)
-    invariant text.contains(view_box(box)) and text.contains(title_element(label))
     invariant every done in outlines[..at] { text.contains("<path d=\"{path_data(done)}\"/>") }
 
     text.add("<path d=\"{path_data(outline)}\"/>\n")

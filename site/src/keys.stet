@@ -33,14 +33,22 @@ const unlisted: List<Command<Act>> = [
   Command { id: Act.redo, label: "Redo", keys: "mod+y" },
 ]
 
+const undo_and_redo: List<Command<Act>> = (listed + unlisted).filter(it => it.id is :undo | :redo)
+
 var listener = shortcuts.Listener()
 pub var shows_help = false
 
 pub fn show_help() { @shows_help = true }
 
 pub fn press(event: KeyEvent) {
-  commands = (listed + unlisted).filter(it => not set_state.is_open or it.id is :undo | :redo)
+  commands = if set_state.is_open { undo_and_redo } else { listed + unlisted }
   if @listener.press(event, commands) is some(act) { run(act) }
+}
+
+// The listener would leave these keys to a text field.
+pub fn press_in_sample_field(event: KeyEvent) {
+  key = KeyEvent { ..event, in_text_field: false }
+  if @listener.press(key, undo_and_redo) is some(act) { run(act) }
 }
 
 fn run(act: Act) {

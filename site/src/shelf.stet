@@ -1,8 +1,10 @@
 // The row of samples under the sheet.
+import browser
 import icons { Icon }
 import widgets/dialog
 import widgets/toasts
 import ./cards { Card }
+import ./keys
 import ./outline/labels
 import ./panels/controls { IconButton }
 import ./samples/library { Library }
@@ -59,13 +61,11 @@ pub view Shelf() {
 
 pub view SampleControls() {
   <div class="sample-controls">
-    <input
+    <SampleField
       aria-label="Sample name"
       placeholder="untitled"
-      maxlength="60"
-      value={studio.open_sample.name}
-      on.input={studio.preview_typing(sample => sample.name = value)}
-      on.change={studio.finish_typing()}
+      text={studio.open_sample.name}
+      on.write={studio.preview_typing(sample => sample.name = value)}
     />
     <IconButton label="Duplicate sample" on.click={studio.add_sample(studio.open_sample)}>
       <Icon name={icons.copy_plus}/>
@@ -79,14 +79,30 @@ pub view SampleControls() {
 pub view LabelField() {
   <label class="sample-label">
     "Label"
-    <input
+    <SampleField
       id="label"
       placeholder="for screen readers"
-      maxlength="60"
       autocomplete="off"
-      value={studio.open_sample.label}
-      on.input={studio.preview_typing(sample => sample.label = labels.writable(value))}
-      on.change={studio.finish_typing()}
+      text={studio.open_sample.label}
+      on.write={studio.preview_typing(sample => sample.label = labels.writable(value))}
     />
   </label>
+}
+
+// The browser keeps one history of a field, whichever samples it has shown. So that's never used.
+// It doesn't always ask first, and then the field is put back.
+view SampleField(text: Str, on.write: Text, ...input) {
+  <input
+    maxlength="60"
+    value={text}
+    on.keydown={keys.press_in_sample_field(event)}
+    on.beforeinput={if is_browser_undo(event.handle) { event.prevent_default() }}
+    on.input={if not is_browser_undo(event.handle) { on.write(value) }}
+    on.change={studio.finish_typing()}
+    ...
+  />
+}
+
+fn is_browser_undo(handle: EventHandle) -> Bool {
+  browser.event_of(handle)?.as<InputEvent>()?.input_type is some("historyUndo" | "historyRedo")
 }

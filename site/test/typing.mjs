@@ -20,6 +20,26 @@ const browserCommands = ["undo", "redo"].flatMap((command) => [
 ]);
 
 const tests = {
+  async "a menu's Undo doesn't send the next letter to a field that she has left"(open) {
+    const tab = await open();
+    await clickOn(tab, fields.name);
+    await pressKeys(tab, "End s");
+    await clickOn(tab, fields.label);
+    await browserCommands[0](tab);
+    await pressKeys(tab, "a");
+    await clickOn(tab, "h1");
+    await browserCommands[0](tab);
+    await pressKeys(tab, "n");
+    equal((await words(tab))[1], "ampersands: a");
+  },
+
+  async "a spell that retypes what was undone ends at Enter, like any other"(open) {
+    const tab = await open();
+    await clickOn(tab, fields.label);
+    await pressKeys(tab, "a Enter ctrl+z a Enter b ctrl+z");
+    equal((await words(tab))[1], "ampersand: a");
+  },
+
   async "the set's fields undo their own typing, and nothing else"(open) {
     const tab = await open();
     await clickOn(tab, fields.label);

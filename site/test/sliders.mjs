@@ -1,0 +1,174 @@
+#!/usr/bin/env node
+// A slider changes only when she means it to, and shows what's saved however its drag ends.
+import { deepEqual, equal, notDeepEqual, ok } from "node:assert/strict";
+import {
+  canUndoAndRedo, clickOn, mouseAt, named, placeOn, pressKeys, runTests, savedShelf, seeded,
+} from "./hands.mjs";
+
+// Each slider's value by its label. Its thumb has to be at the number that's beside it.
+async function sliders(tab) {
+  await tab.settle();
+  const rows = await tab.run(() =>
+    [...document.querySelectorAll("[type=range]")].map((it) => [it.ariaLabel, +it.value, it.ariaValueText]),
+  );
+  for (const [label, value, text] of rows) {
+    equal(value, Math.round(parseFloat(text) * (label === "Tolerance" ? 100 : 1)), `${label}'s thumb`);
+  }
+  return Object.fromEntries(rows);
+}
+
+// All that a touch could change.
+const work = async (tab) => [await sliders(tab), await savedShelf(tab), await canUndoAndRedo(tab)];
+
+const touchAt = (tab, type, ...touchPoints) => tab.send("Input.dispatchTouchEvent", { type, touchPoints });
+
+// The finger lands this far along the track, and goes through places that are measured from there.
+async function touch(tab, label, across, path, end = "touchEnd") {
+  await tab.run((it) => document.querySelector(it).scrollIntoView({ block: "center" }), named(label));
+  await tab.settle();
+  const { x, y } = await placeOn(tab, named(label), across);
+  await touchAt(tab, "touchStart", { x, y });
+  for (const [right, down] of path) await touchAt(tab, "touchMove", { x: x + right, y: y + down });
+
+  // A finger that has come to rest doesn't fling the page.
+  if (path.length > 0) await tab.run(() => new Promise((done) => setTimeout(done, 100)));
+  await touchAt(tab, end);
+  await tab.settle();
+}
+
+const strays = {
+  "a swipe up": [[[0, -20], [0, -90]]],
+  "a swipe down": [[[0, 20], [0, 60]]],
+  "a slanted swipe": [[[-12, -20], [-60, -90]]],
+  "a swipe that wobbles as it lands": [[[4, 0], [5, -30], [-20, -90]]],
+  "a swipe that sets off sideways": [[[-24, 0], [-30, -40], [-30, -120]]],
+  "a swipe that comes back": [[[0, -20], [0, -90], [0, 0]]],
+  "a canceled tap": [[], "touchCancel"],
+  "a canceled drag": [[[-20, 0], [-70, 0]], "touchCancel"],
+};
+
+// There's a step to undo and one to redo, so that losing either would show.
+async function openPhone(open, key) {
+  const tab = await open(390);
+  await tab.send("Emulation.setTouchEmulationEnabled", { enabled: true });
+  await pressKeys(tab, `c c ctrl+z ${key}`);
+  return tab;
+}
+
+const tests = {
+  async "a drag that's canceled leaves the label that she was typing"(open) {
+    const tab = await openPhone(open, "s");
+    await clickOn(tab, "#label");
+    await pressKeys(tab, "h i");
+    const typed = await savedShelf(tab);
+    for (const [path, end] of Object.values(strays)) await touch(tab, "Width", 0.8, path, end);
+    deepEqual(await savedShelf(tab), typed);
+    equal(await tab.run(() => document.querySelector("#label").value), "hi");
+  },
+
+  async "two fingers on two sliders change neither if they're canceled"(open) {
+    const tab = await openPhone(open, "s");
+    const before = await work(tab);
+    const places = [await placeOn(tab, named("Thickness")), await placeOn(tab, named("Width"))];
+    const fingers = (right) => places.map(({ x, y }, id) => ({ x: x + right, y, id }));
+    await touchAt(tab, "touchStart", fingers(0)[0]);
+    await touchAt(tab, "touchMove", fingers(30)[0]);
+    await touchAt(tab, "touchStart", ...fingers(30));
+    await touchAt(tab, "touchMove", ...fingers(60));
+    await touchAt(tab, "touchCancel");
+    deepEqual(await work(tab), before);
+  },
+};
+
+for (const [tool, key] of [["Shape", "s"], ["Draw", "d"]]) {
+  tests[`with ${tool} chosen, no stray touch on any slider changes anything`] = async (open) => {
+    const tab = await openPhone(open, key);
+    const before = await work(tab);
+    for (const label of Object.keys(before[0])) {
+      for (const [name, [path, end]] of Object.entries(strays)) {
+        await touch(tab, label, 0.8, path, end);
+        deepEqual(await work(tab), before, `${name} on ${label} changed something`);
+      }
+    }
+  };
+}
+
+tests["a tap on any slider, a drag along it or a key after a swipe is one step"] = async (open) => {
+  const tab = await openPhone(open, "s");
+  const [values, shelf] = await work(tab);
+  const ways = [
+    (label) => touch(tab, label, 0.8, []),
+    (label) => touch(tab, label, 0.8, [[3, 4]]),
+    (label) => touch(tab, label, 0.5, [[20, 2], [90, 10], [30, 40]]),
+    async (label) => {
+      await touch(tab, label, 0.8, ...strays["a swipe up"]);
+      await tab.run((it) => document.querySelector(it).focus(), named(label));
+      await pressKeys(tab, "ArrowRight");
+    },
+  ];
+  for (const label of Object.keys(values)) {
+    for (const way of ways) {
+      await way(label);
+      ok((await sliders(tab))[label] > values[label], `${label} didn't move`);
+      notDeepEqual(await savedShelf(tab), shelf);
+      await pressKeys(tab, "ctrl+z");
+      deepEqual(await work(tab), [values, shelf, [true, true]]);
+    }
+  }
+};
+
+// What a tab shows of the open sample.
+async function sampleIn(tab) {
+  const { Tolerance, "x-height": size } = await sliders(tab);
+  const inks = await tab.run(() => [...document.querySelectorAll("#sheet .ink")].map((it) => it.outerHTML));
+  return [Tolerance, size, ...inks];
+}
+
+// Things that can happen in the middle of a drag. Some take the slider away, or put a dialog over it.
+const interruptions = {
+  ...Object.fromEntries(
+    ["Escape", "ctrl+z", "n", "w", "d", "?"].map((key) => [key, (tab) => pressKeys(tab, key)]),
+  ),
+  "another tab's change": (_, second) => pressKeys(second, "Escape n c"),
+};
+
+const pointers = {
+  mouse: (tab, phase, place) => mouseAt(tab, ["mousePressed", "mouseMoved", "mouseReleased"][phase], place),
+  finger: (tab, phase, place) =>
+    touchAt(tab, ["touchStart", "touchMove", "touchEnd"][phase], ...(phase < 2 ? [place] : [])),
+};
+
+for (const [pointerName, pointer] of Object.entries(pointers)) {
+  tests[`however a ${pointerName}'s drag ends, the page shows what's saved`] = async (open) => {
+    const tab = await open();
+    const second = await tab.openSecond();
+    await second.waitFor(() => document.querySelector(".card-count") !== null);
+    const below = seeded(pointerName.length);
+    for (const [name, interrupt] of Object.entries(interruptions)) {
+      for (const ending of ["there", "at its start", "off the track"]) {
+        await pressKeys(tab, "s Escape n");
+        const labels = Object.keys(await sliders(tab));
+        const label = labels[below(labels.length)];
+        const share = await tab.run((it) => {
+          const { value, min, max, offsetWidth } = document.querySelector(it);
+          return (8 + ((offsetWidth - 16) * (value - min)) / (max - min)) / offsetWidth;
+        }, named(label));
+        const start = await placeOn(tab, named(label), share);
+        const far = { ...start, x: start.x + (share < 0.5 ? 1 : -1) * (30 + below(30)) };
+        await pointer(tab, 0, start);
+        await pointer(tab, 1, far);
+        await tab.settle();
+        await interrupt(tab, second);
+        await tab.settle();
+        const end = { there: far, "at its start": start, "off the track": { x: 600, y: 20 } }[ending];
+        await pointer(tab, 1, end);
+        await pointer(tab, 2, end);
+        const shown = await sampleIn(tab);
+        await second.settle();
+        deepEqual(await sampleIn(second), shown, `${label} wasn't saved, let go ${ending} after ${name}`);
+      }
+    }
+  };
+}
+
+await runTests(tests);

@@ -1,4 +1,5 @@
 // Real keys, clicks and touches, for the scripts that look for changes that she didn't mean.
+import { equal } from "node:assert/strict";
 import { savedText, withChromium } from "./chromium.mjs";
 
 export const named = (label) => `[aria-label="${label}"]`;
@@ -24,6 +25,9 @@ export function placeOn(tab, selector, across = 0.5, down = 0.5) {
 
 export const mouseAt = (tab, type, place, more = {}) =>
   tab.send("Input.dispatchMouseEvent", { type, ...place, button: "left", clickCount: 1, ...more });
+
+export const touchAt = (tab, type, ...touchPoints) =>
+  tab.send("Input.dispatchTouchEvent", { type, touchPoints });
 
 export async function clickOn(tab, selector) {
   const place = await placeOn(tab, selector);
@@ -51,6 +55,18 @@ export const savedShelf = async (tab) => JSON.parse(await tab.run(savedText));
 
 export const canUndoAndRedo = (tab) =>
   tab.run(() => ["Undo", "Redo"].map((it) => !document.querySelector(`[aria-label=${it}]`).disabled));
+
+// Each slider's value by its label. Its thumb has to be at the number that's beside it.
+export async function sliders(tab) {
+  await tab.settle();
+  const rows = await tab.run(() =>
+    [...document.querySelectorAll("[type=range]")].map((it) => [it.ariaLabel, +it.value, it.ariaValueText]),
+  );
+  for (const [label, value, text] of rows) {
+    equal(value, Math.round(parseFloat(text) * (label === "Tolerance" ? 100 : 1)), `${label}'s thumb`);
+  }
+  return Object.fromEntries(rows);
+}
 
 // Each test is given a function that opens the starters, which it has had the page save.
 export function runTests(tests) {

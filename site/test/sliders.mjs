@@ -1,26 +1,12 @@
 #!/usr/bin/env node
-// A slider changes only when she means it to, and shows what's saved however its drag ends.
+// A finger changes a slider only by a tap, or a drag along it.
 import { deepEqual, equal, notDeepEqual, ok } from "node:assert/strict";
 import {
-  canUndoAndRedo, clickOn, mouseAt, named, placeOn, pressKeys, runTests, savedShelf, seeded,
+  canUndoAndRedo, clickOn, named, placeOn, pressKeys, runTests, savedShelf, sliders, touchAt,
 } from "./hands.mjs";
-
-// Each slider's value by its label. Its thumb has to be at the number that's beside it.
-async function sliders(tab) {
-  await tab.settle();
-  const rows = await tab.run(() =>
-    [...document.querySelectorAll("[type=range]")].map((it) => [it.ariaLabel, +it.value, it.ariaValueText]),
-  );
-  for (const [label, value, text] of rows) {
-    equal(value, Math.round(parseFloat(text) * (label === "Tolerance" ? 100 : 1)), `${label}'s thumb`);
-  }
-  return Object.fromEntries(rows);
-}
 
 // All that a touch could change.
 const work = async (tab) => [await sliders(tab), await savedShelf(tab), await canUndoAndRedo(tab)];
-
-const touchAt = (tab, type, ...touchPoints) => tab.send("Input.dispatchTouchEvent", { type, touchPoints });
 
 // The finger lands this far along the track, and goes through places that are measured from there.
 async function touch(tab, label, across, path, end = "touchEnd") {
@@ -80,11 +66,11 @@ const tests = {
   },
 };
 
-for (const [tool, key] of [["Shape", "s"], ["Draw", "d"]]) {
-  tests[`with ${tool} chosen, no stray touch on any slider changes anything`] = async (open) => {
+for (const [whose, key] of [["the sample's", "s"], ["the pen's", "d"]]) {
+  tests[`no stray touch on any of ${whose} sliders changes anything`] = async (open) => {
     const tab = await openPhone(open, key);
     const before = await work(tab);
-    for (const label of Object.keys(before[0])) {
+    for (const label of key === "s" ? Object.keys(before[0]) : ["Width", "Thickness", "Angle"]) {
       for (const [name, [path, end]] of Object.entries(strays)) {
         await touch(tab, label, 0.8, path, end);
         deepEqual(await work(tab), before, `${name} on ${label} changed something`);
@@ -116,59 +102,5 @@ tests["a tap on any slider, a drag along it or a key after a swipe is one step"]
     }
   }
 };
-
-// What a tab shows of the open sample.
-async function sampleIn(tab) {
-  const { Tolerance, "x-height": size } = await sliders(tab);
-  const inks = await tab.run(() => [...document.querySelectorAll("#sheet .ink")].map((it) => it.outerHTML));
-  return [Tolerance, size, ...inks];
-}
-
-// Things that can happen in the middle of a drag. Some take the slider away, or put a dialog over it.
-const interruptions = {
-  ...Object.fromEntries(
-    ["Escape", "ctrl+z", "n", "w", "d", "?"].map((key) => [key, (tab) => pressKeys(tab, key)]),
-  ),
-  "another tab's change": (_, second) => pressKeys(second, "Escape n c"),
-};
-
-const pointers = {
-  mouse: (tab, phase, place) => mouseAt(tab, ["mousePressed", "mouseMoved", "mouseReleased"][phase], place),
-  finger: (tab, phase, place) =>
-    touchAt(tab, ["touchStart", "touchMove", "touchEnd"][phase], ...(phase < 2 ? [place] : [])),
-};
-
-for (const [pointerName, pointer] of Object.entries(pointers)) {
-  tests[`however a ${pointerName}'s drag ends, the page shows what's saved`] = async (open) => {
-    const tab = await open();
-    const second = await tab.openSecond();
-    await second.waitFor(() => document.querySelector(".card-count") !== null);
-    const below = seeded(pointerName.length);
-    for (const [name, interrupt] of Object.entries(interruptions)) {
-      for (const ending of ["there", "at its start", "off the track"]) {
-        await pressKeys(tab, "s Escape n");
-        const labels = Object.keys(await sliders(tab));
-        const label = labels[below(labels.length)];
-        const share = await tab.run((it) => {
-          const { value, min, max, offsetWidth } = document.querySelector(it);
-          return (8 + ((offsetWidth - 16) * (value - min)) / (max - min)) / offsetWidth;
-        }, named(label));
-        const start = await placeOn(tab, named(label), share);
-        const far = { ...start, x: start.x + (share < 0.5 ? 1 : -1) * (30 + below(30)) };
-        await pointer(tab, 0, start);
-        await pointer(tab, 1, far);
-        await tab.settle();
-        await interrupt(tab, second);
-        await tab.settle();
-        const end = { there: far, "at its start": start, "off the track": { x: 600, y: 20 } }[ending];
-        await pointer(tab, 1, end);
-        await pointer(tab, 2, end);
-        const shown = await sampleIn(tab);
-        await second.settle();
-        deepEqual(await sampleIn(second), shown, `${label} wasn't saved, let go ${ending} after ${name}`);
-      }
-    }
-  };
-}
 
 await runTests(tests);

@@ -1,0 +1,124 @@
+#!/usr/bin/env node
+// A press that's within half a second and 24 pixels of the click that closed a dialog does nothing.
+import { deepEqual, equal } from "node:assert/strict";
+import { setTimeout as sleep } from "node:timers/promises";
+import {
+  clickOn, mouseAt, named, placeOn, pressKeys, runTests, savedShelf, seeded, sliders,
+} from "./hands.mjs";
+
+const mouseOrPen = (pointerType) => (tab, phase, place, timestamp) =>
+  mouseAt(tab, ["mousePressed", "mouseMoved", "mouseReleased"][phase], place, { pointerType, timestamp });
+
+const pointers = {
+  mouse: mouseOrPen("mouse"),
+  stylus: mouseOrPen("pen"),
+  finger: (tab, phase, place, timestamp) =>
+    tab.send("Input.dispatchTouchEvent", {
+      type: ["touchStart", "touchMove", "touchEnd"][phase],
+      touchPoints: phase < 2 ? [place] : [],
+      timestamp,
+    }),
+};
+
+// Each event is given its time, in seconds, so that a busy machine makes no difference.
+async function press(tab, pointer, time, from, to = from) {
+  await pointer(tab, 0, from, time);
+  if (to !== from) await pointer(tab, 1, to, time);
+  await pointer(tab, 2, to, time);
+  await tab.settle();
+}
+
+const hasDialog = (tab) => tab.run(() => document.querySelector("dialog") !== null);
+const strokeCount = (tab) => tab.run(() => document.querySelectorAll("#sheet .ink").length);
+
+// All that a press could do, apart from hovering.
+const everything = async (tab) => [
+  await savedShelf(tab),
+  await sliders(tab),
+  await tab.run(() => [
+    document.querySelector("#sheet").innerHTML,
+    document.querySelectorAll("dialog, :checked, [role=switch]").length,
+    document.activeElement.ariaLabel,
+    ...[...document.querySelectorAll("[aria-pressed=true]")].map((it) => it.textContent),
+  ]),
+];
+
+// Opens a dialog by the keyboard, and closes it with a click at this element. Gives where and when.
+async function close(tab, pointer, opener, selector, across = 0.5) {
+  await tab.run((it) => document.querySelector(it).focus(), named(opener));
+  await pressKeys(tab, "Enter");
+  const place = await placeOn(tab, selector, across);
+  const time = (tab.time = Math.max(Date.now() / 1000, (tab.time ?? 0) + 1));
+  await press(tab, pointer, time, place);
+  equal(await hasDialog(tab), false, `${selector} didn't close the dialog`);
+  return [place, time];
+}
+
+// A click outside a dialog closes it too, so any control can be what's under the second.
+const closings = [
+  ["Export set", ".set-name[data-place='1'] button"],
+  ["Export set", `.set-list ${named("Close")}`],
+  ["Help", ".help footer button"],
+  ["Delete sample", ".confirm-buttons button:not(.danger)"],
+  ["Help", ".knot, .sheet", 0.1],
+  ["Help", named("Tolerance"), 0.8],
+  ["Export set", named("Width"), 0.8],
+  ["Export set", `${named("Kind of outline")} button:last-child`],
+  ["Export set", `${named("Small screens")} header label`, 0.7],
+  ["Help", named("Open ampersand")],
+  ["Help", named("Sample name"), 0.2],
+  ["Help", named("Export set")],
+  ["Delete sample", ".confirm-buttons .danger"],
+];
+
+const tests = {};
+for (const [name, pointer] of Object.entries(pointers)) {
+  for (const [tool, key] of [["Shape", "s"], ["Draw", "d"]]) {
+    tests[`with ${tool} chosen, a ${name}'s second press does nothing, whatever is under it`] = async (open) => {
+      const tab = await open();
+      await pressKeys(tab, key);
+      const below = seeded(name.length + tool.length);
+      for (const closing of closings) {
+        const [{ x, y }, time] = await close(tab, pointer, ...closing);
+        const before = await everything(tab);
+        const from = { x: x - 5 + below(11), y: y - 5 + below(11) };
+        await press(tab, pointer, time + 0.05 + below(20) / 100, from);
+        await press(tab, pointer, time + 0.45, from, { x: x - 60, y });
+        deepEqual(await everything(tab), before, `it did something at ${closing[1]}`);
+      }
+    };
+  }
+
+  tests[`a ${name}'s press acts if it's later or further, or if a key closed the dialog`] = async (open) => {
+    const tab = await open();
+    await pressKeys(tab, "d");
+    for (const [wait, right, down, dots] of [
+      [0.48, 16, 16, 0], [0.52, 0, 0, 1], [0.1, -23, 0, 0], [0.1, 18, 18, 1], [0.1, 0, -26, 1],
+    ]) {
+      const [{ x, y }, time] = await close(tab, pointer, "Help", ".help footer button");
+      const before = await strokeCount(tab);
+      await sleep(1000 * wait);
+      await press(tab, pointer, time + wait, { x: x + right, y: y + down });
+      equal(await strokeCount(tab), before + dots, `after ${wait} s, at ${right} and ${down} px`);
+    }
+
+    await clickOn(tab, named("Help"));
+    const [before, place] = [await strokeCount(tab), await placeOn(tab, ".help h2")];
+    await press(tab, pointer, tab.time + 1, place);
+    await pressKeys(tab, "Escape");
+    await press(tab, pointer, tab.time + 1.2, place);
+    equal(await strokeCount(tab), before + 1);
+  };
+
+  tests[`a ${name}'s double click in a dialog that stays open counts twice`] = async (open) => {
+    const tab = await open();
+    await clickOn(tab, named("Export set"));
+    const [place, time] = [await placeOn(tab, named("Include ink")), Date.now() / 1000];
+    for (const [wait, isTicked] of [[0, false], [0.15, true]]) {
+      await press(tab, pointer, time + wait, place);
+      equal((await savedShelf(tab)).samples[2].is_ticked, isTicked);
+    }
+  };
+}
+
+await runTests(tests);

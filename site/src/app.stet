@@ -2,6 +2,7 @@
 import widgets/dialog
 import widgets/toasts
 import widgets/tooltips
+import ./double_clicks { DoubleClickGuard }
 import ./header { Header }
 import ./keys
 import ./notices { Notices }
@@ -38,6 +39,7 @@ view Page() {
     if set_state.is_open { <SetList/> }
     if keys.shows_help { <keys.Help/> }
     <dialog.ConfirmDialog/>
+    <DoubleClickGuard/>
     <toasts.ToastList/>
     <tooltips.Tooltips/>
   </div>

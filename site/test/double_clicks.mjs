@@ -1,7 +1,6 @@
 #!/usr/bin/env node
 // A press that's within half a second and 24 pixels of the click that closed a dialog does nothing.
 import { deepEqual, equal } from "node:assert/strict";
-import { setTimeout as sleep } from "node:timers/promises";
 import {
   clickOn, mouseAt, named, placeOn, pressKeys, runTests, savedShelf, seeded, sliders,
 } from "./hands.mjs";
@@ -60,7 +59,7 @@ const closings = [
   ["Export set", `.set-list ${named("Close")}`],
   ["Help", ".help footer button"],
   ["Delete sample", ".confirm-buttons button:not(.danger)"],
-  ["Help", ".knot, .sheet", 0.1],
+  ["Help", ".sheet", 0.1],
   ["Help", named("Tolerance"), 0.8],
   ["Export set", named("Width"), 0.8],
   ["Export set", `${named("Kind of outline")} button:last-child`],
@@ -95,9 +94,8 @@ for (const [name, pointer] of Object.entries(pointers)) {
     for (const [wait, right, down, dots] of [
       [0.48, 16, 16, 0], [0.52, 0, 0, 1], [0.1, -23, 0, 0], [0.1, 18, 18, 1], [0.1, 0, -26, 1],
     ]) {
-      const [{ x, y }, time] = await close(tab, pointer, "Help", ".help footer button");
+      const [{ x, y }, time] = await close(tab, pointer, "Help", ".sheet", 0.1);
       const before = await strokeCount(tab);
-      await sleep(1000 * wait);
       await press(tab, pointer, time + wait, { x: x + right, y: y + down });
       equal(await strokeCount(tab), before + dots, `after ${wait} s, at ${right} and ${down} px`);
     }

@@ -4,6 +4,7 @@
 
 :root {
   --font-size: 14px;
+  --least-stage: 180px; /* The sheet is then 308 px wide. */
   --font-heading: "Iowan Old Style", "Palatino Linotype", Palatino, Georgia, serif;
   --desk: light-dark(#ebe5d9, #131211);
   --paper: light-dark(#fffcf4, #22201d);
@@ -19,8 +20,8 @@
 
 .studio {
   display: grid;
-  grid-template: auto minmax(0, 1fr) / minmax(0, 1fr) 330px;
-  height: 100dvh;
+  grid-template: auto 1fr / minmax(0, 1fr) 330px;
+  min-height: 100dvh;
 }
 
 .top {
@@ -38,7 +39,9 @@
 .top h1 span { font-weight: 400; font-style: italic; color: var(--muted-foreground) }
 
 .studio > main { display: flex; flex-direction: column; background: var(--desk) }
-.studio > aside { overflow-y: auto; border-left: 1px solid var(--border) }
+
+/* The settings scroll by themselves, so only the sheet's column can make the page scroll. */
+.studio > aside { contain: size; overflow-y: auto; border-left: 1px solid var(--border) }
 
 .unreadable { display: flex; flex-wrap: wrap; align-items: center; gap: 6px 10px; margin: 10px 16px 0 }
 .unreadable p { flex: 1 1 20rem; margin: 0 }
@@ -70,7 +73,7 @@
 .stage {
   position: relative;
   flex: 1;
-  min-height: 0;
+  min-height: var(--least-stage);
   margin: 0 16px;
   overflow: hidden;
   border-radius: 10px;
@@ -290,9 +293,9 @@ aside .segmented > button { flex: 1 }
 
 /* On a phone the sheet stays in view, so that it can be watched while a slider moves. */
 @media (max-width: 820px) {
-  .studio { display: block; height: auto; background: var(--desk) }
+  .studio { display: block; --stage: max(min(70vw, 45dvh), var(--least-stage)); background: var(--desk) }
   .studio > main { display: contents }
-  .studio > aside { border-left: 0 }
+  .studio > aside { contain: none; border-left: 0 }
   .studio > aside, .top { background: var(--background) }
   .unreadable { margin: 8px 8px 0 }
   .toolbar { padding: 8px; gap: 4px }
@@ -300,7 +303,8 @@ aside .segmented > button { flex: 1 }
   .sample-controls { order: -1; width: 100% }
   .sample-controls input { flex: 1; text-align: left }
   .sample-label { order: -1; flex-basis: 100%; max-width: none; padding-left: 12px }
-  .stage { position: sticky; top: 0; z-index: 1; height: min(70vw, 45dvh); margin: 0; border-radius: 0 }
+  .stage { position: sticky; top: 0; z-index: 1; height: var(--stage); margin: 0; border-radius: 0 }
+  :is(.shelf, aside) :is(button, input) { scroll-margin-top: var(--stage) }
   .rule-label { display: none }
   .hint { height: 3.4em; font-size: 0.93rem }
 }

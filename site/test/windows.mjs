@@ -27,10 +27,10 @@ function faults() {
     if (!control.contains(hit)) found.push(`${control.ariaLabel ?? control.textContent} is out of reach`);
   }
 
-  // A script can scroll a box that she can't.
-  for (const box of document.querySelectorAll("html, body, body *")) {
+  // A script can scroll a box that she can't. Behind a dialog, the page is meant to be still.
+  for (const box of document.querySelectorAll(dialog ? "dialog, dialog *" : "*")) {
     const isShut = getComputedStyle(box).overflowY === "hidden";
-    if (isShut && box.scrollTop > 0) found.push(`${box.className} hides what's in it`);
+    if (isShut && box.scrollTop > 0) found.push(`${box.tagName} hides what's in it`);
   }
   return found;
 }

@@ -35,7 +35,7 @@ export async function clickOn(tab, selector) {
   await tab.settle();
 }
 
-const keyCodes = { Backspace: 8, Enter: 13, Escape: 27, End: 35, ArrowRight: 39, "?": 191 };
+const keyCodes = { Backspace: 8, Enter: 13, Escape: 27, End: 35, ArrowLeft: 37, ArrowRight: 39, "?": 191 };
 
 // Presses keys such as "ctrl+a Backspace h i Enter".
 export async function pressKeys(tab, keys) {

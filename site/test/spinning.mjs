@@ -2,7 +2,7 @@
 // Times the built page with strokes whose nib turns far between close knots.
 import { equal, ok } from "node:assert/strict";
 import { withChromium } from "./chromium.mjs";
-import { named, pressKeys, savedShelf } from "./hands.mjs";
+import { named, pressKeys, savedShelf, seeded } from "./hands.mjs";
 import { downloadedText } from "./shelves.mjs";
 
 const mostMilliseconds = 2000;
@@ -15,40 +15,72 @@ const strokeOf = (shape, width, thickness, rows) => ({
 
 const twoKnots = [[400, 300, 0, 100], [402, 300, 90, 100]];
 
-// Each has the width and height of its file.
+// These four have the width and height of their files.
 const strokes = {
-  "two knots": [strokeOf("oval", 40, 40, twoKnots), 42, 40],
-  "four knots": [strokeOf("oval", 40, 40, [...twoKnots, [400, 302, 0, 100], [402, 302, 90, 100]]), 42, 43],
+  "two knots": [strokeOf("oval", 40, 40, twoKnots), [42, 40]],
+  "four knots": [strokeOf("oval", 40, 40, [...twoKnots, [400, 302, 0, 100], [402, 302, 90, 100]]), [42, 43]],
   "a wide nib in a corner": [
-    strokeOf("oval", 120, 40, [[1200, 700, 108, 45], [1200, 700, 46, 5], [1046, 700, -132, 5]]), 194.8, 52.8,
+    strokeOf("oval", 120, 40, [[1200, 700, 108, 45], [1200, 700, 46, 5], [1046, 700, -132, 5]]), [194.8, 52.8],
   ],
   "a narrow nib in a corner": [
-    strokeOf("oval", 32, 40, [[1200, 700, -52, 166], [1200, 700, -146, 5], [1200, 525, 149, 5]]), 45.4, 219.3,
+    strokeOf("oval", 32, 40, [[1200, 700, -52, 166], [1200, 700, -146, 5], [1200, 525, 149, 5]]), [45.4, 219.3],
   ],
 };
 
-async function timeOf(step) {
-  const start = performance.now();
-  await step();
-  return Math.round(performance.now() - start);
+// Eight knots in one place, with the nib turning nearly a quarter turn from each to the next.
+const spin = (pressure, turn = 89) =>
+  Array.from({ length: 8 }, (_, at) => [400, 300, (35 + turn * at) % 180, pressure(at)]);
+const swelling = (at) => [5, 200][at % 2];
+
+for (const shape of ["oval", "flat"]) {
+  for (const [width, thickness] of [[4, 1], [41, 40], [120, 1]]) {
+    strokes[`${shape} ${width} by ${thickness}, spun`] = [strokeOf(shape, width, thickness, spin(() => 100))];
+  }
+  strokes[`${shape}, swelling`] = [strokeOf(shape, 120, 10, spin(swelling, 0))];
+  strokes[`${shape}, spun and swelling`] = [strokeOf(shape, 120, 40, spin(swelling))];
 }
 
-async function tryStroke(openTab, stroke, width, height) {
-  const tab = await openTab({ library: JSON.stringify({ samples: [{ name: "spin", strokes: [stroke] }], open: 0 }) });
-  const isShown = () => document.querySelector(".card-title")?.textContent === "spin";
-  await tab.waitFor(isShown);
+const below = seeded(1);
+for (let number = 1; number <= 8; number++) {
+  const spread = 1 + below(8);
+  const rows = Array.from({ length: 2 + below(7) }, () => [
+    400 + below(spread), 300 + below(spread), below(361) - 180, 5 + below(196),
+  ]);
+  strokes[`drawn ${number}`] = [strokeOf(["oval", "flat"][number % 2], 4 + below(117), 1 + below(40), rows)];
+}
+
+// This is the time for which the page's thread worked, since other scripts share the machine.
+async function timeOf(tab, step) {
+  const worked = async () =>
+    (await tab.send("Performance.getMetrics")).metrics.find(({ name }) => name === "ThreadTime").value;
+  const start = await worked();
+  await step();
   await tab.settle();
-  const opening = await tab.run(() => Math.round(performance.now()));
+  return Math.round(1000 * ((await worked()) - start));
+}
+
+async function tryStroke(openTab, stroke, size) {
+  const tab = await openTab({});
+  await tab.waitFor(() => document.querySelector(".card-title") !== null);
+  await tab.send("Performance.enable");
+  const library = JSON.stringify({ samples: [{ name: "spin", strokes: [stroke] }], open: 0 });
+  const opening = await timeOf(tab, async () => {
+    await tab.send("Page.addScriptToEvaluateOnNewDocument", { source: `localStorage.library = '${library}'` });
+    await tab.reload();
+    await tab.waitFor(() => document.querySelector(".card-title")?.textContent === "spin");
+  });
   ok(opening < mostMilliseconds, `it took ${opening} ms to open`);
 
   const file = await tab.run(downloadedText, named("Export SVG"));
-  const [, fileWidth, fileHeight] = file.match(/width="(.*?)" height="(.*?)"/);
-  ok(Math.abs(fileWidth - width) <= 1 && Math.abs(fileHeight - height) <= 1, `it's ${fileWidth} by ${fileHeight}`);
-  equal(file.split("z").length - 1, 1, "the ink has a hole");
+  if (size) {
+    const found = file.match(/width="(.*?)" height="(.*?)"/).slice(1);
+    ok(found.every((length, at) => Math.abs(length - size[at]) <= 1), `it's ${found.join(" by ")}`);
+    equal(file.split("z").length - 1, 1, "the ink has a hole");
+  }
   equal(file.split(",").length - 1, await tab.run(() => +document.querySelector("#point-count").textContent));
 
   await tab.run(() => document.querySelector("#sheet").focus());
-  const moving = await timeOf(() => pressKeys(tab, "ArrowLeft"));
+  const moving = await timeOf(tab, () => pressKeys(tab, "ArrowLeft"));
   ok(moving < mostMilliseconds, `it took ${moving} ms to move a knot`);
   const { knots } = (await savedShelf(tab)).samples[0].strokes[0];
   equal(knots.filter((knot, at) => knot.x === stroke.knots[at].x - 1).length, 1);

@@ -4,15 +4,13 @@ import ../geometry/vector { Vector }
 import ../outline/reader { distance, is_filled }
 import ../pen/spine { Station, fine_stations, stations }
 import ../pen/stroke { Nib, Stroke }
-import ./folds
+import ./ink { swept_edges }
 import ./model { Tangle, through }
-import ./sweep
 
 const most_miss = 0.2
 
 fn edges_of(stroke: Stroke) -> List<List<Vector>> {
-  folds.edges(sweep.track(stroke.nib, stations(stroke)))
-    .map(edge => edge.map(point => point.place()))
+  swept_edges(stroke.nib, stations(stroke)).map(edge => edge.map(point => point.place()))
 }
 
 fn half_size(nib: Nib, station: Station) -> Vector {
@@ -51,7 +49,7 @@ fn is_near_nib(place: Vector, nib: Nib, station: Station) -> Bool {
   at.distance_to(nearest) <= most_miss
 }
 
-fn expect_nib_near_edge(stroke: Stroke) {
+pub fn expect_nib_near_edge(stroke: Stroke) {
   edges = edges_of(stroke)
   for station in fine_stations(stroke, 23) {
     for place in rim(stroke.nib, station) {
@@ -66,7 +64,7 @@ test "the nib is never far outside the edge" (tangle: Tangle) {
 }
 
 // Tries about this many places around each edge.
-fn expect_edge_near_nib(stroke: Stroke, tries: Int) {
+pub fn expect_edge_near_nib(stroke: Stroke, tries: Int) {
   path = fine_stations(stroke, 3000)
   for edge in edges_of(stroke) {
     for i in 1..edge.size by 1 + edge.size / tries {

@@ -20,6 +20,18 @@ pub fn Tangle.stroke(self) -> Stroke {
   Stroke { nib: @nib, knots }
 }
 
+// Knots that are this close leave the nib turning and spreading on the spot.
+pub data Spin { tangle: Tangle }
+
+pub fn Spin.stroke(self) -> Stroke {
+  var stroke = @tangle.stroke()
+  for i, move in @tangle.moves {
+    (stroke.knots[i].x, stroke.knots[i].y) = (360 + move.column, 360 + move.row)
+  }
+
+  stroke
+}
+
 // Places that are spread over a tangle and the paper around it, and that avoid round numbers.
 pub fn probes() -> List<Vector> {
   List.filled_by(150, i => Vector {

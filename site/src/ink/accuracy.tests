@@ -4,8 +4,8 @@ import ../geometry/vector { Vector }
 import ../outline/reader { distance, is_filled }
 import ../pen/spine { Station, fine_stations, stations }
 import ../pen/stroke { Nib, Stroke }
-import ./ink { swept_edges }
 import ./model { Tangle, through }
+import ./swept { swept_edges }
 
 const most_miss = 0.2
 

@@ -6,9 +6,8 @@ import ../geometry/lines { Line, crossings, do_cross, is_at_crossing, lines_of }
 import ../outline/contour { Contour, Edge, edge_winding, is_same_loop }
 import ../outline/outline { Outline, outline_winding }
 import ../pen/spine { Station, stations }
-import ../pen/stroke { Nib, Stroke }
-import ./folds
-import ./sweep
+import ../pen/stroke { Stroke }
+import ./swept { swept_edges }
 
 // How far an outline may stray from the ink's edge, in steps of the grid.
 pub type Tolerance = Int where 10 <= it <= 400
@@ -29,10 +28,6 @@ pub type Ink {
   claim stands_for(@outline, swept_edges(@stroke.nib, @stations))
   // The outline inks the spine, and each place where that crosses itself, just as the sweep did.
   claim inks_as_swept(@outline, swept_edges(@stroke.nib, @stations), spine_of(@stations))
-
-pub fn swept_edges(nib: Nib, found: [Station]) -> List<Edge> {
-  folds.edges(sweep.track(nib, found))
-}
 
 pub fn spine_of(found: [Station]) -> List<Point> {
   claim result.size == found.size

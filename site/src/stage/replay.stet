@@ -1,7 +1,7 @@
 // Writes the sample again, stroke by stroke, to show how the nib makes its thicks and thins.
-import ../ink/folds
 import ../ink/ink { Ink }
 import ../ink/sweep
+import ../ink/swept { swept_edges }
 import ../studio
 import ./layers { closed_path }
 import ./paper { InkPath, Inks, from_grid }
@@ -45,7 +45,7 @@ pub view Replay() {
 
 view Writing(ink: Frozen<Ink>) {
   live done = ink.stations[..@written.to_int_clamped(1, ink.stations.size)]
-  live edges = folds.edges(sweep.track(ink.stroke.nib, @done))
+  live edges = swept_edges(ink.stroke.nib, @done)
 
   <path class="ink" d={@edges.map(edge => closed_path(edge)).join("")}/>
   <path class="moving-nib" d={closed_path(sweep.footprint(ink.stroke.nib, @done[@done.size - 1]))}/>

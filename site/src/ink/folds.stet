@@ -6,7 +6,7 @@ import ../outline/contour { Edge }
 import ./snap { Fragment }
 
 // Fragments are filed in bands this many steps high, so that a ray meets only a few of them.
-const band_height = 800
+const band_height = 100
 
 // Rounding can pinch a speck of paper off the tip of a narrow gap. A hole counts as such a speck if
 // it's no more than this many steps wide on average, and nowhere wider than the least tolerance.

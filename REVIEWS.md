@@ -1,5 +1,7 @@
 # Reviews
 
+Nothing in the two reviews below is still open. Their bugs are fixed, apart from the first one's second, and a canceled touch on a slider now changes nothing. The owner has chosen to leave the rest as it is, and README.md has it under Limits.
+
 ## 2027-01-09, of 3d516b3
 
 ### Bugs, worst first

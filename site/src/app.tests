@@ -2,7 +2,8 @@ import json
 import test_tabs { css, open_tab, wait }
 import ./geometry/vector { Vector }
 import ./helpers {
-  bar, delete_sample, drag, exported, has_ink, open_with, points_in_file, saved_library, text_of,
+  bar, delete_sample, drag, exported, has_ink, open_with, points_in_file, save_elsewhere,
+  saved_library, text_of,
 }
 import ./outline/reader { paths_in }
 import ./pen/editing { shifted }
@@ -141,7 +142,7 @@ test "a tab stays on its sample when another tab adds or deletes one before it" 
 test "a tab that slept through another's work doesn't erase it" {
   tab = open_with([bar()])
   newer = saved_library(tab).added(Sample { name: "new", strokes: [bar()] })
-  tab.store(:unsent, "library", json.encode(newer), is_heard: false)
+  save_elsewhere(tab, newer, is_heard: false)
   tab.click(each("Open test", "Lines"))
   expect saved_library(tab).samples.has(newer.sample())
   expect tab.is_visible("Open new") and tab.value("Sample name") == "test"

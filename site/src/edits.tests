@@ -1,6 +1,7 @@
 import test_tabs { css }
 import ./helpers {
-  bar, click_at, exported, has_ink, open_with, places, pull, saved_strokes, text_of,
+  bar, click_at, exported, has_ink, open_with, places, press_keys, press_sheet_keys, pull,
+  saved_strokes, text_of,
 }
 
 with test_tabs
@@ -36,8 +37,8 @@ test "the sliders change just the selected knot, until its angle is spread" {
 test "a knot can be added, nudged and made a corner from the keyboard" {
   tab = open_with([bar()])
   tab.press("a")
-  for _ in 0..10 { tab.press_in(css("#sheet"), "shift+right") }
-  tab.press_in(css("#sheet"), "left")
+  for _ in 0..10 { press_sheet_keys(tab, "shift+right") }
+  press_sheet_keys(tab, "left")
   tab.press("c")
   knot = saved_strokes(tab)[0].knots[1]
   expect knot.x == 499 and 344 <= knot.y <= 356 and knot.is_corner
@@ -57,7 +58,7 @@ test "deleting goes knot by knot, takes the stroke last, and can be undone" {
   tab.press("a")
   tab.press("backspace")
   expect saved_strokes(tab).is_empty()
-  for key in ["delete", "n", "a", "c"] { tab.press(key) }
+  press_keys(tab, "delete n a c")
   tab.press("ctrl+z")
   tab.press("ctrl+z")
   expect saved_strokes(tab) == [bar()] and tab.is_visible("Knot 1 of 2")

@@ -25,6 +25,29 @@ pub fn open_shelf(samples: List<Sample>, browser: Str = "tab") -> BrowserTab {
   tab
 }
 
+// It has a touch screen, and shows the starters.
+pub fn open_phone(width: Int, height: Int) -> BrowserTab {
+  tab = open_blank_tab()
+  tab.add_touch_screen()
+  tab.resize(width, height)
+  tab.visit("/")
+  tab
+}
+
+// Presses keys such as "ctrl+a backspace h i", wherever the focus is.
+pub fn press_keys(tab: BrowserTab, keys: Str) {
+  for key in keys.words() { tab.press(key) }
+}
+
+pub fn press_sheet_keys(tab: BrowserTab, keys: Str) {
+  for key in keys.words() { tab.press_in(css("#sheet"), key) }
+}
+
+// Saves a shelf as another tab would. A tab that's asleep doesn't hear of that.
+pub fn save_elsewhere(tab: BrowserTab, library: Library, is_heard: Bool = true) {
+  tab.store(:unsent, "library", json.encode(library), is_heard: is_heard)
+}
+
 pub fn text_of(tab: BrowserTab, selector: Str) -> Text { tab.texts(css(selector)).join("|") }
 
 // The cards get their pictures and counts a little after their names.

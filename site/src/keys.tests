@@ -1,7 +1,7 @@
 import random
 import test_tabs { BrowserTab, css }
 import ./geometry/vector { Vector }
-import ./helpers { bar, click_at, drag, open_with, places, saved_strokes }
+import ./helpers { bar, click_at, drag, open_with, places, press_sheet_keys, saved_strokes }
 import ./pen/editing { shifted }
 import ./pen/stroke { Stroke }
 
@@ -17,7 +17,7 @@ test "a blank sample can be given a stroke from the keyboard" {
 test "a stroke is inserted in the part of the sheet that's in view" {
   tab = open_with([])
   tab.click("Zoom in")
-  for key in ["right", "up", "i"] { tab.press_in(css("#sheet"), key) }
+  press_sheet_keys(tab, "right up i")
 
   // At this zoom, each press pans by 60 pixels of the sheet across, or 35 down.
   expect saved_strokes(tab).map(places) == [[(660, 245), (660, 385)]]
@@ -27,7 +27,7 @@ test "the keyboard can bring the side of a zoomed sheet into view" {
   tab = open_with([bar()])
   tab.click("Zoom in")
   tab.press("escape")
-  for _ in 0..6 { tab.press_in(css("#sheet"), "left") }
+  for _ in 0..6 { press_sheet_keys(tab, "left") }
   expect tab.attribute(css("#sheet > g"), "transform") == "translate(0 -350) scale(2)"
   expect saved_strokes(tab) == [bar()]
 }
@@ -64,7 +64,7 @@ fn by_keys(tab: BrowserTab, gesture: Gesture) {
     :pan => "escape left left left left left left n"
   }
 
-  for key in keys.words() { tab.press_in(css("#sheet"), key) }
+  press_sheet_keys(tab, keys)
 }
 
 test "the keys can do whatever a pointer can" {
@@ -94,7 +94,7 @@ test "a held arrow key is saved as it goes, and is one step to undo" {
   tab.key_up("right")
   tab.click("Undo")
   expect saved_strokes(tab) == [bar()]
-  for _ in 0..3 { tab.press_in(css("#sheet"), "right") }
+  for _ in 0..3 { press_sheet_keys(tab, "right") }
   expect places(saved_strokes(tab)[0])[0] == (403, 200)
   tab.click("Undo")
   expect places(saved_strokes(tab)[0])[0] == (402, 200)

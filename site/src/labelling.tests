@@ -1,7 +1,10 @@
 // A sample's label, from its field to its files.
 import json
 import test_tabs { BrowserTab, css, open_blank_tab, open_tab, wait }
-import ./helpers { bar_named, exported, open_shelf, saved_library, text_of, wait_for_cards }
+import ./helpers {
+  bar_named, exported, open_phone, open_shelf, press_keys, save_elsewhere, saved_library, text_of,
+  wait_for_cards,
+}
 import ./outline/reader { title_in }
 import ./samples/library { Library }
 import ./samples/sample { Sample }
@@ -54,7 +57,7 @@ test "a label of only spaces gives no title" {
 test "a spell of typing is one step, and each letter is saved and reaches another tab" {
   (tab, second) = (open_bar(), open_tab("/"))
   tab.focus("Label")
-  for key in "t a l l space b a r".words() { tab.press(key) }
+  press_keys(tab, "t a l l space b a r")
   tab.press("tab")
   wait(100ms)
   expect second.value("Label") == "tall bar"
@@ -64,7 +67,7 @@ test "a spell of typing is one step, and each letter is saved and reaches anothe
   expect tab.value("Label") == "tall bar"
 
   tab.focus("Label")
-  for key in "end space t w o".words() { tab.press(key) }
+  press_keys(tab, "end space t w o")
   expect tab.is_visible("Knot 1 of 2")
   tab.reload()
   expect tab.value("Label") == "tall bar two"
@@ -74,7 +77,7 @@ test "a spell of typing is one step, and each letter is saved and reaches anothe
 test "the sheet's keys are only letters in a label" {
   tab = open_bar()
   tab.focus("Label")
-  for key in "d i w n p a c ? x backspace left delete".words() { tab.press(key) }
+  press_keys(tab, "d i w n p a c ? x backspace left delete")
   expect saved_library(tab).samples == [Sample { ..bar_named("bar"), label: "diwnpac" }]
   expect tab.attribute("Shape", "aria-pressed") == "true" and tab.is_visible("Knot 1 of 2")
   expect tab.count(css("dialog")) == 0
@@ -162,17 +165,14 @@ test "a label counts against the budget, and Thicken all and Fit keep it" {
 test "a tab that slept through a new label doesn't download the set without it" {
   tab = open_set([bar_named("bar")])
   theirs = Library { samples: [Sample { ..bar_named("bar"), label: "tall bar" }], open: 0 }
-  tab.store(:unsent, "library", json.encode(theirs), is_heard: false)
+  save_elsewhere(tab, theirs, is_heard: false)
   tab.click("Download set")
   expect tab.downloads().is_empty()
   expect title_in(downloaded(tab)) == "tall bar"
 }
 
 test "the field is on a phone's first screen, clear of the sheet" {
-  tab = open_blank_tab()
-  tab.add_touch_screen()
-  tab.resize(320, 568)
-  tab.visit("/")
+  tab = open_phone(320, 568)
   box = tab.bounding_box(css("#label"))
   expect box.x >= 0.0 and box.x + box.width <= 320.0 and box.width >= 200.0
   expect box.y >= 0.0 and box.y + box.height <= tab.bounding_box(css(".stage")).y

@@ -1,6 +1,6 @@
 import json
 import test_tabs { BrowserTab, css, open_tab, role, wait }
-import ./helpers { bar, open_with, saved_library, text_of }
+import ./helpers { bar, open_with, press_sheet_keys, saved_library, text_of }
 import ./samples/library { Library }
 import ./samples/sample { Sample }
 
@@ -46,7 +46,7 @@ test "whatever can't be read is told of, and kept through work and reloads until
     tab.reload()
     expect text_of(tab, ".card-title") == "ampersand|hello|ink|flourish"
     expect_notice(tab, text, "The starter samples")
-    tab.press_in(css("#sheet"), "right")
+    press_sheet_keys(tab, "right")
     tab.reload()
     expect saved_library(tab).sample().strokes[0].knots[2].x == 626
     expect_notice(tab, text, "The starter samples")

@@ -1,8 +1,7 @@
-import json
 import test_tabs { css, open_tab, wait }
 import ./helpers {
-  bar, delete_sample, drag, exported, open_with, points_in_file, saved_library, text_of,
-  wait_for_cards,
+  bar, delete_sample, drag, exported, open_with, points_in_file, press_keys, save_elsewhere,
+  saved_library, text_of, wait_for_cards,
 }
 
 with test_tabs
@@ -130,7 +129,7 @@ test "the page's keys do nothing while it's asking, wherever the focus is" {
   saved = saved_library(tab)
   tab.click("Delete sample")
   if each(false, true) { tab.click(css("dialog h2")) }
-  for key in "backspace delete ctrl+z right a c n w i d ?".words() { tab.press(key) }
+  press_keys(tab, "backspace delete ctrl+z right a c n w i d ?")
   expect tab.count(css("dialog")) == 1
   tab.press("escape")
   expect saved_library(tab) == saved and tab.is_visible("Knot 1 of 2")
@@ -174,15 +173,10 @@ test "only the sample that was named may go, whatever another tab does, heard or
 
   is_heard = each(false, true)
   for (theirs, left) in rows {
-    tab.store(:unsent, "library", json.encode(Library { samples: [other, named, named], open: 1 }))
+    save_elsewhere(tab, Library { samples: [other, named, named], open: 1 })
     tab.reload()
     tab.click("Delete sample")
-    tab.store(
-      :unsent,
-      "library",
-      json.encode(Library { samples: theirs, open: 0 }),
-      is_heard: is_heard,
-    )
+    save_elsewhere(tab, Library { samples: theirs, open: 0 }, is_heard: is_heard)
     expect tab.is_visible(css("dialog")) == (not is_heard or left != theirs)
     if tab.is_visible(css("dialog")) { tab.click("Delete") }
     expect saved_library(tab).samples == left

@@ -1,7 +1,9 @@
-import json
 import random
 import test_tabs { BrowserTab, css, wait }
-import ./helpers { bar, delete_sample, drag, open_with, saved_library, wait_for_cards }
+import ./helpers {
+  bar, delete_sample, drag, open_with, press_sheet_keys, save_elsewhere, saved_library,
+  wait_for_cards,
+}
 import ./outline/reader { paths_in }
 import ./pen/stroke { Nib, Stroke }
 import ./samples/sample { Export, Sample, Tracing }
@@ -34,8 +36,8 @@ fn take_step(tab: BrowserTab, step: Step, number: Int) {
     :style => tab.click(if number % 2 == 0 { "Lines" } else { "Smooth" })
     :width => if tab.is_visible("Width") { tab.type("Width", "{50 + number}") }
     :letter_size => tab.type("x-height", "{15 + number}")
-    :nudge => tab.press_in(css("#sheet"), "shift+right")
-    :add_knot => tab.press_in(css("#sheet"), "a")
+    :nudge => press_sheet_keys(tab, "shift+right")
+    :add_knot => press_sheet_keys(tab, "a")
     :pull_ink => drag(tab, (415.0, 350.0), (415.0, 380.0))
     :draw => {
       tab.click("Draw")
@@ -44,8 +46,8 @@ fn take_step(tab: BrowserTab, step: Step, number: Int) {
     }
     :duplicate => tab.click("Duplicate sample")
     :delete => delete_sample(tab)
-    :undo => tab.press_in(css("#sheet"), "ctrl+z")
-    :redo => tab.press_in(css("#sheet"), "ctrl+shift+z")
+    :undo => press_sheet_keys(tab, "ctrl+z")
+    :redo => press_sheet_keys(tab, "ctrl+shift+z")
   }
 }
 
@@ -101,7 +103,7 @@ test "no change here erases another tab's, whether or not this tab heard of that
     var newer = saved_library(tab)
     theirs = Sample { ..newer.sample(), name: "theirs {number}" }
     if is_added { newer = newer.added(theirs) } else { newer.samples[newer.open] = theirs }
-    tab.store(:unsent, "library", json.encode(newer), is_heard: is_heard)
+    save_elsewhere(tab, newer, is_heard: is_heard)
 
     // Their sample is only this tab's to change once it's shown here.
     if tab.value("Sample name") == theirs.name { tab.click("Duplicate sample") }
@@ -140,7 +142,7 @@ test "no card ever shows another sample's ink or count, or an old one" {
       var newer = saved_library(tab)
       newer.samples[0].strokes.push(Stroke { ..bar(), nib: Nib { width: 50 + number } })
       newer.samples.reverse()
-      tab.store(:unsent, "library", json.encode(newer))
+      save_elsewhere(tab, newer)
     }
 
     wait(5ms * rng.below(4))

@@ -1,12 +1,8 @@
 // Undo and Redo from within the name and Label fields.
 import test_tabs { BrowserTab, css, open_tab }
-import ./helpers { exported, saved_library, text_of }
+import ./helpers { exported, press_keys, saved_library, text_of }
 
 with test_tabs
-
-fn press_keys(tab: BrowserTab, keys: Str) {
-  for key in keys.words() { tab.press(key) }
-}
 
 // The open sample's name and label, which have to be the saved ones.
 fn shown(tab: BrowserTab) -> (Text, Text) {

@@ -1,21 +1,13 @@
 // The page in small and low windows.
 import test_tabs { BrowserTab, css, open_blank_tab, open_tab }
-import ./helpers { saved_library }
+import ./helpers { open_phone, saved_library }
 
 with test_tabs
-
-fn open_window(width: Int, height: Int) -> BrowserTab {
-  tab = open_blank_tab()
-  tab.add_touch_screen()
-  tab.resize(width, height)
-  tab.visit("/")
-  tab
-}
 
 test "on a phone held sideways, the whole sheet can be seen, and a finger can use the page" {
   set_time_limit(120s)
   (width, height) = each((844, 390), (821, 360), (915, 320), (667, 375), (320, 320))
-  tab = open_window(width, height)
+  tab = open_phone(width, height)
   expect not tab.overflows_horizontally(css("html"))
   tab.scroll_by(css("header.top"), 0.0, tab.bounding_box(css(".stage")).y - 20.0)
   sheet = tab.bounding_box(css(".sheet"))
@@ -37,7 +29,7 @@ fn sheet_in(tab: BrowserTab) -> List<F64> {
 }
 
 test "an upright phone and a desktop keep their sheets" {
-  expect sheet_in(open_window(390, 844)) == [0.0, 288.0, 390.0, 228.0]
+  expect sheet_in(open_phone(390, 844)) == [0.0, 288.0, 390.0, 228.0]
   desktop = open_tab("/", browser: "desktop")
   desktop.resize(1400, 900)
   expect sheet_in(desktop) == [16.0, 129.0, 1038.0, 606.0]

@@ -1,16 +1,8 @@
 // The sliders, under a finger and a mouse.
 import test_tabs { BrowserTab, css, open_blank_tab, open_tab, wait }
-import ../helpers { text_of }
+import ../helpers { open_phone, text_of }
 
 with test_tabs
-
-fn open_phone() -> BrowserTab {
-  tab = open_blank_tab()
-  tab.add_touch_screen()
-  tab.resize(390, 844)
-  tab.visit("/")
-  tab
-}
 
 // Puts a finger this far along a slider's track, and slides it by so many pixels.
 fn slide_finger(tab: BrowserTab, label: Str, from: F64, right: F64, down: F64) {
@@ -24,7 +16,7 @@ fn figures(tab: BrowserTab) -> List<Text> {
 
 test "a swipe from a slider only scrolls, a tap sets it, and a canceled drag doesn't" {
   set_time_limit(120s)
-  tab = open_phone()
+  tab = open_phone(390, 844)
   untouched: List<Text> = ["25", "50", "88|1,112 bytes"]
   tab.finger_down("Tolerance", 190.0, 12.0)
   top = tab.bounding_box(css("header.top")).y

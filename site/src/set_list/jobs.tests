@@ -1,6 +1,5 @@
-import json
 import test_tabs { BrowserTab, css, open_tab, wait }
-import ../helpers { bar_named, open_shelf, saved_library, text_of }
+import ../helpers { bar_named, open_shelf, save_elsewhere, saved_library, text_of }
 import ../pen/stroke { Knot, Nib, Stroke }
 import ../samples/library { Library }
 import ../samples/starters
@@ -134,7 +133,7 @@ fn start_on_nine(tab: BrowserTab, kind: Kind, round: Int) {
     })
   }
 
-  tab.store(:unsent, "library", json.encode(Library { samples, open: 0 }))
+  save_elsewhere(tab, Library { samples, open: 0 })
   tab.store(:unsent, "set", `{"budget":2300}`)
   if tab.count(css("dialog")) == 0 { open_list(tab) } else { settle(tab) }
   tab.click(kind.label)
@@ -174,11 +173,11 @@ fn cause(tab: BrowserTab, upset: Upset) -> List<Sample> {
     }
     :their_knot | :unheard_knot => {
       library.samples[8].strokes[0].knots[1].x += 1
-      tab.store(:unsent, "library", json.encode(library), is_heard: upset is :their_knot)
+      save_elsewhere(tab, library, is_heard: upset is :their_knot)
     }
     :their_label => {
       library.samples[8].label = "theirs"
-      tab.store(:unsent, "library", json.encode(library))
+      save_elsewhere(tab, library)
     }
     :their_budget | :unheard_budget =>
       tab.store(:unsent, "set", `{"budget":2}`, is_heard: upset is :their_budget)
@@ -215,7 +214,7 @@ test "a job shows its progress, and goes on through what changes nothing" {
   tab = open_tab("/")
   start_on_nine(tab, kind, 0)
   expect text_of(tab, ".set-status label") == under_way
-  tab.store(:unsent, "library", json.encode(Library { ..saved_library(tab), open: 5 }))
+  save_elsewhere(tab, Library { ..saved_library(tab), open: 5 })
   set_budget(tab, "0")
   expect report(tab) == said
 }

@@ -1,6 +1,6 @@
 import json
 import test_tabs { css, open_blank_tab }
-import ../helpers { bar_named, open_shelf, saved_library }
+import ../helpers { bar_named, open_phone, open_shelf, press_keys, save_elsewhere, saved_library }
 import ../samples/library { Library }
 import ../samples/sample { Sample }
 import ./steps { downloaded, obstacles, open_list, open_set, rows, settle, total }
@@ -119,7 +119,7 @@ test "the sheet's keys do nothing while the list is open, wherever the focus is"
     else => for label in ["Undo", "Redo"] { tab.click(label) }
   }
 
-  for key in "backspace delete right a c n w i d ?".words() { tab.press(key) }
+  press_keys(tab, "backspace delete right a c n w i d ?")
   expect tab.count(css("dialog")) == 1
   tab.press("escape")
   expect tab.count(css("dialog")) == 0
@@ -128,11 +128,8 @@ test "the sheet's keys do nothing while the list is open, wherever the focus is"
 
 test "the list can be worked with a finger on a phone" {
   set_time_limit(120s)
-  tab = open_blank_tab()
-  tab.add_touch_screen()
   (width, height) = each((320, 568), (390, 800))
-  tab.resize(width, height)
-  tab.visit("/")
+  tab = open_phone(width, height)
   expect not tab.overflows_horizontally(css("html"))
   tab.type("Sample name", "a name that is far too long for its row on a phone")
   tab.tap("Export set")
@@ -157,7 +154,7 @@ test "the list can be worked with a finger on a phone" {
 test "a tick doesn't erase what another tab did unheard" {
   tab = open_set([bar_named("a"), bar_named("b")])
   theirs = Library { samples: [bar_named("a"), bar_named("renamed")], open: 0 }
-  tab.store(:unsent, "library", json.encode(theirs), is_heard: false)
+  save_elsewhere(tab, theirs, is_heard: false)
   tab.click("Include a")
   expect saved_library(tab).samples.map(it => (it.title(), it.is_ticked)).sorted()
     == [("a", false), ("renamed", true)]

@@ -1,6 +1,5 @@
-import json
 import test_tabs { BrowserTab, css, open_tab, wait }
-import ../helpers { bar_named, exported, open_shelf, saved_library, text_of }
+import ../helpers { bar_named, exported, open_shelf, save_elsewhere, saved_library, text_of }
 import ./steps {
   downloaded, obstacles, open_list, open_set, rows, set_budget, set_x_height, settle, total,
 }
@@ -94,7 +93,7 @@ test "a tab that slept through another's change doesn't download the old set" {
   } else {
     var newer = saved_library(tab)
     newer.samples[0].strokes[0].nib.width = 80
-    tab.store(:unsent, "library", json.encode(newer), is_heard: false)
+    save_elsewhere(tab, newer, is_heard: false)
   }
 
   tab.click("Download set")

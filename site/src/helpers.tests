@@ -25,6 +25,13 @@ pub fn open_shelf(samples: List<Sample>, browser: Str = "tab") -> BrowserTab {
   tab
 }
 
+// One sample, in a window of 1400 by 900.
+pub fn open_desktop(strokes: List<Stroke> = [bar()]) -> BrowserTab {
+  tab = open_with(strokes)
+  tab.resize(1400, 900)
+  tab
+}
+
 // It has a touch screen, and shows the starters.
 pub fn open_phone(width: Int, height: Int) -> BrowserTab {
   tab = open_blank_tab()

@@ -1,9 +1,11 @@
 import random
 import test_tabs { BrowserTab, css }
 import ./geometry/vector { Vector }
-import ./helpers { bar, click_at, drag, open_with, places, press_sheet_keys, saved_strokes }
+import ./helpers {
+  bar, click_at, drag, open_desktop, open_with, places, press_sheet_keys, saved_strokes, text_of,
+}
 import ./pen/editing { shifted }
-import ./pen/stroke { Stroke }
+import ./pen/stroke { Nib, Stroke }
 
 with test_tabs
 
@@ -141,4 +143,28 @@ test "a repeat that comes after something else is a step of its own" {
   expect saved_strokes(tab) != strokes
   tab.click("Undo")
   expect saved_strokes(tab) == strokes and tab.attribute("Lines", "aria-pressed") == "true"
+}
+
+test "while Draw is chosen the knots' keys do nothing, and I inserts a stroke with the pen" {
+  tab = open_desktop()
+  for button in ["Draw", "Oval"] { tab.click(button) }
+  tab.type("Thickness", "40")
+  press_sheet_keys(tab, "right a c")
+  expect tab.is_disabled("Undo") and text_of(tab, "#point-count") == "4"
+  tab.press("i")
+  [first, second] = saved_strokes(tab) else panic("there should be two strokes")
+  expect tab.attribute("Shape", "aria-pressed") == "true" and first == bar()
+  expect places(second) == [(600, 280), (600, 420)]
+  expect second.nib == Nib { shape: :oval, width: 40, thickness: 40 }
+  tab.click("Undo")
+  expect saved_strokes(tab) == [bar()] and tab.is_disabled("Undo")
+}
+
+test "N and P go from one stroke on to the next, and around, and A goes back from a last knot" {
+  tab = open_desktop(strokes: [bar(), shifted(bar(), Vector { x: 200.0 })])
+  press_sheet_keys(tab, "n n right n n right p right")
+  expect saved_strokes(tab).map(places) == [[(401, 200), (400, 500)], [(601, 200), (601, 500)]]
+  tab.press("a")
+  expect places(saved_strokes(tab)[1]) == [(601, 200), (601, 350), (601, 500)]
+  expect tab.is_visible("Knot 2 of 3")
 }

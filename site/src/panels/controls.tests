@@ -1,6 +1,6 @@
 // The sliders, under a finger and a mouse.
 import test_tabs { BrowserTab, css, open_blank_tab, open_tab, wait }
-import ../helpers { open_phone, text_of }
+import ../helpers { open_desktop, open_phone, text_of }
 
 with test_tabs
 
@@ -66,4 +66,35 @@ test "a drag that comes back to its start after Escape saves what it shows" {
   expect tab.value("x-height") == "10" and open_tab("/").value("x-height") == "10"
   tab.reload()
   expect tab.value("x-height") == "10"
+}
+
+test "Home and End reach each slider's limits, and a new sample has the open one's settings" {
+  tab = open_desktop()
+  for (label, least, most) in [
+    ("Tolerance", "0.10 px", "4.00 px"), ("Width", "4 px", "120 px"),
+    ("Thickness", "1 px", "40 px"), ("Angle", "-180°", "180°"), ("Pressure", "5%", "200%"),
+    ("x-height", "6 px", "24 px"),
+  ] {
+    for (key, shown) in [("home", least), ("end", most)] {
+      tab.press_in(label, key)
+      expect tab.attribute(label, "aria-valuetext") == shown
+    }
+  }
+
+  for button in ["Smooth", "New sample"] { tab.click(button) }
+  tab.reload()
+  expect tab.value("Sample name") == "sample" and tab.attribute("Smooth", "aria-pressed") == "true"
+  expect tab.texts(css(".slider .number")) == ["4.00 px", "24 px"]
+}
+
+test "a finger on the pen's slider is no step, but it ends a spell of typing" {
+  tab = open_phone(390, 844)
+  for target in ["Draw", "Label"] { tab.tap(target) }
+  tab.press("a")
+  expect tab.is_disabled("Undo")
+  slide_finger(tab, "Width", 40.0, 120.0, 0.0)
+  if each(false, true) { tab.cancel_touch() } else { tab.finger_up() }
+  expect tab.is_focused("Label")
+  tab.click("Undo")
+  expect tab.value("Label") == "" and tab.is_disabled("Undo")
 }

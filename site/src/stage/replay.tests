@@ -27,3 +27,13 @@ test "a replay stops when it's asked to, or when its stroke is deleted" {
   wait(50ms)
   expect tab.count(css(".unwritten")) == 0 and tab.is_visible("Replay")
 }
+
+test "a replay stops when the pen is set" {
+  tab = open_with([bar()])
+  for button in ["Draw", "Replay"] { tab.click(button) }
+  wait(200ms)
+  expect tab.is_visible("Stop the replay")
+  if each(false, true) { tab.click("Oval") } else { tab.type("Width", "60") }
+  wait(50ms)
+  expect tab.is_visible("Replay")
+}

@@ -1,7 +1,7 @@
 import test_tabs { BrowserTab, css, open_tab }
 import ../helpers {
-  bar, click_at, drag, exported, has_ink, open_with, places, points_in_file, pull, saved_strokes,
-  text_of,
+  bar, click_at, drag, exported, has_ink, open_desktop, open_with, places, points_in_file, pull,
+  saved_strokes, text_of,
 }
 
 with test_tabs
@@ -135,4 +135,18 @@ test "Shift snaps the angle, and makes the spine move the whole stroke" {
   drag(tab, (400.0, 350.0), (500.0, 350.0))
   tab.key_up("shift")
   expect saved_strokes(tab)[0].knots.map(knot => (knot.x, knot.angle)) == [(500, 30), (500, 0)]
+}
+
+test "the hint and the cursor say what a press would take hold of" {
+  tab = open_desktop()
+  for (x, y, words, arrow) in [
+    (400.0, 500.0, "Drag this knot", "grab"),
+    (400.0, 350.0, "Pull the spine", "copy"),
+    (415.0, 350.0, "Click to select", "move"),
+    (800.0, 350.0, "Pull the blue spine", "default"),
+  ] {
+    tab.point_at(css("#sheet"), x, y)
+    expect text_of(tab, ".hint").starts_with(words)
+    expect tab.attribute(css("#sheet"), "style") == "cursor: {arrow};"
+  }
 }

@@ -1,29 +1,16 @@
 #!/usr/bin/env node
 // A press that's within half a second and 24 pixels of the click that closed a dialog does nothing.
 import { deepEqual, equal } from "node:assert/strict";
-import {
-  clickOn, mouseAt, named, placeOn, pressKeys, runTests, savedShelf, seeded, sliders,
-} from "./hands.mjs";
-
-const mouseOrPen = (pointerType) => (tab, phase, place, timestamp) =>
-  mouseAt(tab, ["mousePressed", "mouseMoved", "mouseReleased"][phase], place, { pointerType, timestamp });
-
-const pointers = {
-  mouse: mouseOrPen("mouse"),
-  stylus: mouseOrPen("pen"),
-  finger: (tab, phase, place, timestamp) =>
-    tab.send("Input.dispatchTouchEvent", {
-      type: ["touchStart", "touchMove", "touchEnd"][phase],
-      touchPoints: phase < 2 ? [place] : [],
-      timestamp,
-    }),
-};
+import { clickByMouse, finger, focusOn, mouse, named, placeOn, pressKeys, stylus } from "./support/input.mjs";
+import { savedShelf, sliders } from "./support/reading.mjs";
+import { runTests, seeded } from "./support/runner.mjs";
+import { openStarters } from "./support/shelves.mjs";
 
 // Each event is given its time, in seconds, so that a busy machine makes no difference.
-async function press(tab, pointer, time, from, to = from) {
-  await pointer(tab, 0, from, time);
-  if (to !== from) await pointer(tab, 1, to, time);
-  await pointer(tab, 2, to, time);
+async function press(tab, pointer, timestamp, from, to = from) {
+  await pointer.press(tab, from, { timestamp });
+  if (to !== from) await pointer.move(tab, to, { timestamp });
+  await pointer.lift(tab, to, { timestamp });
   await tab.settle();
 }
 
@@ -44,7 +31,7 @@ const everything = async (tab) => [
 
 // Opens a dialog by the keyboard, and closes it with a click at this element. Gives where and when.
 async function close(tab, pointer, opener, selector, across = 0.5) {
-  await tab.run((it) => document.querySelector(it).focus(), named(opener));
+  await focusOn(tab, named(opener));
   await pressKeys(tab, "Enter");
   const place = await placeOn(tab, selector, across);
   const time = (tab.time = Math.max(Date.now() / 1000, (tab.time ?? 0) + 1));
@@ -71,7 +58,7 @@ const closings = [
 ];
 
 const tests = {};
-for (const [name, pointer] of Object.entries(pointers)) {
+for (const [name, pointer] of Object.entries({ mouse, stylus, finger })) {
   for (const [tool, key] of [["Shape", "s"], ["Draw", "d"]]) {
     tests[`with ${tool} chosen, a ${name}'s second press does nothing, whatever is under it`] = async (open) => {
       const tab = await open();
@@ -100,7 +87,7 @@ for (const [name, pointer] of Object.entries(pointers)) {
       equal(await strokeCount(tab), before + dots, `after ${wait} s, at ${right} and ${down} px`);
     }
 
-    await clickOn(tab, named("Help"));
+    await clickByMouse(tab, named("Help"));
     const [before, place] = [await strokeCount(tab), await placeOn(tab, ".help h2")];
     await press(tab, pointer, tab.time + 1, place);
     await pressKeys(tab, "Escape");
@@ -110,7 +97,7 @@ for (const [name, pointer] of Object.entries(pointers)) {
 
   tests[`a ${name}'s double click in a dialog that stays open counts twice`] = async (open) => {
     const tab = await open();
-    await clickOn(tab, named("Export set"));
+    await clickByMouse(tab, named("Export set"));
     const [place, time] = [await placeOn(tab, named("Include ink")), Date.now() / 1000];
     for (const [wait, isTicked] of [[0, false], [0.15, true]]) {
       await press(tab, pointer, time + wait, place);
@@ -119,4 +106,4 @@ for (const [name, pointer] of Object.entries(pointers)) {
   };
 }
 
-await runTests(tests);
+await runTests(tests, openStarters);

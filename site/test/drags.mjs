@@ -1,7 +1,10 @@
 #!/usr/bin/env node
 // However a slider's drag ends, the page shows what's saved.
 import { ok } from "node:assert/strict";
-import { mouseAt, named, placeOn, pressKeys, runTests, seeded, sliders, touchAt } from "./hands.mjs";
+import { finger, mouse, named, placeOn, pressKeys } from "./support/input.mjs";
+import { sliders } from "./support/reading.mjs";
+import { runTests, seeded } from "./support/runner.mjs";
+import { openStarters } from "./support/shelves.mjs";
 
 // What a tab shows of the open sample.
 async function sampleIn(tab) {
@@ -26,14 +29,8 @@ const interruptions = {
   "another tab's change": (_, second) => pressKeys(second, "Escape n c"),
 };
 
-const pointers = {
-  mouse: (tab, phase, place) => mouseAt(tab, ["mousePressed", "mouseMoved", "mouseReleased"][phase], place),
-  finger: (tab, phase, place) =>
-    touchAt(tab, ["touchStart", "touchMove", "touchEnd"][phase], ...(phase < 2 ? [place] : [])),
-};
-
 const tests = {};
-for (const [pointerName, pointer] of Object.entries(pointers)) {
+for (const [pointerName, pointer] of Object.entries({ mouse, finger })) {
   tests[`however a ${pointerName}'s drag ends, the page shows what's saved`] = async (open) => {
     const tab = await open();
     const second = await tab.openSecond();
@@ -50,18 +47,18 @@ for (const [pointerName, pointer] of Object.entries(pointers)) {
         }, named(label));
         const start = await placeOn(tab, named(label), share);
         const far = { ...start, x: start.x + (share < 0.5 ? 1 : -1) * (30 + below(30)) };
-        await pointer(tab, 0, start);
-        await pointer(tab, 1, far);
+        await pointer.press(tab, start);
+        await pointer.move(tab, far);
         await tab.settle();
         await interrupt(tab, second);
         await tab.settle();
         const end = { there: far, "at its start": start, "off the track": { x: 600, y: 20 } }[ending];
-        await pointer(tab, 1, end);
-        await pointer(tab, 2, end);
+        await pointer.move(tab, end);
+        await pointer.lift(tab, end);
         ok(await comeToAgree(tab, second), `${label} wasn't saved, let go ${ending} after ${name}`);
       }
     }
   };
 }
 
-await runTests(tests);
+await runTests(tests, openStarters);

@@ -1,16 +1,16 @@
 #!/usr/bin/env node
 // Types labels into the built page with real input, and reads its files with Chromium's XML parser.
 import { deepEqual, equal, notDeepEqual } from "node:assert/strict";
-import { savedText, withChromium } from "./chromium.mjs";
-import { click, downloadedText, mouse, openShelf, starterHello } from "./shelves.mjs";
+import { clickByScript, finger, focusOn, fromSelectedKnot, mouse, named, placeOn } from "./support/input.mjs";
+import { downloadedSet, downloadedText, savedShelf, textOf, valueOf } from "./support/reading.mjs";
+import { runTests } from "./support/runner.mjs";
+import { openHellos } from "./support/shelves.mjs";
 
-const undo = click(`[aria-label="Undo"]`);
-const openSample = async (tab) => JSON.parse(await tab.run(savedText)).samples[0];
-const textOf = (tab, selector) => tab.run((it) => document.querySelector(it).textContent, selector);
-const fieldOf = (tab) => tab.run(() => document.querySelector("#label").value);
+const undo = (tab) => clickByScript(tab, named("Undo"));
+const openSample = async (tab) => (await savedShelf(tab)).samples[0];
 
 // Each piece arrives at once, as a paste does. They replace what was in the field.
-async function type(tab, ...pieces) {
+async function paste(tab, ...pieces) {
   await tab.run(() => {
     const field = document.querySelector("#label");
     field.focus();
@@ -31,13 +31,10 @@ async function titlesIn(reader, file) {
 }
 
 async function setFile(tab) {
-  await click(`[aria-label="Export set"]`)(tab);
+  await clickByScript(tab, named("Export set"));
   await tab.waitFor(() => document.querySelector("#set-obstacles")?.textContent === "", 240);
-  const file = await tab.run(downloadedText, ".set-download button");
-  const [points, bytes] = [file.split(",").length - 1, Buffer.byteLength(file)];
-  const shown = `${points.toLocaleString("en")} points, ${bytes.toLocaleString("en")} bytes`;
-  equal(await textOf(tab, "#set-total"), shown);
-  await click(`.set-list [aria-label="Close"]`)(tab);
+  const file = await downloadedSet(tab);
+  await clickByScript(tab, `.set-list [aria-label="Close"]`);
   await tab.settle();
   return file;
 }
@@ -52,66 +49,56 @@ const labels = [
   ["a".repeat(59) + "😀", "a".repeat(59)],
 ];
 
-// A place along the tolerance's slider.
-async function along(tab, share) {
-  const { x, y, width, height } = await tab.run(() =>
-    document.querySelector(`[aria-label="Tolerance"]`).getBoundingClientRect().toJSON(),
-  );
-  return { x: x + share * width, y: y + height / 2 };
-}
-
-async function dragSlider(tab) {
-  for (const [type, share] of [["mousePressed", 0.5], ["mouseMoved", 0.8], ["mouseReleased", 0.8]]) {
-    const place = await along(tab, share);
-    await tab.send("Input.dispatchMouseEvent", { type, ...place, button: "left", clickCount: 1 });
+// Drags the tolerance's slider to the right, from this share of the way along it.
+async function slide(tab, pointer, from) {
+  for (const [send, share] of [[pointer.press, from], [pointer.move, 0.8], [pointer.lift, 0.8]]) {
+    await send(tab, await placeOn(tab, named("Tolerance"), share));
     await tab.settle();
   }
 }
+
+const dragSlider = (tab) => slide(tab, mouse, 0.5);
 
 // This leaves the focus in the field.
-async function slideByTouch(tab) {
-  for (const [type, share] of [["touchStart", 0.08], ["touchMove", 0.8], ["touchEnd"]]) {
-    const touchPoints = share ? [await along(tab, share)] : [];
-    await tab.send("Input.dispatchTouchEvent", { type, touchPoints });
-    await tab.settle();
-  }
-}
+const slideByTouch = (tab) => slide(tab, finger, 0.08);
 
 async function rename(tab) {
-  await tab.run(() => document.querySelector(`[aria-label="Sample name"]`).focus());
+  await focusOn(tab, named("Sample name"));
   await tab.send("Input.insertText", { text: "x" });
 }
 
 async function dragKnot(tab) {
-  await mouse("mousePressed", 1)(tab);
-  await mouse("mouseMoved", 8)(tab);
-  await mouse("mouseReleased", 1)(tab);
+  await fromSelectedKnot(tab, mouse.press);
+  await fromSelectedKnot(tab, mouse.move, 8);
+  await fromSelectedKnot(tab, mouse.lift);
 }
 
 const tests = {
-  async "both files give back what's in the field"(tab) {
+  async "both files give back what's in the field"(open) {
+    const tab = await open();
     const reader = await tab.openSecond();
     for (const [typed, kept = typed] of labels) {
-      await type(tab, typed);
-      equal(await fieldOf(tab), kept);
-      const own = await tab.run(downloadedText, `[aria-label="Export SVG"]`);
+      await paste(tab, typed);
+      equal(await valueOf(tab, "#label"), kept);
+      const own = await downloadedText(tab, named("Export SVG"));
       equal(await textOf(tab, "#file-size"), `${Buffer.byteLength(own).toLocaleString("en")} bytes`);
       for (const file of [own, await setFile(tab)]) deepEqual(await titlesIn(reader, file), [kept]);
     }
   },
 
-  async "a set of 200 has every one of the longest labels"(_, openAnother) {
+  async "a set of 200 has every one of the longest labels"(open) {
     const label = `"`.repeat(60);
-    const tab = await openAnother({ label }, 200);
+    const tab = await open(200, { label });
     deepEqual(await titlesIn(tab, await setFile(tab)), Array(200).fill(label));
   },
 };
 
 // The press that begins a drag comes before the field hears that it has been left.
 for (const step of [dragKnot, dragSlider, slideByTouch, rename]) {
-  tests[`${step.name} straight after typing works, and is a step of its own`] = async (tab) => {
-    await type(tab, "a", "b", "\u0001");
-    equal(await fieldOf(tab), "ab");
+  tests[`${step.name} straight after typing works, and is a step of its own`] = async (open) => {
+    const tab = await open();
+    await paste(tab, "a", "b", "\u0001");
+    equal(await valueOf(tab, "#label"), "ab");
     const typed = await openSample(tab);
     await step(tab);
     notDeepEqual(await openSample(tab), typed, "it did nothing");
@@ -122,13 +109,4 @@ for (const step of [dragKnot, dragSlider, slideByTouch, rename]) {
   };
 }
 
-await withChromium(async (openTab) => {
-  const hello = await starterHello(openTab);
-  const open = (fields, count) => openShelf(openTab, { ...hello, ...fields }, count);
-  for (const [title, test] of Object.entries(tests)) {
-    await test(await open({}, 1), open).catch((error) => {
-      console.error(`failed: ${title}\n${error.message}`);
-      process.exitCode = 1;
-    });
-  }
-});
+await runTests(tests, openHellos);

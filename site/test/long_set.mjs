@@ -2,20 +2,18 @@
 // Tries the built page's set with 200 samples, and prints its times in milliseconds. With
 // --all it takes over a minute, so slow/long_set.sh runs that.
 import { deepEqual, equal, match, ok } from "node:assert/strict";
-import { savedText, withChromium } from "./chromium.mjs";
-import {
-  click, downloadedText, hasEveryPicture, mouse, openShelf, starterHello,
-} from "./shelves.mjs";
+import { withChromium } from "./support/chromium.mjs";
+import { clickByScript, enterByScript, fromSelectedKnot, mouse, named } from "./support/input.mjs";
+import { downloadedSet, hasEveryPicture, isOff, pointsIn, savedShelf, textOf } from "./support/reading.mjs";
+import { openHellos } from "./support/shelves.mjs";
 
 const thickenAll = ".set-jobs > button:nth-child(1)";
 const fit = ".set-jobs > button:nth-child(2)";
 const download = ".set-download button";
 const undo = `.set-list [aria-label="Undo"]`;
-const [xHeight, budget] = [0, 1];
+const [xHeight, budget] = [1, 2].map((at) => `.set-settings label:nth-child(${at}) input`);
 
-const textOf = (tab, selector) => tab.run((it) => document.querySelector(it).textContent, selector);
-const isOff = (tab, selector) => tab.run((it) => document.querySelector(it).disabled, selector);
-const samplesOf = async (tab) => JSON.parse(await tab.run(savedText)).samples;
+const samplesOf = async (tab) => (await savedShelf(tab)).samples;
 
 // These run in the page.
 const isIdle = () =>
@@ -33,20 +31,13 @@ function watchFrames() {
   });
 }
 
-const enter = (field, text) => (tab) =>
-  tab.run((field, text) => {
-    const input = document.querySelectorAll(".set-settings input")[field];
-    input.value = text;
-    for (const type of ["input", "change"]) input.dispatchEvent(new Event(type, { bubbles: true }));
-  }, field, text);
-
 const times = {};
 
 // Times a step until the page answers, and until its work is done. `meanwhile` comes between them.
 async function timed(tab, name, step, meanwhile = () => {}) {
   await tab.run(() => (longestFrame = 0));
   const start = performance.now();
-  await step(tab);
+  await step();
   await tab.settle();
   const answers = Math.round(performance.now() - start);
   await meanwhile();
@@ -57,9 +48,9 @@ async function timed(tab, name, step, meanwhile = () => {}) {
 }
 
 async function checkCancel(tab, atFirst) {
-  await click(fit)(tab);
+  await clickByScript(tab, fit);
   await tab.waitFor(isUnderWay);
-  await timed(tab, "cancel", click(".set-status button"));
+  await timed(tab, "cancel", () => clickByScript(tab, ".set-status button"));
   match(await textOf(tab, "#set-report"), /stopped, and changed nothing: you canceled it/);
   deepEqual(await samplesOf(tab), atFirst);
   ok(await isOff(tab, undo));
@@ -69,11 +60,11 @@ async function checkCancel(tab, atFirst) {
 async function checkSecondTab(tab, atFirst) {
   const second = await tab.openSecond();
   await second.waitFor(() => document.querySelector(".knot.selected") !== null);
-  await mouse("mousePressed", 1)(second);
-  await mouse("mouseMoved", 5)(second);
-  await click(fit)(tab);
+  await fromSelectedKnot(second, mouse.press);
+  await fromSelectedKnot(second, mouse.move, 5);
+  await clickByScript(tab, fit);
   await tab.waitFor(isUnderWay);
-  await mouse("mouseReleased", 1)(second);
+  await fromSelectedKnot(second, mouse.lift);
   await tab.waitFor(isIdle);
   await second.send("Page.close");
 
@@ -86,56 +77,53 @@ async function checkSecondTab(tab, atFirst) {
 }
 
 async function checkFile(tab) {
-  const file = await tab.run(downloadedText, download);
-  const [points, bytes] = [file.split(",").length - 1, Buffer.byteLength(file)];
-  const shown = `${points.toLocaleString("en")} points, ${bytes.toLocaleString("en")} bytes`;
-  equal(await textOf(tab, "#set-total"), shown);
-  ok(bytes <= 300_000);
+  const file = await downloadedSet(tab);
+  ok(Buffer.byteLength(file) <= 300_000);
   equal(new Set(file.match(/ id=".*?"/g)).size, 200);
 
   await tab.waitFor(hasEveryPicture, 240);
   const counts = await tab.run(() =>
     [...document.querySelectorAll(".card-count")].map((it) => parseInt(it.textContent)),
   );
-  deepEqual(counts, file.split("\n").slice(1, -2).map((line) => line.split(",").length - 1));
+  deepEqual(counts, file.split("\n").slice(1, -2).map(pointsIn));
 }
 
 async function checkFit(tab) {
   // Opening a sample saves the shelf.
-  await click(`[aria-label="Open hello 1"]`)(tab);
+  await clickByScript(tab, named("Open hello 1"));
   const atFirst = await samplesOf(tab);
-  await timed(tab, "open the list", click(`[aria-label="Export set"]`), async () => {
+  await timed(tab, "open the list", () => clickByScript(tab, named("Export set")), async () => {
     ok(await isOff(tab, download));
     match(await textOf(tab, "#set-obstacles"), /still coming/);
   });
   ok(!(await isOff(tab, download)));
 
-  await enter(budget, "300000")(tab);
+  await enterByScript(tab, budget, "300000");
   await checkCancel(tab, atFirst);
   const moved = await checkSecondTab(tab, atFirst);
-  await timed(tab, "fit", click(fit));
+  await timed(tab, "fit", () => clickByScript(tab, fit));
   equal(await textOf(tab, "#set-report"), "Fit changed 200 samples.");
   await checkFile(tab);
-  await timed(tab, "undo", click(undo));
+  await timed(tab, "undo", () => clickByScript(tab, undo));
   deepEqual(await samplesOf(tab), moved);
-  await timed(tab, "untick", click(".set-name input"));
-  await click(undo)(tab);
+  await timed(tab, "untick", () => clickByScript(tab, ".set-name input"));
+  await clickByScript(tab, undo);
 }
 
 // A new x-height leaves Fit nothing that it has measured before.
 async function checkLongestJobs(tab) {
   await tab.waitFor(hasEveryPicture, 240);
-  await timed(tab, "x-height", enter(xHeight, "9"));
-  await enter(budget, "1")(tab);
-  await timed(tab, "fit, through every step", click(fit));
+  await timed(tab, "x-height", () => enterByScript(tab, xHeight, "9"));
+  await enterByScript(tab, budget, "1");
+  await timed(tab, "fit, through every step", () => clickByScript(tab, fit));
   match(await textOf(tab, "#set-report"), /No step fits/);
-  await timed(tab, "thicken all", click(thickenAll));
+  await timed(tab, "thicken all", () => clickByScript(tab, thickenAll));
   equal(await textOf(tab, "#set-report"), "Thickened 200 samples.");
   ok(await isOff(tab, thickenAll));
 }
 
 await withChromium(async (openTab) => {
-  const tab = await openShelf(openTab, await starterHello(openTab), 200);
+  const tab = await openHellos(openTab, 200);
   await tab.run(watchFrames);
   await checkFit(tab);
   if (process.argv.includes("--all")) await checkLongestJobs(tab);

@@ -1,24 +1,26 @@
 #!/usr/bin/env node
 // Tries the built page with 200 samples, and prints its times in milliseconds beside those for four.
 import { deepEqual, equal, ok } from "node:assert/strict";
-import { withChromium } from "./chromium.mjs";
+import { withChromium } from "./support/chromium.mjs";
 import {
-  click, downloadedText, hasEveryPicture, mouse, openShelf, starterHello,
-} from "./shelves.mjs";
+  clickByScript, enterByScript, focusOn, fromSelectedKnot, mouse, named, pressKeys,
+} from "./support/input.mjs";
+import { downloadedText, hasEveryPicture, pointsIn, valueOf } from "./support/reading.mjs";
+import { openHellos } from "./support/shelves.mjs";
 
 const rounds = 3;
 
-async function press(tab, key) {
-  await tab.run(() => document.querySelector("#sheet").focus());
-  for (const type of ["keyDown", "keyUp"]) await tab.send("Input.dispatchKeyEvent", { type, key });
-}
+// These give steps.
+const clicking = (selector) => (tab) => clickByScript(tab, selector);
+const atKnot = (send, count) => (tab) => fromSelectedKnot(tab, send, count);
 
-const enter = (selector, change) => (tab) =>
-  tab.run((selector, change) => {
-    const field = document.querySelector(selector);
-    field.value = field.type === "range" ? field.valueAsNumber + change : field.value + change;
-    for (const type of ["input", "change"]) field.dispatchEvent(new Event(type, { bubbles: true }));
-  }, selector, change);
+const pressing = (key) => async (tab) => {
+  await focusOn(tab, "#sheet");
+  await pressKeys(tab, key, { settles: false });
+};
+
+const changing = (selector, change) => async (tab) =>
+  enterByScript(tab, selector, change(await valueOf(tab, selector)));
 
 // Saves the shelf as another tab would, with its last sample moved to the front.
 function reorderElsewhere() {
@@ -31,22 +33,22 @@ function reorderElsewhere() {
 // Each is timed until the page has shown it. A round leaves the shelf as long as it found it.
 const steps = [
   ["reload", (tab) => tab.reload()],
-  ["duplicate", click(`[aria-label="Duplicate sample"]`)],
-  ["ask", click(`[aria-label="Delete sample"]`)],
-  ["delete", click("dialog .danger")],
-  ["undo", click(`[aria-label="Undo"]`)],
-  ["redo", click(`[aria-label="Redo"]`)],
-  ["new", click(".card-button.new")],
-  ["delete blank", click(`[aria-label="Delete sample"]`)],
-  ["tool", (tab) => press(tab, "s")],
-  ["open", click(".card-button")],
-  ["grip", mouse("mousePressed", 1)],
-  ["drag 20 times", mouse("mouseMoved", 20)],
-  ["drop", mouse("mouseReleased", 1)],
-  ["nudge", (tab) => press(tab, "ArrowDown")],
-  ["rename", enter(`[aria-label="Sample name"]`, "x")],
-  ["label", enter("#label", "x")],
-  ["slider", enter(`[aria-label="Tolerance"]`, 5)],
+  ["duplicate", clicking(named("Duplicate sample"))],
+  ["ask", clicking(named("Delete sample"))],
+  ["delete", clicking("dialog .danger")],
+  ["undo", clicking(named("Undo"))],
+  ["redo", clicking(named("Redo"))],
+  ["new", clicking(".card-button.new")],
+  ["delete blank", clicking(named("Delete sample"))],
+  ["tool", pressing("s")],
+  ["open", clicking(".card-button")],
+  ["grip", atKnot(mouse.press)],
+  ["drag 20 times", atKnot(mouse.move, 20)],
+  ["drop", atKnot(mouse.lift)],
+  ["nudge", pressing("ArrowDown")],
+  ["rename", changing(named("Sample name"), (text) => `${text}x`)],
+  ["label", changing("#label", (text) => `${text}x`)],
+  ["slider", changing(named("Tolerance"), (value) => Number(value) + 5)],
   ["other tab", (tab) => tab.run(reorderElsewhere)],
 ];
 
@@ -65,9 +67,9 @@ async function timesOf(tab, steps) {
 }
 
 // The long shelf is timed while its pictures are coming, and again once it has them all.
-async function checkTimes(openTab, hello) {
-  const four = await timesOf(await openShelf(openTab, hello, 4), steps);
-  const tab = await openShelf(openTab, hello, 200);
+async function checkTimes(openTab) {
+  const four = await timesOf(await openHellos(openTab, 4), steps);
+  const tab = await openHellos(openTab, 200);
   const filling = await timesOf(tab, steps);
   await tab.waitFor(hasEveryPicture, 240);
   const full = await timesOf(tab, steps.filter(([name]) => name !== "reload"));
@@ -85,8 +87,8 @@ async function checkTimes(openTab, hello) {
 }
 
 // A card that's scrolled to gets its picture ahead of those that were scrolled past.
-async function checkLastCard(openTab, hello, { hasWorkers }) {
-  const tab = await openShelf(openTab, hello, 200);
+async function checkLastCard(openTab, { hasWorkers }) {
+  const tab = await openHellos(openTab, 200);
   if (!hasWorkers) {
     await tab.send("Page.addScriptToEvaluateOnNewDocument", {
       source: `Worker = class extends Worker { constructor(_, options) { super("/gone.js", options) } }`,
@@ -114,14 +116,13 @@ async function checkLastCard(openTab, hello, { hasWorkers }) {
 
   await tab.run(() => last.click());
   await tab.settle();
-  const file = await tab.run(downloadedText, `[aria-label="Export SVG"]`);
-  equal(card.count, `${file.split(",").length - 1} pts`);
+  const file = await downloadedText(tab, named("Export SVG"));
+  equal(card.count, `${pointsIn(file)} pts`);
   deepEqual(card.paths, [...file.matchAll(/ d="(.*?)"/g)].map((match) => match[1]));
   await tab.send("Page.close");
 }
 
 await withChromium(async (openTab) => {
-  const hello = await starterHello(openTab);
-  await checkTimes(openTab, hello);
-  for (const hasWorkers of [true, false]) await checkLastCard(openTab, hello, { hasWorkers });
+  await checkTimes(openTab);
+  for (const hasWorkers of [true, false]) await checkLastCard(openTab, { hasWorkers });
 });

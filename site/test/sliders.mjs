@@ -1,9 +1,10 @@
 #!/usr/bin/env node
 // A finger changes a slider only by a tap, or a drag along it.
 import { deepEqual, equal, notDeepEqual, ok } from "node:assert/strict";
-import {
-  canUndoAndRedo, clickOn, named, placeOn, pressKeys, runTests, savedShelf, sliders, touchAt,
-} from "./hands.mjs";
+import { clickByMouse, finger, focusOn, named, placeOn, pressKeys, touchAt } from "./support/input.mjs";
+import { canUndoAndRedo, savedShelf, sliders, valueOf } from "./support/reading.mjs";
+import { runTests } from "./support/runner.mjs";
+import { openStarters } from "./support/shelves.mjs";
 
 // All that a touch could change.
 const work = async (tab) => [await sliders(tab), await savedShelf(tab), await canUndoAndRedo(tab)];
@@ -13,8 +14,8 @@ async function touch(tab, label, across, path, end = "touchEnd") {
   await tab.run((it) => document.querySelector(it).scrollIntoView({ block: "center" }), named(label));
   await tab.settle();
   const { x, y } = await placeOn(tab, named(label), across);
-  await touchAt(tab, "touchStart", { x, y });
-  for (const [right, down] of path) await touchAt(tab, "touchMove", { x: x + right, y: y + down });
+  await finger.press(tab, { x, y });
+  for (const [right, down] of path) await finger.move(tab, { x: x + right, y: y + down });
 
   // A finger that has come to rest doesn't fling the page.
   if (path.length > 0) await tab.run(() => new Promise((done) => setTimeout(done, 100)));
@@ -44,12 +45,12 @@ async function openPhone(open, key) {
 const tests = {
   async "a drag that's canceled leaves the label that she was typing"(open) {
     const tab = await openPhone(open, "s");
-    await clickOn(tab, "#label");
+    await clickByMouse(tab, "#label");
     await pressKeys(tab, "h i");
     const typed = await savedShelf(tab);
     for (const [path, end] of Object.values(strays)) await touch(tab, "Width", 0.8, path, end);
     deepEqual(await savedShelf(tab), typed);
-    equal(await tab.run(() => document.querySelector("#label").value), "hi");
+    equal(await valueOf(tab, "#label"), "hi");
   },
 
   async "two fingers on two sliders change neither if they're canceled"(open) {
@@ -57,10 +58,10 @@ const tests = {
     const before = await work(tab);
     const places = [await placeOn(tab, named("Thickness")), await placeOn(tab, named("Width"))];
     const fingers = (right) => places.map(({ x, y }, id) => ({ x: x + right, y, id }));
-    await touchAt(tab, "touchStart", fingers(0)[0]);
-    await touchAt(tab, "touchMove", fingers(30)[0]);
-    await touchAt(tab, "touchStart", ...fingers(30));
-    await touchAt(tab, "touchMove", ...fingers(60));
+    await finger.press(tab, fingers(0)[0]);
+    await finger.move(tab, fingers(30)[0]);
+    await touchAt(tab, "touchStart", fingers(30));
+    await touchAt(tab, "touchMove", fingers(60));
     await touchAt(tab, "touchCancel");
     deepEqual(await work(tab), before);
   },
@@ -88,7 +89,7 @@ tests["a tap on any slider, a drag along it or a key after a swipe is one step"]
     (label) => touch(tab, label, 0.5, [[20, 2], [90, 10], [30, 40]]),
     async (label) => {
       await touch(tab, label, 0.8, ...strays["a swipe up"]);
-      await tab.run((it) => document.querySelector(it).focus(), named(label));
+      await focusOn(tab, named(label));
       await pressKeys(tab, "ArrowRight");
     },
   ];
@@ -103,4 +104,4 @@ tests["a tap on any slider, a drag along it or a key after a swipe is one step"]
   }
 };
 
-await runTests(tests);
+await runTests(tests, openStarters);

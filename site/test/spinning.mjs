@@ -1,9 +1,11 @@
 #!/usr/bin/env node
 // Times the built page with strokes whose nib turns far between close knots.
 import { equal, ok } from "node:assert/strict";
-import { withChromium } from "./chromium.mjs";
-import { named, pressKeys, savedShelf, seeded } from "./hands.mjs";
-import { downloadedText } from "./shelves.mjs";
+import { withChromium } from "./support/chromium.mjs";
+import { focusOn, named, pressKeys } from "./support/input.mjs";
+import { downloadedText, pointsIn, savedShelf, textOf } from "./support/reading.mjs";
+import { seeded } from "./support/runner.mjs";
+import { hasCards } from "./support/shelves.mjs";
 
 const mostMilliseconds = 2000;
 
@@ -61,7 +63,7 @@ async function timeOf(tab, step) {
 
 async function tryStroke(openTab, stroke, size) {
   const tab = await openTab({});
-  await tab.waitFor(() => document.querySelector(".card-title") !== null);
+  await tab.waitFor(hasCards);
   await tab.send("Performance.enable");
   const library = JSON.stringify({ samples: [{ name: "spin", strokes: [stroke] }], open: 0 });
   const opening = await timeOf(tab, async () => {
@@ -71,15 +73,15 @@ async function tryStroke(openTab, stroke, size) {
   });
   ok(opening < mostMilliseconds, `it took ${opening} ms to open`);
 
-  const file = await tab.run(downloadedText, named("Export SVG"));
+  const file = await downloadedText(tab, named("Export SVG"));
   if (size) {
     const found = file.match(/width="(.*?)" height="(.*?)"/).slice(1);
     ok(found.every((length, at) => Math.abs(length - size[at]) <= 1), `it's ${found.join(" by ")}`);
     equal(file.split("z").length - 1, 1, "the ink has a hole");
   }
-  equal(file.split(",").length - 1, await tab.run(() => +document.querySelector("#point-count").textContent));
+  equal(pointsIn(file), Number(await textOf(tab, "#point-count")));
 
-  await tab.run(() => document.querySelector("#sheet").focus());
+  await focusOn(tab, "#sheet");
   const moving = await timeOf(tab, () => pressKeys(tab, "ArrowLeft"));
   ok(moving < mostMilliseconds, `it took ${moving} ms to move a knot`);
   const { knots } = (await savedShelf(tab)).samples[0].strokes[0];

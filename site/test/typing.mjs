@@ -1,10 +1,12 @@
 #!/usr/bin/env node
 // A name or a label changes only by what's typed for it, and by the studio's own Undo and Redo.
 import { deepEqual, equal } from "node:assert/strict";
-import { canUndoAndRedo, clickOn, named, pressKeys, runTests, savedShelf, seeded } from "./hands.mjs";
+import { clickByMouse, named, pressKeys } from "./support/input.mjs";
+import { canUndoAndRedo, savedShelf, valueOf } from "./support/reading.mjs";
+import { runTests, seeded } from "./support/runner.mjs";
+import { openStarters } from "./support/shelves.mjs";
 
 const fields = { name: named("Sample name"), label: "#label" };
-const valueOf = (tab, selector) => tab.run((it) => document.querySelector(it).value, selector);
 
 // Every sample's name and label, and which is open. The fields have to show that one's.
 async function words(tab) {
@@ -22,12 +24,12 @@ const browserCommands = ["undo", "redo"].flatMap((command) => [
 const tests = {
   async "a menu's Undo doesn't send the next letter to a field that she has left"(open) {
     const tab = await open();
-    await clickOn(tab, fields.name);
+    await clickByMouse(tab, fields.name);
     await pressKeys(tab, "End s");
-    await clickOn(tab, fields.label);
+    await clickByMouse(tab, fields.label);
     await browserCommands[0](tab);
     await pressKeys(tab, "a");
-    await clickOn(tab, "h1");
+    await clickByMouse(tab, "h1");
     await browserCommands[0](tab);
     await pressKeys(tab, "n");
     equal((await words(tab))[1], "ampersands: a");
@@ -35,20 +37,20 @@ const tests = {
 
   async "a spell that retypes what was undone ends at Enter, like any other"(open) {
     const tab = await open();
-    await clickOn(tab, fields.label);
+    await clickByMouse(tab, fields.label);
     await pressKeys(tab, "a Enter ctrl+z a Enter b ctrl+z");
     equal((await words(tab))[1], "ampersand: a");
   },
 
   async "the set's fields undo their own typing, and nothing else"(open) {
     const tab = await open();
-    await clickOn(tab, fields.label);
+    await clickByMouse(tab, fields.label);
     await pressKeys(tab, "a n d Enter");
     const before = await words(tab);
-    await clickOn(tab, named("Export set"));
+    await clickByMouse(tab, named("Export set"));
     for (const [at, value] of ["10", ""].entries()) {
       const field = `.set-settings label:nth-child(${at + 1}) input`;
-      await clickOn(tab, field);
+      await clickByMouse(tab, field);
       await pressKeys(tab, "End 7 ctrl+z");
       equal(await valueOf(tab, field), value);
       await pressKeys(tab, "ctrl+shift+z");
@@ -69,22 +71,22 @@ for (const seed of [1, 2, 3]) {
     const pick = (...choices) => choices[below(choices.length)];
     for (let step = 0; step < 20; step++) {
       const card = `.card-button:nth-child(${1 + below(3)})`;
-      if (below(3) === 0) await inBoth((tab) => clickOn(tab, card));
+      if (below(3) === 0) await inBoth((tab) => clickByMouse(tab, card));
       const field = pick(...Object.values(fields));
       const typing = pick("End", "End h i", "End o Enter", "ctrl+a Backspace", "ctrl+a x Enter End y");
-      await inBoth((tab) => clickOn(tab, field).then(() => pressKeys(tab, typing)));
+      await inBoth((tab) => clickByMouse(tab, field).then(() => pressKeys(tab, typing)));
 
       for (let presses = below(3); presses > 0; presses--) {
         const [keys, button] = pick(["ctrl+z", "Undo"], ["ctrl+shift+z", "Redo"], ["ctrl+y", "Redo"]);
         await pressKeys(byKeys, keys);
-        await clickOn(byButtons, named(button));
+        await clickByMouse(byButtons, named(button));
         deepEqual(await words(byKeys), await words(byButtons));
       }
 
       await pick(...browserCommands)(byKeys);
       await byKeys.settle();
       deepEqual(await words(byKeys), await words(byButtons));
-      await inBoth((tab) => clickOn(tab, "h1"));
+      await inBoth((tab) => clickByMouse(tab, "h1"));
       await pick(...browserCommands)(byKeys);
       await byKeys.settle();
       deepEqual(await words(byKeys), await words(byButtons));
@@ -93,4 +95,4 @@ for (const seed of [1, 2, 3]) {
   };
 }
 
-await runTests(tests);
+await runTests(tests, openStarters);

@@ -1,7 +1,9 @@
 #!/usr/bin/env node
 // In any window from 320 by 320 up, the whole sheet can be seen, and every control reached.
 import { deepEqual } from "node:assert/strict";
-import { clickOn, mouseAt, named, placeOn, pressKeys, runTests, seeded } from "./hands.mjs";
+import { clickByMouse, hoverAt, named, placeOn, pressKeys, stylus } from "./support/input.mjs";
+import { runTests, seeded } from "./support/runner.mjs";
+import { openStarters } from "./support/shelves.mjs";
 
 // This runs in the page, and lists what's wrong with it.
 function faults() {
@@ -47,16 +49,17 @@ async function addNoticeAndSwitch(tab) {
   await tab.reload();
   await tab.waitFor(() => document.querySelector(".unreadable") !== null);
   const place = await placeOn(tab, ".sheet", 0.1);
-  for (const type of ["mousePressed", "mouseReleased"]) await mouseAt(tab, type, place, { pointerType: "pen" });
+  await stylus.press(tab, place);
+  await stylus.lift(tab, place);
   await pressKeys(tab, "n");
 }
 
 const screens = {
   "the studio": () => {},
   "the studio with a notice and the finger's switch": addNoticeAndSwitch,
-  "the set": (tab) => clickOn(tab, named("Export set")),
-  "Help": (tab) => clickOn(tab, named("Help")),
-  "the question": (tab) => clickOn(tab, named("Delete sample")),
+  "the set": (tab) => clickByMouse(tab, named("Export set")),
+  "Help": (tab) => clickByMouse(tab, named("Help")),
+  "the question": (tab) => clickByMouse(tab, named("Delete sample")),
 };
 
 const tests = {};
@@ -65,7 +68,7 @@ for (const [name, show] of Object.entries(screens)) {
     tests[`${name} fits any window, ${isTouch ? "on a touch screen" : "with a mouse"}`] = async (open) => {
       const tab = await open();
       await show(tab);
-      await mouseAt(tab, "mouseMoved", { x: 0, y: 0 }, { button: "none" });
+      await hoverAt(tab, { x: 0, y: 0 });
       await tab.send("Emulation.setTouchEmulationEnabled", { enabled: isTouch });
       const found = [];
       for (const [width, height] of windows) {
@@ -79,4 +82,4 @@ for (const [name, show] of Object.entries(screens)) {
   }
 }
 
-await runTests(tests);
+await runTests(tests, openStarters);

@@ -9,10 +9,6 @@ import { setTimeout as sleep } from "node:timers/promises";
 
 const types = { ".html": "text/html", ".js": "text/javascript", ".css": "text/css" };
 
-// This runs in the page. The key has a prefix for its area.
-export const savedText = () =>
-  Object.entries(localStorage).find(([key]) => key.endsWith("/library"))?.[1];
-
 function serveFile(request, response) {
   const { pathname } = new URL(request.url, "http://127.0.0.1");
   const file = join(process.env.SITE, pathname === "/" ? "index.html" : pathname);

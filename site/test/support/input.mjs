@@ -36,6 +36,12 @@ export const finger = {
 
 export const hoverAt = (tab, place) => mouse.move(tab, place, { button: "none", buttons: 0 });
 
+export async function turnWheel(tab, place, deltaY, { withCtrl = false } = {}) {
+  const turn = { type: "mouseWheel", ...place, deltaX: 0, deltaY, modifiers: 2 * withCtrl };
+  await tab.send("Input.dispatchMouseEvent", turn);
+  await tab.settle();
+}
+
 export async function clickByMouse(tab, selector) {
   const place = await placeOn(tab, selector);
   await mouse.press(tab, place);

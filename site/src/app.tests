@@ -169,7 +169,7 @@ test "work that can't be saved stays on the page, and is saved once there's room
   expect tab.is_visible("Your changes couldn't be saved on this device.")
   tab.set_storage_full(false)
   tab.click("Lines")
-  expect saved_library(tab).samples.map(sample => sample.strokes[0].nib.width + 0) == [40, 80]
+  expect saved_library(tab).samples.map(sample => Int(sample.strokes[0].nib.width)) == [40, 80]
   expect tab.is_enabled("Undo")
 }
 

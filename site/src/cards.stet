@@ -40,12 +40,12 @@ pub view Card(sample: Sample, is_open: Bool, on.open) {
 
   <button
     class="plain card-button"
-    aria-label="Open {sample.title()}"
+    aria-label="Open {sample.shown_name()}"
     aria-current={is_open}
     on.click={on.open()}
   >
     if @picture is some(picture) { <Thumbnail picture={picture}/> }
-    <span class="card-title">{sample.title()}</span>
+    <span class="card-title">{sample.shown_name()}</span>
     if @picture is some(picture) {
       <small class="card-count">"{picture.point_count.with_commas()} pts"</small>
     }

@@ -104,7 +104,7 @@ pub fn drag(tab: BrowserTab, from: (F64, F64), to: (F64, F64)) {
 pub fn click_at(tab: BrowserTab, x: F64, y: F64) { drag(tab, (x, y), (x, y)) }
 
 pub fn places(stroke: Stroke) -> List<(Int, Int)> {
-  stroke.knots.map(knot => (knot.x + 0, knot.y + 0))
+  stroke.knots.map(knot => (Int(knot.x), Int(knot.y)))
 }
 
 pub fn bar_named(name: Str) -> Sample { Sample { name, strokes: [bar()] } }

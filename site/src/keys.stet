@@ -59,8 +59,8 @@ fn run(act: Act) {
   }
 
   match act {
-    :shape => pointer.choose_tool(false)
-    :draw => pointer.choose_tool(true)
+    :shape => pointer.choose_tool(:shape)
+    :draw => pointer.choose_tool(:draw)
     :insert_stroke => insert_stroke()
     :whole_stroke => edits.select_whole_stroke()
     :next_knot => edits.select_neighbor(1)
@@ -77,9 +77,9 @@ fn run(act: Act) {
 
 // This stands in for drawing, and leaves the stroke ready for the arrow keys.
 fn insert_stroke() {
-  pointer.choose_tool(true)
+  pointer.choose_tool(:draw)
   drawing.add_upright()
-  pointer.choose_tool(false)
+  pointer.choose_tool(:shape)
   Window.focus("sheet")
 }
 

@@ -24,21 +24,21 @@ fn add_blank() {
     letter_size: like.letter_size,
   })
 
-  pointer.choose_tool(true)
+  pointer.choose_tool(:draw)
 }
 
 action delete(seen: Library) {
   skip if running
 
-  title = seen.sample().title()
+  name = seen.sample().shown_name()
   if not seen.sample().strokes.is_empty() {
     @asked_about = seen
     on_exit(() => @asked_about = none)
-    is_sure = await dialog.confirm("Delete “{title}”?", accept: "Delete", is_destructive: true)
+    is_sure = await dialog.confirm("Delete “{name}”?", accept: "Delete", is_destructive: true)
     if not is_sure { return }
   }
 
-  if studio.remove_sample(seen) { toasts.show("Deleted “{title}”. Undo brings it back.") }
+  if studio.remove_sample(seen) { toasts.show("Deleted “{name}”. Undo brings it back.") }
 }
 
 // The question closes if another tab changes or deletes the sample that it names.

@@ -43,7 +43,7 @@ test "a duplicate can be changed without changing the original" {
   tab = open_with([bar()])
   tab.click("Duplicate sample")
   tab.type("Width", "80")
-  expect saved_library(tab).samples.map(sample => sample.strokes[0].nib.width + 0) == [40, 80]
+  expect saved_library(tab).samples.map(sample => Int(sample.strokes[0].nib.width)) == [40, 80]
 }
 
 test "adding a sample is a step to undo" {

@@ -160,7 +160,10 @@ pub fn open(at: Size) {
 pub fn add_sample(sample: Sample) {
   commit()
   @history.record(@now)
-  turn_to(@now.library.added(Sample { ..sample, name: @now.library.free_name(sample.title()) }))
+  turn_to(@now.library.added(Sample {
+    ..sample,
+    name: @now.library.free_name(sample.shown_name()),
+  }))
 }
 
 // Saving finds out what another tab has done unheard.

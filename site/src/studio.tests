@@ -116,7 +116,7 @@ test "no change here erases another tab's, whether or not this tab heard of that
 fn expect_true_cards(tab: BrowserTab) {
   for at, sample in saved_library(tab).samples {
     card = ".card-button:nth-child({at + 1})"
-    expect tab.texts(css("{card} .card-title")) == [sample.title()]
+    expect tab.texts(css("{card} .card-title")) == [sample.shown_name()]
     if tab.count(css("{card} :is(svg, .card-count)")) == 0 { continue }
     file = Export(Tracing(sample).outlines(), sample.label).file
     expect tab.texts(css("{card} .card-count")) == ["{file.bytes.count(it => it == ',')} pts"]

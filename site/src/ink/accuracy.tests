@@ -5,7 +5,7 @@ import ../outline/reader { distance, is_filled }
 import ../pen/spine { Station, fine_stations, stations }
 import ../pen/stroke { Nib, Stroke }
 import ./model { Tangle, through }
-import ./swept { swept_edges }
+import ./edges as swept { swept_edges }
 
 const most_miss = 0.2
 

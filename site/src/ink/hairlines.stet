@@ -31,13 +31,14 @@ pub fn screen_scale(size: LetterSize) -> F64 { F64(size) / F64(letter_height) }
 pub fn find(inks: [Frozen<Ink>], size: LetterSize) -> List<Hairline> {
   scale = screen_scale(size)
   least = least_screen_width / scale
-  shapes = inks.map(ink => shape_of(ink))
+  boundaries = inks.map(ink => boundary_of(ink))
   var found = List<Hairline>()
   for stroke, ink in inks {
-    var stretches = along_spine(ink, shapes[stroke], shapes, least)
+    var stretches = along_spine(ink, boundaries[stroke], boundaries, least)
 
     // The nib lies along one serif at many stations, and the longest find stands for them all.
-    for serif in serifs(ink, shapes[stroke], shapes, least).sorted_by(spots => -spots.size) {
+    for serif in serifs(ink, boundaries[stroke], boundaries, least)
+        .sorted_by(spots => -spots.size) {
       if not stretches.any(marked => is_under_mark(serif, marked)) { stretches.push(serif) }
     }
 
@@ -54,7 +55,7 @@ pub fn find(inks: [Frozen<Ink>], size: LetterSize) -> List<Hairline> {
   found
 }
 
-fn along_spine(ink: Ink, own: Shape, shapes: [Shape], least: F64) -> List<List<Spot>> {
+fn along_spine(ink: Ink, own: Boundary, boundaries: [Boundary], least: F64) -> List<List<Spot>> {
   // Measuring is slow, and needless unless the outline comes within half of the least width.
   may_be_thin = are_near_outline(ink.stations.map(station => station.center), own, least / 2.0)
   unbroken(List.filled_by(ink.stations.size, at => {
@@ -62,12 +63,12 @@ fn along_spine(ink: Ink, own: Shape, shapes: [Shape], least: F64) -> List<List<S
 
     // A line is thinnest across its spine. A nib that has hardly moved is thinnest across its edge.
     headings = [station.axis(), station.heading].filter(heading => heading != Vector {})
-    if may_be_thin[at] { thin_spot(station.center, headings, shapes, least) } else { none }
+    if may_be_thin[at] { thin_spot(station.center, headings, boundaries, least) } else { none }
   }))
 }
 
 // A nib that slides along its own edge can leave thin ink that the spine never enters.
-fn serifs(ink: Ink, own: Shape, shapes: [Shape], least: F64) -> List<List<Spot>> {
+fn serifs(ink: Ink, own: Boundary, boundaries: [Boundary], least: F64) -> List<List<Spot>> {
   var found = List<List<Spot>>()
   for station in ink.stations {
     axis = station.axis()
@@ -78,7 +79,7 @@ fn serifs(ink: Ink, own: Shape, shapes: [Shape], least: F64) -> List<List<Spot>>
 
     spots = List.filled_by(places.size, at => {
       inked = if may_be_thin[at] { middle_of_ink(places[at], axis, own, least / 2.0) } else { none }
-      if inked is some(place) { thin_spot(place, [axis], shapes, least) } else { none }
+      if inked is some(place) { thin_spot(place, [axis], boundaries, least) } else { none }
     })
 
     found.append(unbroken(spots).filter(stretch => stretch.size >= least_places_in_serif))
@@ -116,22 +117,22 @@ fn path_through(take places: List<Vector>) -> Path {
 }
 
 // An outline's segments.
-data Shape { paths: List<Path> }
+data Boundary { paths: List<Path> }
 
-fn shape_of(ink: Ink) -> Shape {
-  Shape {
+fn boundary_of(ink: Ink) -> Boundary {
+  Boundary {
     paths: ink.outline.segments()
       .map(segment => path_through(segment.path.map(point => point.place()))),
   }
 }
 
-// For each place, whether the shape's outline comes within `reach` of it. They're taken a few at
+// For each place, whether the boundary comes within `reach` of it. They're taken a few at
 // a time, so that one test rules out a far segment for all of those.
-fn are_near_outline(places: [Vector], shape: Shape, reach: F64) -> List<Bool> {
+fn are_near_outline(places: [Vector], boundary: Boundary, reach: F64) -> List<Bool> {
   var found = List.filled(places.size, false)
   for first in 0..places.size by places_at_a_time {
     few = path_through(copy places[first..min(first + places_at_a_time, places.size)])
-    for path in shape.paths {
+    for path in boundary.paths {
       if few.middle.distance_to(path.middle) > few.radius + path.radius + reach { continue }
       for i in 1..path.places.size {
         (start, end) = (path.places[i - 1], path.places[i])
@@ -147,17 +148,17 @@ fn are_near_outline(places: [Vector], shape: Shape, reach: F64) -> List<Bool> {
 }
 
 // The place, if the ink there is less than `least` wide across any of these headings.
-fn thin_spot(place: Vector, headings: [Vector], shapes: [Shape], least: F64) -> Spot? {
-  width = try headings.map(heading => width_across(heading, place, shapes)).min()
+fn thin_spot(place: Vector, headings: [Vector], boundaries: [Boundary], least: F64) -> Spot? {
+  width = try headings.map(heading => width_across(heading, place, boundaries)).min()
 
   // The grid's rounding shouldn't tip a nib that's exactly thick enough.
   if width < least - 0.02 { Spot { place, width } } else { none }
 }
 
-fn width_across(heading: Vector, place: Vector, shapes: [Shape]) -> F64 {
+fn width_across(heading: Vector, place: Vector, boundaries: [Boundary]) -> F64 {
   var (behind, ahead) = (0.0, 0.0)
-  for shape in shapes {
-    Chord { from, to, is_ink } = chord(shape, place, heading)
+  for boundary in boundaries {
+    Chord { from, to, is_ink } = chord(boundary, place, heading)
     if is_ink { (behind, ahead) = (min(behind, from), max(ahead, to)) }
   }
 
@@ -166,26 +167,26 @@ fn width_across(heading: Vector, place: Vector, shapes: [Shape]) -> F64 {
 
 // The middle of the nearest ink within `reach` of a place, at right angles to `heading`. Off the
 // spine, an outline may have moved thin ink away from where the nib left it.
-fn middle_of_ink(place: Vector, heading: Vector, shape: Shape, reach: F64) -> Vector? {
-  var inside = place, across = chord(shape, place, heading)
+fn middle_of_ink(place: Vector, heading: Vector, boundary: Boundary, reach: F64) -> Vector? {
+  var inside = place, across = chord(boundary, place, heading)
   if not across.is_ink and min(across.to, -across.from) <= reach {
     step = if across.to < -across.from { across.to + 0.01 } else { across.from - 0.01 }
     inside += heading.perpendicular() * step
-    across = chord(shape, inside, heading)
+    across = chord(boundary, inside, heading)
   }
 
   if not across.is_ink { return none }
   inside + heading.perpendicular() * ((across.from + across.to) / 2.0)
 }
 
-// How far it is to a shape's outline on each side of a place, and whether that stretch is ink.
+// How far it is to a boundary on each side of a place, and whether that stretch is ink.
 data Chord { from: F64, to: F64, is_ink: Bool }
 
 // It's taken at right angles to `heading`.
-fn chord(shape: Shape, place: Vector, heading: Vector) -> Chord {
+fn chord(boundary: Boundary, place: Vector, heading: Vector) -> Chord {
   var from = -F64.infinity(), to = F64.infinity(), exits = 0
   level = place.dot(heading)
-  for side in shape.paths {
+  for side in boundary.paths {
     if (side.middle.dot(heading) - level).abs() > side.radius { continue }
     path = side.places
     for i in 1..path.size {

@@ -7,7 +7,7 @@ import ../outline/contour { Contour, Edge, edge_winding, is_same_loop }
 import ../outline/outline { Outline, outline_winding }
 import ../pen/spine { Station, stations }
 import ../pen/stroke { Stroke }
-import ./swept { swept_edges }
+import ./edges as swept { swept_edges }
 
 // How far an outline may stray from the ink's edge, in steps of the grid.
 pub type Tolerance = Int where 10 <= it <= 400

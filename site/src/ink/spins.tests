@@ -6,7 +6,7 @@ import ../pen/stroke { Knot, Nib, Stroke }
 import ./accuracy { expect_edge_near_nib, expect_nib_near_edge }
 import ./ink { Fit, Ink }
 import ./model { Model, Spin, probes }
-import ./swept { swept_edges }
+import ./edges as swept { swept_edges }
 
 fn expect_true_edges(stroke: Stroke) {
   (edges, model) = (swept_edges(stroke.nib, stations(stroke)), Model(stroke))

@@ -27,7 +27,7 @@ pub fn file(outlines: [Outline], label: Str) -> Text {
   claim result.contains(title_element(label))
 
   box = bounds(outlines)
-  (width, height) = (in_pixels(box.width()), in_pixels(box.height()))
+  (width, height) = (exact_pixels(box.width()), exact_pixels(box.height()))
   var text = "<svg xmlns=\"http://www.w3.org/2000/svg\" width=\"{width}\" height=\"{height}\""
   text.add(
     " viewBox=\"{box.left} {box.top} {box.width()} {box.height()}\" fill=\"currentColor\">\n"
@@ -54,7 +54,7 @@ fn title_line(label: Str) -> Text {
 }
 
 // A step is a hundredth of a pixel, so this is exact.
-pub fn in_pixels(steps: Int) -> Text {
+pub fn exact_pixels(steps: Int) -> Text {
   claim points_in(result) == 0
 
   (whole, tenths, hundredths) = (steps / steps_per_pixel, steps / 10 % 10, steps % 10)

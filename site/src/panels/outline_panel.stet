@@ -4,7 +4,7 @@ import ../geometry/grid { to_pixels }
 import ../studio
 import ./controls { Choice, Slider }
 
-fn in_pixels(steps: Int) -> Text { "{to_pixels(steps).to_fixed(2)} px" }
+fn with_unit(steps: Int) -> Text { "{to_pixels(steps).to_fixed(2)} px" }
 
 pub view OutlinePanel() {
   live fit = studio.open_sample.fit
@@ -21,7 +21,7 @@ pub view OutlinePanel() {
     </p>
     <dl class="figures">
       <div>
-        <dt>"Measured deviation"</dt><dd id="deviation">{in_pixels(studio.export.deviation)}</dd>
+        <dt>"Measured deviation"</dt><dd id="deviation">{with_unit(studio.export.deviation)}</dd>
       </div>
       <div>
         <dt>"File size"</dt>
@@ -32,7 +32,7 @@ pub view OutlinePanel() {
     </dl>
     <Slider
       label="Tolerance"
-      shown={in_pixels(@fit.tolerance)}
+      shown={with_unit(@fit.tolerance)}
       at={@fit.tolerance}
       low={10}
       high={400}

@@ -33,13 +33,13 @@ test "a swell of pressure gets a knot of its own" {
     pressure,
   })
 
-  expect stroke_along(trail, Pen {}, 3.0).knots.map(knot => knot.pressure + 0) == [20, 150, 20]
+  expect stroke_along(trail, Pen {}, 3.0).knots.map(knot => Int(knot.pressure)) == [20, 150, 20]
 }
 
 // The knots' pressures, for a level line that's drawn with this force all along.
 fn pressures_for(event: PointerEvent) -> List<Int> {
   trail = [100, 300].map(x => Touch { place: at(x, 100), pressure: pressure_of(event) })
-  stroke_along(trail, Pen {}, 3.0).knots.map(knot => knot.pressure + 0)
+  stroke_along(trail, Pen {}, 3.0).knots.map(knot => Int(knot.pressure))
 }
 
 test "a stylus's range is the knots' range, and a mouse or a finger is always an ordinary touch" {
@@ -50,7 +50,7 @@ test "a stylus's range is the knots' range, and a mouse or a finger is always an
 
 test "a dot has the hardest pressure of its touch" {
   trail = [20.0, 150.0, 40.0].map(pressure => Touch { place: at(100, 100), pressure })
-  expect stroke_along(trail, Pen {}, 3.0).knots.map(knot => knot.pressure + 0) == [150]
+  expect stroke_along(trail, Pen {}, 3.0).knots.map(knot => Int(knot.pressure)) == [150]
 }
 
 type Pressures = List<Pressure> where 2 <= it.size <= 12

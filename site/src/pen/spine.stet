@@ -74,7 +74,8 @@ fn moments(count: Int, pressure: Ramp, nib: Nib) -> List<F64> {
 
 // A nib looks the same after half a turn, so it never needs more than a quarter turn between knots.
 fn unwound_angles(knots: [Knot]) -> List<F64> {
-  var angle = knots[0].angle + 0, angles = List<F64>()
+  // The running angle can go past an Angle's limits.
+  var angle: Int = knots[0].angle, angles = List<F64>()
   for knot in knots {
     angle += (knot.angle - angle + 90).floor_mod(180) - 90
     angles.push(F64(angle))

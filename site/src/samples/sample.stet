@@ -21,14 +21,15 @@ pub Sample is Json
 
 pub data Selection { stroke: Size, knot: Size? = none }
 
-pub fn Sample.title(self) -> Text {
+// The name that cards, rows, ids and file names go by.
+pub fn Sample.shown_name(self) -> Text {
   if @name.is_blank() { "untitled" } else { @name.trim() }
 }
 
-// The title, without the characters that a file system would refuse.
+// That name, without the characters that a file system would refuse.
 pub fn Sample.file_name(self) -> Text {
   var name = ""
-  for letter in @title().chars {
+  for letter in @shown_name().chars {
     is_reserved = letter is ' ' | '/' | '\\' | ':' | '*' | '?' | '"' | '<' | '>' | '|' | '.'
     name.push_char(if is_reserved { '-' } else { letter })
   }

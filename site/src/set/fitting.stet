@@ -87,9 +87,9 @@ fn after_step(sample: Sample, step: Tolerance, size: LetterSize, measures: Measu
   looser = trial(sample, step) else return sample
   now = measures.figures_of(sample, size) else panic("the sample was measured")
   then = measures.figures_of(looser, size) else panic("its trial was measured")
-  (title, label) = (sample.title(), sample.label)
-  shrinks = symbol.line(title, label, then.picture, size).size
-    < symbol.line(title, label, now.picture, size).size
+  (name, label) = (sample.shown_name(), sample.label)
+  shrinks = symbol.line(name, label, then.picture, size).size
+    < symbol.line(name, label, now.picture, size).size
   if shrinks and (now.hairline_count > 0 or then.hairline_count == 0) { looser } else { sample }
 }
 

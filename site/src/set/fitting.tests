@@ -19,7 +19,7 @@ fn fitted(shelf: [Sample], settings: Settings) -> Fitting {
   fitting
 }
 
-fn tolerances(shelf: [Sample]) -> List<Int> { shelf.map(sample => sample.fit.tolerance + 0) }
+fn tolerances(shelf: [Sample]) -> List<Int> { shelf.map(sample => Int(sample.fit.tolerance)) }
 
 test "a sample skips the steps that would give it a hairline, and may take a later one" {
   set_time_limit(120s)
@@ -41,6 +41,7 @@ fn plainly(sample: Sample, size: LetterSize) -> Plain {
   file = Export(tracing.outlines(), sample.label).file
   box = numbers_in(file, "viewBox")
   lengths = [box[2], box[3], 46000.0 - box[1]].map(steps => {
+    // Adding zero turns -0.0 into 0.0, which is written with no sign.
     text = ((steps * F64(size) / 140.0).round() / 100.0 + 0.0).to_fixed(2)
     "{text.strip_suffix(".00") else text.strip_suffix("0") else text}"
   })

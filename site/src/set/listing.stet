@@ -19,24 +19,24 @@ pub type Row {
   pub readonly line: Text,
   size: LetterSize,
 }
-  claim @id == id_for(@sample.title())
+  claim @id == id_for(@sample.shown_name())
   claim if @figures is some(figures) {
     figures == Figures(drawing_of(@sample, @size))
-      and @line == symbol.line(@sample.title(), @sample.label, figures.picture, @size)
+      and @line == symbol.line(@sample.shown_name(), @sample.label, figures.picture, @size)
   }
   claim points_in(@line) == (@figures?.picture.point_count else 0)
 
 pub fn Row.new(place: Size, sample: Sample, size: LetterSize, measures: Measures) -> Row {
   claim result.place == place and result.sample == sample and result.size == size
 
-  (title, figures) = (sample.title(), measures.figures_of(sample, size))
+  (name, figures) = (sample.shown_name(), measures.figures_of(sample, size))
   line: Text = if figures is some(it) {
-    symbol.line(title, sample.label, it.picture, size)
+    symbol.line(name, sample.label, it.picture, size)
   } else {
     ""
   }
 
-  Row { place, sample, id: id_for(title), figures, line, size }
+  Row { place, sample, id: id_for(name), figures, line, size }
 }
 
 pub fn Row.point_count(self) -> Int { @figures?.picture.point_count else 0 }
@@ -47,7 +47,7 @@ pub fn Row.has_hairline(self) -> Bool { (@figures?.hairline_count else 0) > 0 }
 pub proof fn line_is_of_its_sample(row: Row, drawing: Sample) {
   require row.figures is not none, drawing == drawing_of(row.sample, row.size)
   claim if Figures(drawing) returns figures and Tracing(drawing) returns tracing {
-    if symbol.line(row.sample.title(), row.sample.label, figures.picture, row.size) returns _ {
+    if symbol.line(row.sample.shown_name(), row.sample.label, figures.picture, row.size) returns _ {
       tracing.is_of(row.sample)
         and row.line.contains(title_element(row.sample.label))
         and every ink in tracing.inks {

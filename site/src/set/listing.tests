@@ -14,7 +14,7 @@ fn listed(shelf: [Sample], settings: Settings = Settings {}) -> Listing {
 
 test "a blank sample has no row, and the file is a line for each of the others" {
   listing = listed([Sample { name: "bar" }, bar_named("bar")])
-  expect listing.rows.map(row => (row.place + 0, row.line.size + 0)) == [(1, 164)]
+  expect listing.rows.map(row => (Int(row.place), Int(row.line.size))) == [(1, 164)]
   expect listing.total() == Total { point_count: 4, byte_count: 212 }
   expect listing.file()
     == "<svg xmlns=\"http://www.w3.org/2000/svg\">\n{listing.rows[0].line}</svg>\n"
@@ -24,7 +24,7 @@ test "the starters' figures are at the set's x-height, whatever their own" {
   shelf = starters.samples().map(sample => Sample { ..sample, letter_size: 20 })
   listing = listed(shelf)
   expect listing.rows.map(row => row.point_count()) == [88, 200, 107, 107]
-  expect listing.rows.map(row => row.line.size + 0) == [1099, 2337, 1337, 1316]
+  expect listing.rows.map(row => Int(row.line.size)) == [1099, 2337, 1337, 1316]
   expect listing.rows.filter_map(row => row.figures?.hairline_count) == [7, 15, 4, 13]
   expect listing.total() == Total { point_count: 502, byte_count: 6137 }
 

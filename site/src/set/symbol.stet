@@ -7,11 +7,11 @@ import ../pen/stroke { baseline, letter_height }
 import ../samples/pictures { Picture }
 
 // A "-" or a "_" in the name is spelled out too, so that different names have different ids.
-pub fn id_for(title: Str) -> Text {
+pub fn id_for(name: Str) -> Text {
   claim points_in(result) == 0
 
   var id = "pen-"
-  for letter in title.chars {
+  for letter in name.chars {
     match letter {
       'a'..='z' | 'A'..='Z' | '0'..='9' => id.push_char(letter)
       ' ' => id.add("-")
@@ -23,20 +23,20 @@ pub fn id_for(title: Str) -> Text {
 }
 
 // The line has the id, the label, and the picture's box and paths, and no other points.
-pub spec fn is_line_of(text: [u8], title: Str, label: Str, picture: Picture) -> Bool {
-  text.starts_with("<symbol id=\"{id_for(title)}\" ")
+pub spec fn is_line_of(text: [u8], name: Str, label: Str, picture: Picture) -> Bool {
+  text.starts_with("<symbol id=\"{id_for(name)}\" ")
     and text.contains(title_element(label))
     and text.contains(svg.view_box(picture.box))
     and (every path in picture.paths { text.contains("<path d=\"{path}\"/>") })
     and points_in(text) == picture.point_count
 }
 
-pub fn line(title: Str, label: Str, picture: Picture, size: LetterSize) -> Text {
-  claim is_line_of(result, title, label, picture)
+pub fn line(name: Str, label: Str, picture: Picture, size: LetterSize) -> Text {
+  claim is_line_of(result, name, label, picture)
 
   box = picture.box
   rise = baseline * steps_per_pixel - box.top
-  var text = "<symbol id=\"{id_for(title)}\" "
+  var text = "<symbol id=\"{id_for(name)}\" "
   text.add("viewBox=\"{box.left} {box.top} {box.width()} {box.height()}\"")
   prove text.contains(svg.view_box(box))
   text.add(" width=\"{on_screen(box.width(), size)}\" height=\"{on_screen(box.height(), size)}\"")
@@ -61,5 +61,5 @@ fn on_screen(steps: Int, size: LetterSize) -> Text {
 
   hundredths = (steps.abs() * size + letter_height / 2) / letter_height
   sign = if steps < 0 and hundredths > 0 { "-" } else { "" }
-  "{sign}{svg.in_pixels(hundredths)}"
+  "{sign}{svg.exact_pixels(hundredths)}"
 }

@@ -7,7 +7,7 @@ import ../samples/sample { Export, Sample, Tracing }
 import ../samples/starters
 
 fn line_for(sample: Sample, size: LetterSize) -> Text {
-  line(sample.title(), sample.label, Picture(Tracing(sample)), size)
+  line(sample.shown_name(), sample.label, Picture(Tracing(sample)), size)
 }
 
 test "the bar's line" {
@@ -76,9 +76,9 @@ test id_for {
   "`az\{"    => "pen-_60_az_7b_"
 }
 
-test "a name can be read back from its id, so no other name has that id" (title: Text) {
+test "a name can be read back from its id, so no other name has that id" (name: Text) {
   var read = ""
-  for at, part in id_for(title)[4..].split('_').list() {
+  for at, part in id_for(name)[4..].split('_').list() {
     if at % 2 == 0 {
       read.add(part.replace("-", " "))
     } else {
@@ -87,5 +87,5 @@ test "a name can be read back from its id, so no other name has that id" (title:
     }
   }
 
-  expect read == title
+  expect read == name
 }

@@ -122,7 +122,7 @@ fn fit(before: Basis) -> Outcome {
   var fitting = Fitting(before.samples, before.settings, measures)
   while fitting.next_step() is some(step) {
     missing = measures.missing(fitting.trials(), before.settings.letter_size)
-    @progress = Progress { stage: "Trying {svg.in_pixels(step)} px", count: missing.size }
+    @progress = Progress { stage: "Trying {svg.exact_pixels(step)} px", count: missing.size }
     for batch in missing.chunks(workers_at_once) {
       for measured in await state.measure(batch) { measures.add(measured) }
       @progress.done += batch.size

@@ -55,7 +55,7 @@ test "Thicken all does what Thicken would at the set's x-height, and only to tic
 }
 
 fn tolerances(tab: BrowserTab) -> List<Int> {
-  saved_library(tab).samples.map(sample => sample.fit.tolerance + 0)
+  saved_library(tab).samples.map(sample => Int(sample.fit.tolerance))
 }
 
 test "Fit is on only while the file is over budget, and changes nothing if no step fits" {

@@ -22,7 +22,7 @@ fn cells_of(listing: Listing) -> List<Cells> {
   listing.rows.map(row => Cells {
     place: row.place,
     is_ticked: row.sample.is_ticked,
-    name: row.sample.title(),
+    name: row.sample.shown_name(),
     shares_name: row.sample.is_ticked and shared.has(row.id),
     points: row.figures?.picture.point_count,
     bytes: if row.figures is none { none } else { row.line.size },

@@ -156,6 +156,6 @@ test "a tick doesn't erase what another tab did unheard" {
   theirs = Library { samples: [bar_named("a"), bar_named("renamed")], open: 0 }
   save_elsewhere(tab, theirs, is_heard: false)
   tab.click("Include a")
-  expect saved_library(tab).samples.map(it => (it.title(), it.is_ticked)).sorted()
+  expect saved_library(tab).samples.map(it => (it.shown_name(), it.is_ticked)).sorted()
     == [("a", false), ("renamed", true)]
 }

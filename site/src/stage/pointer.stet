@@ -12,6 +12,8 @@ import ./replay
 // A press is still a click until it has moved this many screen pixels.
 const click_slack = 3.0
 
+pub type Tool = shape | draw
+
 data Drag { epoch: Int, hold: Hold, stroke: Stroke, from: Vector, has_moved: Bool = false }
 
 var drag: Drag? = none
@@ -148,7 +150,8 @@ pub fn abandon() {
   if @drag.take() is not none { studio.cancel() }
 }
 
-pub fn choose_tool(draws: Bool) {
+pub fn choose_tool(tool: Tool) {
+  draws = tool == :draw
   if draws == drawing.is_chosen { return }
   abandon()
   if draws { drawing.choose() } else { drawing.put_down() }

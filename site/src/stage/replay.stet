@@ -1,7 +1,7 @@
 // Writes the sample again, stroke by stroke, to show how the nib makes its thicks and thins.
 import ../ink/ink { Ink }
 import ../ink/sweep
-import ../ink/swept { swept_edges }
+import ../ink/edges { swept_edges }
 import ../studio
 import ./layers { closed_path }
 import ./paper { InkPath, Inks, from_grid }

@@ -34,10 +34,10 @@ pub view Toolbar() {
 view Tools() {
   <div class="tools">
     <div class="segmented" role="group" aria-label="Tool">
-      <button aria-pressed={not drawing.is_chosen} on.click={pointer.choose_tool(false)}>
+      <button aria-pressed={not drawing.is_chosen} on.click={pointer.choose_tool(:shape)}>
         <Icon name={icons.spline}/>"Shape"
       </button>
-      <button aria-pressed={drawing.is_chosen} on.click={pointer.choose_tool(true)}>
+      <button aria-pressed={drawing.is_chosen} on.click={pointer.choose_tool(:draw)}>
         <Icon name={icons.pen_line}/>"Draw"
       </button>
     </div>

@@ -2,7 +2,7 @@
 import ./geometry/vector { Vector }
 import ./pen/editing { knot_at, moved, shifted }
 import ./pen/stroke { Knot, Nib, Stroke }
-import ./samples/sample { Selection }
+import ./samples/selection { Selection }
 import ./studio
 
 pub live selected_stroke: Stroke? = studio.selected_ink?.stroke

@@ -4,6 +4,7 @@ import icons { Icon }
 import widgets/toasts
 import ./keys
 import ./panels/controls { IconButton, UndoButtons }
+import ./samples/export { Export }
 import ./set_list/state as set_state
 import ./studio
 

@@ -5,8 +5,11 @@ import ./ink/hairlines
 import ./ink/ink { Ink }
 import ./notices { library_key }
 import ./pen/stroke { Stroke }
+import ./samples/export { Export }
 import ./samples/library { Library }
-import ./samples/sample { Export, Sample, Selection, Tracing }
+import ./samples/sample { Sample }
+import ./samples/selection { Selection }
+import ./samples/tracing { Tracing }
 import ./samples/unreadable { StandIn }
 
 // Undo brings back the selection too, so that it's plain what was undone.

@@ -6,7 +6,7 @@ import ./helpers {
 }
 import ./outline/reader { paths_in }
 import ./pen/stroke { Nib, Stroke }
-import ./samples/sample { Export, Sample, Tracing }
+import ./samples/sample { Sample }
 
 with test_tabs
 

@@ -1,6 +1,7 @@
 // The page in small and low windows.
 import test_tabs { BrowserTab, css, open_blank_tab, open_tab }
 import ./helpers { open_phone, saved_library }
+import ./samples/export { Export }
 
 with test_tabs
 

@@ -4,7 +4,7 @@ import ../geometry/grid { to_pixels }
 import ../ink/hairlines { least_screen_width, screen_scale }
 import ../outline/outline { bounds }
 import ../outline/svg
-import ../samples/sample { thickened }
+import ../samples/thicken { thickened }
 import ../studio
 import ./controls { Slider }
 

@@ -2,7 +2,8 @@
 import ../geometry/bounds as boxes { Bounds }
 import ../outline/outline { bounds, is_inside, outline_points }
 import ../outline/svg
-import ./sample { Sample, Tracing }
+import ./sample { Sample }
+import ./tracing { Tracing }
 
 pub type Picture {
   pub readonly box: Bounds,

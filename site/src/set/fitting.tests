@@ -1,8 +1,10 @@
 import ../helpers { bar_named }
 import ../ink/model { Tangle }
 import ../outline/reader { numbers_in, paths_in }
-import ../samples/sample { Export, Tracing, thickened, thickened_at }
+import ../samples/export { Export }
 import ../samples/starters
+import ../samples/thicken { thickened, thickened_at }
+import ../samples/tracing { Tracing }
 import ./measures { Measured }
 import ./settings { Budget }
 

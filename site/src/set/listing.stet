@@ -2,7 +2,8 @@
 import ../ink/hairlines { LetterSize }
 import ../outline/labels { title_element }
 import ../outline/svg { path_data, points_in }
-import ../samples/sample { Sample, Tracing }
+import ../samples/sample { Sample }
+import ../samples/tracing { Tracing }
 import ./measures { Figures, Measures, drawing_of }
 import ./settings { Budget, Settings }
 import ./symbol { id_for }

@@ -2,7 +2,8 @@
 import ../ink/hairlines { LetterSize }
 import ../outline/svg
 import ../samples/pictures { Picture }
-import ../samples/sample { Sample, Tracing }
+import ../samples/sample { Sample }
+import ../samples/tracing { Tracing }
 
 // All that a sample's figures depend on. Its name, label, tick and own x-height are left out.
 pub fn drawing_of(sample: Sample, size: LetterSize) -> Sample {

@@ -3,8 +3,10 @@ import ../geometry/vector { Vector }
 import ../helpers { bar }
 import ../outline/reader { numbers_in, paths_in }
 import ../pen/editing { shifted }
-import ../samples/sample { Export, Sample, Tracing }
+import ../samples/export { Export }
+import ../samples/sample { Sample }
 import ../samples/starters
+import ../samples/tracing { Tracing }
 
 fn line_for(sample: Sample, size: LetterSize) -> Text {
   line(sample.shown_name(), sample.label, Picture(Tracing(sample)), size)

@@ -2,7 +2,8 @@
 import widgets/toasts
 import ../background { in_background, workers_at_once }
 import ../outline/svg
-import ../samples/sample { Sample, thickened_at }
+import ../samples/sample { Sample }
+import ../samples/thicken { thickened_at }
 import ../set/fitting { Fitting }
 import ../set/settings { Settings }
 import ../studio

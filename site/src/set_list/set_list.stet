@@ -3,6 +3,7 @@ import icons { Icon }
 import widgets/dialog
 import ../keys
 import ../panels/controls { IconButton, UndoButtons }
+import ../samples/export { Export }
 import ../set/listing { Obstacle }
 import ../studio
 import ./jobs { Kind }

@@ -5,7 +5,8 @@ import ../ink/ink { Ink }
 import ../pen/editing { knot_at, moved, nearest_angle, nearest_pressure, shifted }
 import ../pen/spine { Station }
 import ../pen/stroke { Knot, Nib, Stroke, nib_axis }
-import ../samples/sample { Selection, Tracing }
+import ../samples/selection { Selection }
+import ../samples/tracing { Tracing }
 
 // The handles stand this many screen pixels beyond the nib's tips, to keep clear of the knot.
 const handle_gap = 22.0

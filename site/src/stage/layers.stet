@@ -4,7 +4,7 @@ import ../ink/ink { Ink }
 import ../ink/sweep
 import ../outline/outline { Outline }
 import ../outline/segment { Segment }
-import ../samples/sample { Tracing }
+import ../samples/tracing { Tracing }
 import ./paper { Inks, from_grid }
 
 pub table Layer | label: Str | tip: Str {

@@ -3,7 +3,7 @@ import ../geometry/grid { steps_per_pixel }
 import ../ink/ink { Ink }
 import ../outline/svg
 import ../pen/stroke { baseline, letter_height, sheet_height, sheet_width }
-import ../samples/sample { Tracing }
+import ../samples/tracing { Tracing }
 
 // Outlines are in steps of the grid, and this transform brings them to the sheet's pixels.
 pub const from_grid: Text = "scale({1.0 / F64(steps_per_pixel)})"

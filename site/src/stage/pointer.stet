@@ -2,7 +2,7 @@
 import extra/gestures
 import ../geometry/vector { Vector }
 import ../pen/stroke { Stroke }
-import ../samples/sample { Selection }
+import ../samples/selection { Selection }
 import ../studio
 import ./camera
 import ./drawing

@@ -1,5 +1,6 @@
 import crc
 import ../geometry/vector { Vector }
+import ../ink/ink { Fit }
 import ../ink/model { Tangle }
 import ../outline/reader { numbers_in, paths_in, read_path }
 import ../pen/editing { shifted }
@@ -52,34 +53,6 @@ test "each starter's file is cropped to its ink" {
   expect_cropped_to_ink(starters.samples()[each(0..4)])
 }
 
-test "Thicken leaves no hairline, and doesn't touch a sample that has none" (
-  tangle: Tangle,
-  fit: Fit,
-  letter_size: LetterSize,
-) {
-  set_time_limit(120s)
-
-  // A thicker nib would seldom leave anything to mend.
-  var stroke = tangle.stroke()
-  stroke.nib.thickness = 1 + stroke.nib.thickness % 8
-  mended = thickened(Sample { name: "", strokes: [stroke], fit, letter_size })
-  expect hairlines.find(Tracing(mended).inks, letter_size).is_empty()
-  expect thickened(mended) == mended
-}
-
-test "an updated tracing is the same as a fresh one" {
-  var sample = copy starters.samples()[2]
-  before = Tracing(sample)
-  _ = sample.strokes.remove(0)
-  sample.strokes[1].knots[0].x += 9
-  expect before.updated(sample) == Tracing(sample)
-  sample.fit.tolerance = 200
-  expect before.updated(sample) == Tracing(sample)
-}
-
 test "a sample with no strokes has no points" {
   expect Export(Tracing(Sample { name: "" }).outlines(), "1,2").point_count == 0
 }
-
-expect Sample { name: " größe 1/2 " }.file_name() == "größe-1-2.svg"
-expect Sample { name: " " }.file_name() == "untitled.svg"

@@ -3,6 +3,7 @@ import ./helpers {
   bar, delete_sample, drag, exported, open_with, points_in_file, press_keys, save_elsewhere,
   saved_library, text_of, wait_for_cards,
 }
+import ./samples/library { Library }
 
 with test_tabs
 

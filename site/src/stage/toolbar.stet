@@ -1,12 +1,13 @@
 // The row of choices above the sheet.
 import icons { Icon }
 import ../panels/controls { Choice, IconButton }
-import ../shelf { LabelField, SampleControls }
 import ../studio
 import ./drawing
 import ./layers { Layer }
 import ./pointer
 import ./replay
+import ./sample_controls { SampleControls }
+import ./text_fields { LabelField }
 
 pub var layer = Layer.ink
 

@@ -5,11 +5,11 @@ import widgets/tooltips
 import ./double_clicks { DoubleClickGuard }
 import ./header { Header }
 import ./keys
-import ./notices { Notices }
 import ./panels/nib_panel { NibPanel }
 import ./panels/outline_panel { OutlinePanel }
 import ./panels/screen_panel { ScreenPanel }
 import ./samples/library { Library }
+import ./saving/notices { Notices }
 import ./set_list/set_list { SetList }
 import ./set_list/state as set_state
 import ./shelf { Shelf }

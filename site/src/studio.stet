@@ -1,39 +1,22 @@
 // The work in hand: the samples, their ink, what's selected, and the steps that can be undone.
-import storage
 import extra/undo
 import ./ink/hairlines
 import ./ink/ink { Ink }
-import ./notices { library_key }
 import ./pen/stroke { Stroke }
 import ./samples/export { Export }
 import ./samples/library { Library }
 import ./samples/sample { Sample }
 import ./samples/selection { Selection }
 import ./samples/tracing { Tracing }
-import ./samples/unreadable { StandIn }
+import ./saving/saving { library_slot }
 
 // Undo brings back the selection too, so that it's plain what was undone.
 data Snapshot { library: Library, selection: Selection? }
 
-// Only `:unsent` outlasts a crash. Until it has anything, what's in `:local` is carried over.
-live carried_over = storage.slot(library_key, Library(), on.outside_change: follow_other_tab())
+live saved = library_slot(on.outside_change: follow_other_tab())
+pub live stand_in = @saved.stand_in
 
-live saved = storage.slot(
-  library_key,
-  @carried_over.value,
-  area: :unsent,
-  on.outside_change: follow_other_tab(),
-)
-
-// Where the samples came from, if it wasn't from what's saved now. The slot keeps its last value if
-// its text is damaged while the page is open.
-pub live stand_in: StandIn? = if @saved.found is not none {
-  if @saved.is_unreadable { :latest } else { none }
-} else {
-  if @carried_over.found is none { :starters } else { :earlier }
-}
-
-var now = Snapshot { library: @saved.value, selection: first_knot(@saved.value.sample()) }
+var now = Snapshot { library: @saved.library, selection: first_knot(@saved.library.sample()) }
 var history = undo.History<Snapshot>.new(max_steps: 200)
 
 // How things were before a change that's still being made, such as a drag.
@@ -61,7 +44,7 @@ tested claim if @now.selection is some(chosen) {
     and (chosen.knot else 0) < @open_sample.strokes[chosen.stroke].knots.size
 }
 
-tested claim if @before is none { @saved.value.samples == @now.library.samples }
+tested claim if @before is none { @saved.library.samples == @now.library.samples }
 
 pub live shelf = @now.library
 pub live open_sample: Sample = @now.library.sample()
@@ -216,28 +199,18 @@ fn show_and_save() {
   save()
 }
 
-// A tab that has been frozen doesn't hear what other tabs save, and only finds that out here.
 fn save() {
-  (ours, known, default) = (@now.library, @saved.value.samples, @carried_over.value)
-  stood_in = @stand_in
-  @saved.change(newest => {
-    // The default stands in for storage that's wiped or damaged, and isn't another tab's work.
-    theirs = if newest == default { known } else { newest.samples }
-    newest = ours.merged(known, theirs)
-  })
+  @saved.save(@now.library)
+  if @saved.library != @now.library { take_in(@saved.library) }
+}
 
-  notices.look_after_saving(stood_in)
-  if @saved.value != @now.library { take_in(@saved.value) }
+fn follow_other_tab() {
+  if @saved.followed(@now.library) is some(next) { take_in(next) }
 }
 
 fn retrace() { @tracing = @tracing.updated(@now.library.sample()) }
 
-fn follow_other_tab() {
-  samples = @saved.value.samples
-  if samples != @now.library.samples { take_in(@now.library.following(samples)) }
-}
-
-// The history has to go, or Undo would erase the other tab's work.
+// Shows another tab's work. The history has to go, or Undo would erase that.
 fn take_in(next: Library) {
   @now = Snapshot { library: next, selection: none }
   @before = none

@@ -5,12 +5,13 @@ import widgets/toasts
 import ../background { in_background, workers_at_once }
 import ../ink/hairlines { LetterSize }
 import ../samples/sample { Sample }
+import ../saving/places { settings_key }
 import ../set/listing { Listing }
 import ../set/measures { Measured, Measures }
 import ../set/settings { Budget, Settings }
 import ../studio
 
-live saved = storage.slot("set", Settings {}, area: :unsent)
+live saved = storage.slot(settings_key, Settings {}, area: :unsent)
 pub var measures = Measures()
 
 pub var is_open = false

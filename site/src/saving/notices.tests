@@ -1,8 +1,8 @@
 import json
 import test_tabs { BrowserTab, css, open_tab, role, wait }
-import ./helpers { bar, open_with, press_sheet_keys, saved_library, text_of }
-import ./samples/library { Library }
-import ./samples/sample { Sample }
+import ../helpers { bar, open_with, press_sheet_keys, saved_library, text_of }
+import ../samples/library { Library }
+import ../samples/sample { Sample }
 
 with test_tabs
 

@@ -1,20 +1,13 @@
 // Tells her of anything that's saved and can't be read.
 import browser
 import json
-import page { StorageArea }
 import storage
-import ./samples/library { Library }
-import ./samples/unreadable { StandIn, Unreadable }
-
-// The samples' key, and the one that their slot copies an unreadable text to when it saves over it.
-pub const library_key = "library"
-const replaced_key = "library.unread"
-
-// An earlier release saved in `:local`.
-const areas = [StorageArea.local, :unsent]
+import ../samples/library { Library }
+import ../samples/unreadable { StandIn, Unreadable }
+import ./places { areas, library_key, replaced_key, unreadable_key }
 
 // If this can't be saved, the texts stay where they were found, and are found again.
-live texts = storage.slot("unreadable", Unreadable {}, area: :unsent, shows_notice: false)
+live texts = storage.slot(unreadable_key, Unreadable {}, area: :unsent, shows_notice: false)
 live other_tabs = storage.watch(library_key, on.outside_change: look())
 
 task look_at_first { look() }

@@ -21,20 +21,14 @@ pub fn preview_knot(change: fn(edit Knot)) {
   preview_stroke(stroke => change(edit stroke.knots[at]))
 }
 
-fn change_stroke(change: fn(edit Stroke)) {
-  studio.commit()
-  preview_stroke(change)
-  studio.commit()
-}
-
 pub fn toggle_corner() {
   at = studio.selection?.knot else return
-  change_stroke(stroke => stroke.knots[at].is_corner = not stroke.knots[at].is_corner)
+  studio.apply_to_stroke(stroke => stroke.knots[at].is_corner = not stroke.knots[at].is_corner)
 }
 
 pub fn spread_angle() {
   angle = @selected_knot?.angle else return
-  change_stroke(stroke => for edit knot in stroke.knots { knot.angle = angle })
+  studio.apply_to_stroke(stroke => for edit knot in stroke.knots { knot.angle = angle })
 }
 
 pub fn nudge(by: Vector, is_repeat: Bool) {
@@ -55,7 +49,7 @@ pub fn add_knot() {
   span = min(chosen.knot else 0, ink.stroke.knots.size - 2)
   between = ink.stations.filter(station => station.span == span)
   knot = knot_at(between.get(between.size / 2) else return)
-  change_stroke(stroke => stroke.knots.insert(span + 1, knot))
+  studio.apply_to_stroke(stroke => stroke.knots.insert(span + 1, knot))
   studio.select(Selection { ..chosen, knot: span + 1 })
 }
 
@@ -64,7 +58,7 @@ pub fn delete_selected() {
   (some(chosen), some(held)) = (studio.selection, @selected_stroke) else return
   at = chosen.knot else return delete_stroke()
   if held.knots.size == 1 { return delete_stroke() }
-  change_stroke(stroke => _ = stroke.knots.remove(at))
+  studio.apply_to_stroke(stroke => _ = stroke.knots.remove(at))
   studio.select(Selection { ..chosen, knot: max(at - 1, 0) })
 }
 

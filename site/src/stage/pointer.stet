@@ -14,7 +14,7 @@ const click_slack = 3.0
 
 pub type Tool = shape | draw
 
-data Drag { epoch: Int, hold: Hold, stroke: Stroke, from: Vector, has_moved: Bool = false }
+data Drag { interruptions: Int, hold: Hold, stroke: Stroke, from: Vector, has_moved: Bool = false }
 
 var drag: Drag? = none
 
@@ -90,7 +90,7 @@ fn take_hold(event: PointerEvent) {
   knot = if hold.grip is :spine(_) { none } else { hold.grip.held_knot() }
   studio.select(Selection { stroke: hold.stroke, knot })
   stroke = studio.open_sample.strokes[hold.stroke]
-  @drag = Drag { epoch: studio.epoch, hold, stroke, from: camera.place_of(event) }
+  @drag = Drag { interruptions: studio.interruptions, hold, stroke, from: camera.place_of(event) }
 }
 
 pub fn move(event: PointerEvent) {
@@ -99,7 +99,7 @@ pub fn move(event: PointerEvent) {
   if @fingers.move(event) is some(motion) and @is_panning { return camera.follow(motion) }
 
   // Something else, such as Undo or another tab, may have changed the stroke that was held.
-  if @drag is some(held) and held.epoch != studio.epoch { @drag = none }
+  if @drag is some(held) and held.interruptions != studio.interruptions { @drag = none }
   if not @is_busy {
     @hovered = hold_at(event)
   } else if event.id == @leader.id {

@@ -19,13 +19,13 @@ pub action play() {
   restart if running
 
   studio.commit()
-  epoch = studio.epoch
+  interruptions = studio.interruptions
   for at, count in studio.tracing.inks.map(ink => F64(ink.stations.size)) {
     (@stroke_at, @written) = (at, 1.0)
     await sleep(lift_time)
     var last_frame = await Window.next_frame()
     while @written < count {
-      if studio.epoch != epoch { return }
+      if studio.interruptions != interruptions { return }
       now = await Window.next_frame()
       @written += min(now - last_frame, 100.0) / 1000.0 * stations_a_second
       last_frame = now

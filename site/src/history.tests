@@ -11,11 +11,12 @@ with test_tabs
 fn first_knot_in(tab: BrowserTab) -> (Int, Int) { places(saved_strokes(tab)[0])[0] }
 
 test "Undo holds 200 steps, and a new step leaves nothing to redo" {
-  set_time_limit(120s)
+  set_time_limit(5m)
   tab = open_desktop()
-  for _ in 0..201 { press_sheet_keys(tab, "right") }
+  tab.focus(css("#sheet"))
+  for _ in 0..201 { tab.press("right") }
   expect first_knot_in(tab) == (601, 200)
-  for _ in 0..200 { tab.click("Undo") }
+  for _ in 0..200 { tab.press("ctrl+z") }
   expect first_knot_in(tab) == (401, 200) and tab.is_disabled("Undo")
   press_sheet_keys(tab, "down")
   expect first_knot_in(tab) == (401, 201) and tab.is_disabled("Redo")

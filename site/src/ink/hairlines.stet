@@ -1,10 +1,12 @@
 // Finds the stretches of ink that would be too thin to see on a small screen.
 import ../geometry/vector { Vector }
+import ../limits { Limits }
 import ../pen/stroke { letter_height }
 import ./ink { Ink }
 
 // How tall a small letter is on the screen, in that screen's pixels.
-pub type LetterSize = Int where 6 <= it <= 24
+pub type LetterSize = Int where letter_size_limits.least <= it <= letter_size_limits.most
+pub const letter_size_limits = Limits { least: 6, most: 24 }
 
 // A line that's narrower than this part of a pixel is drawn as a pale gray, or not at all.
 pub const least_screen_width = 0.5

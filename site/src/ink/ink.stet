@@ -3,6 +3,7 @@ import json { Json }
 import ../fit/search { Style, spine_clearance }
 import ../geometry/grid { Point, to_pixels }
 import ../geometry/lines { Line, crossings, do_cross, is_at_crossing, lines_of }
+import ../limits { Limits }
 import ../outline/contour { Contour, Edge, edge_winding, is_same_loop }
 import ../outline/outline { Outline, outline_winding }
 import ../pen/spine { Station, stations }
@@ -10,7 +11,8 @@ import ../pen/stroke { Stroke }
 import ./edges as swept { swept_edges }
 
 // How far an outline may stray from the ink's edge, in steps of the grid.
-pub type Tolerance = Int where 10 <= it <= 400
+pub type Tolerance = Int where tolerance_limits.least <= it <= tolerance_limits.most
+pub const tolerance_limits = Limits { least: 10, most: 400 }
 
 pub data Fit { tolerance: Tolerance = 25, style: Style = :fewest }
 pub Fit is Json

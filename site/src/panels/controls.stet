@@ -1,5 +1,6 @@
 // The controls that the panels share.
 import icons { Icon }
+import ../limits { Limits }
 import ../studio
 
 // A touch is still a tap until it has gone this many pixels.
@@ -26,15 +27,7 @@ fn Finger.is_dragging(self) -> Bool { @across > tap_slack and not @is_stray() }
 // The sample follows the slider as it moves, and the whole movement is one step to undo. The
 // browser moves it as soon as a finger lands, so that value waits until the touch is a tap or a
 // drag.
-pub view Slider(
-  label: Str,
-  shown: Str,
-  at: Int,
-  low: Int,
-  high: Int,
-  step: Int = 1,
-  on.slide: Int,
-) {
+pub view Slider(label: Str, shown: Str, at: Int, limits: Limits, step: Int = 1, on.slide: Int) {
   var finger: Finger? = none
 
   // Where the slider was before the movement that's under way.
@@ -93,8 +86,8 @@ pub view Slider(
       type="range"
       aria-label={label}
       aria-valuetext={shown}
-      min={low}
-      max={high}
+      min={limits.least}
+      max={limits.most}
       step={step}
       value={at}
       on.pointerdown={@finger = if event.touch { Finger { landing: event } } else { none }}

@@ -2,7 +2,9 @@
 import icons { Icon }
 import ../edits
 import ../pen/sketch { Pen }
-import ../pen/stroke { Knot, Nib, Shape }
+import ../pen/stroke {
+  Knot, Nib, Shape, angle_limits, pressure_limits, thickness_limits, width_limits,
+}
 import ../stage/drawing
 import ../studio
 import ./controls { Choice, IconButton, Slider }
@@ -20,8 +22,7 @@ view PenPanel() {
       label="Angle"
       shown="{@pen.angle}°"
       at={@pen.angle}
-      low={-180}
-      high={180}
+      limits={angle_limits}
       on.slide={drawing.set_pen(Pen { ..@pen, angle: value })}
     />
     <small>"This nib is for the strokes that you draw next."</small>
@@ -65,16 +66,14 @@ view NibFields(nib: Nib, children: view(), on.adjust: Nib) {
     label="Width"
     shown="{nib.width} px"
     at={nib.width}
-    low={4}
-    high={120}
+    limits={width_limits}
     on.slide={on.adjust(Nib { ..nib, width: value })}
   />
   <Slider
     label="Thickness"
     shown="{nib.thickness} px"
     at={nib.thickness}
-    low={1}
-    high={40}
+    limits={thickness_limits}
     on.slide={on.adjust(Nib { ..nib, thickness: value })}
   />
 }
@@ -113,16 +112,14 @@ view KnotFields(knot: Knot) {
     label="Angle"
     shown="{knot.angle}°"
     at={knot.angle}
-    low={-180}
-    high={180}
+    limits={angle_limits}
     on.slide={edits.preview_knot(it => it.angle = value)}
   />
   <Slider
     label="Pressure"
     shown="{knot.pressure}%"
     at={knot.pressure}
-    low={5}
-    high={200}
+    limits={pressure_limits}
     on.slide={edits.preview_knot(it => it.pressure = value)}
   />
   <div class="spread">

@@ -1,6 +1,7 @@
 // The outline's figures, and the settings that it's fitted by.
 import ../fit/search { Style }
 import ../geometry/grid { to_pixels }
+import ../ink/ink { tolerance_limits }
 import ../studio
 import ./controls { Choice, Slider }
 
@@ -34,8 +35,7 @@ pub view OutlinePanel() {
       label="Tolerance"
       shown={with_unit(@fit.tolerance)}
       at={@fit.tolerance}
-      low={10}
-      high={400}
+      limits={tolerance_limits}
       step={5}
       on.slide={studio.preview(sample => sample.fit.tolerance = value)}
     />

@@ -1,7 +1,7 @@
 // How the sample fares on a small screen.
 import browser
 import ../geometry/grid { to_pixels }
-import ../ink/hairlines { least_screen_width, screen_scale }
+import ../ink/hairlines { least_screen_width, letter_size_limits, screen_scale }
 import ../outline/outline { bounds }
 import ../outline/svg
 import ../samples/thicken { thickened }
@@ -23,8 +23,7 @@ pub view ScreenPanel() {
       label="x-height"
       shown="{@size} px"
       at={@size}
-      low={6}
-      high={24}
+      limits={letter_size_limits}
       on.slide={studio.preview(sample => sample.letter_size = value)}
     />
     <Verdict/>

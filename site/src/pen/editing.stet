@@ -1,7 +1,9 @@
 // The changes that can be made to a stroke. None of them can take a knot off the sheet.
 import ../geometry/vector { Vector }
 import ./spine { Station }
-import ./stroke { Angle, Knot, Pressure, Stroke, sheet_height, sheet_width }
+import ./stroke {
+  Angle, Knot, Pressure, Stroke, angle_limits, pressure_limits, sheet_height, sheet_width,
+}
 
 pub fn placed(knot: Knot, place: Vector) -> Knot {
   Knot {
@@ -12,10 +14,14 @@ pub fn placed(knot: Knot, place: Vector) -> Knot {
 }
 
 pub fn nearest_angle(degrees: F64) -> Angle {
-  ((degrees.round() + 180.0).floor_mod(360.0) - 180.0).to_int_clamped(-180, 180)
+  least = F64(angle_limits.least)
+  turned = least + (degrees.round() - least).floor_mod(360.0)
+  turned.to_int_clamped(angle_limits.least, angle_limits.most)
 }
 
-pub fn nearest_pressure(percent: F64) -> Pressure { percent.round().to_int_clamped(5, 200) }
+pub fn nearest_pressure(percent: F64) -> Pressure {
+  percent.round().to_int_clamped(pressure_limits.least, pressure_limits.most)
+}
 
 // A stroke stops at the sheet's edge, and keeps its shape.
 pub fn shifted(stroke: Stroke, by: Vector) -> Stroke {

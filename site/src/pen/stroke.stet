@@ -1,6 +1,7 @@
 // What the designer draws: a nib, and the knots that its spine passes through.
 import json { Json }
 import ../geometry/vector { Vector }
+import ../limits { Limits }
 
 // The sheet and its ruled lines, in pixels.
 pub const sheet_width = 1200
@@ -12,12 +13,18 @@ pub type Across = Int where 0 <= it <= sheet_width
 pub type Down = Int where 0 <= it <= sheet_height
 
 // Degrees up from the baseline, as calligraphers measure them.
-pub type Angle = Int where -180 <= it <= 180
+pub type Angle = Int where angle_limits.least <= it <= angle_limits.most
+pub const angle_limits = Limits { least: -180, most: 180 }
 
 // A percentage of the nib's width.
-pub type Pressure = Int where 5 <= it <= 200
-pub type Width = Int where 4 <= it <= 120
-pub type Thickness = Int where 1 <= it <= 40
+pub type Pressure = Int where pressure_limits.least <= it <= pressure_limits.most
+pub const pressure_limits = Limits { least: 5, most: 200 }
+
+pub type Width = Int where width_limits.least <= it <= width_limits.most
+pub const width_limits = Limits { least: 4, most: 120 }
+
+pub type Thickness = Int where thickness_limits.least <= it <= thickness_limits.most
+pub const thickness_limits = Limits { least: 1, most: 40 }
 
 pub table Shape | label: Str {
   flat          | "Flat"

@@ -1,21 +1,25 @@
 // The set's x-height and budget. Each is taken once it's entered, since "2.5" starts out as "2".
-import ../set/settings { read_budget, read_letter_size }
+import ../ink/hairlines { letter_size_limits }
+import ../limits { Limits }
+import ../set/settings { budget_limits, read_budget, read_letter_size }
 import ./state
 
 pub view SettingsFields() {
   var refusal: Text? = none
 
-  fn refuse(setting: Str, range: Str) { @refusal = "{setting} is a whole number from {range}." }
+  fn refuse(setting: Str, limits: Limits) {
+    @refusal = "{setting} is a whole number from {limits.in_words()}."
+  }
 
   fn enter_letter_size(typed: Str) {
-    size = read_letter_size(typed) else return refuse("An x-height", "6 to 24")
+    size = read_letter_size(typed) else return refuse("An x-height", letter_size_limits)
     state.set_letter_size(size)
     @refusal = none
   }
 
   fn enter_budget(typed: Str) {
     budget = read_budget(typed)
-    if budget is none and not typed.is_blank() { return refuse("A budget", "1 to 9,999,999") }
+    if budget is none and not typed.is_blank() { return refuse("A budget", budget_limits) }
     state.set_budget(budget)
     @refusal = none
   }

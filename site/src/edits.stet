@@ -1,7 +1,7 @@
 // What the panels and the keyboard do to whatever is selected.
 import ./geometry/vector { Vector }
 import ./pen/editing { knot_at, moved, shifted }
-import ./pen/stroke { Knot, Nib, Stroke }
+import ./pen/stroke { Knot, Nib, Shape, Stroke }
 import ./samples/selection { Selection }
 import ./studio
 
@@ -9,7 +9,7 @@ pub live selected_stroke: Stroke? = studio.selected_ink?.stroke
 pub live selected_knot: Knot? = @selected_stroke?.knots.get(studio.selection?.knot else -1)
 
 // These three leave the change open, so that a slider can go on with it.
-pub fn preview_stroke(change: fn(edit Stroke)) {
+fn preview_stroke(change: fn(edit Stroke)) {
   chosen = studio.selection else return
   studio.preview(sample => change(edit sample.strokes[chosen.stroke]))
 }
@@ -19,6 +19,11 @@ pub fn preview_nib(change: fn(edit Nib)) { preview_stroke(stroke => change(edit 
 pub fn preview_knot(change: fn(edit Knot)) {
   at = studio.selection?.knot else return
   preview_stroke(stroke => change(edit stroke.knots[at]))
+}
+
+pub fn choose_shape(shape: Shape) {
+  preview_nib(nib => nib.shape = shape)
+  studio.commit()
 }
 
 pub fn toggle_corner() {

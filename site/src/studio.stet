@@ -71,6 +71,12 @@ pub fn cancel() {
   show(@history.drop() else return)
 }
 
+// A touch leaves the focus in a field, so she may have typed since. That's kept, and not canceled.
+pub fn cancel_drag() {
+  finish_typing()
+  cancel()
+}
+
 // A field hears that it's left only after the press that begins a drag, which has to go on.
 pub fn finish_typing() {
   if @history.is_typing() { commit() }

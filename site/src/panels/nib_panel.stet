@@ -2,41 +2,72 @@
 import icons { Icon }
 import ../edits
 import ../pen/sketch { Pen }
-import ../pen/stroke {
-  Knot, Nib, Shape, angle_limits, pressure_limits, thickness_limits, width_limits,
-}
+import ../pen/stroke { Knot, Nib, Shape }
 import ../stage/drawing
 import ../studio
-import ./controls { Choice, IconButton, Slider }
+import ./controls { Choice, IconButton }
+import ./sample_slider { SampleSlider }
+import ./setting { Setting }
+import ./slider { Slider }
 
 pub view NibPanel() {
   if drawing.is_chosen { <PenPanel/> } else { <StrokePanel/> }
 }
 
+// The pen is no part of a sample, so setting it is no step. But like any other work, that ends
+// whatever else was under way, such as a spell of typing or a replay.
 view PenPanel() {
-  live pen = drawing.pen
+  live nib = drawing.pen.nib
+
+  fn set_nib(chosen: Nib) { drawing.set_pen(Pen { ..drawing.pen, nib: chosen }) }
 
   <section aria-label="Pen">
-    <NibFields nib={@pen.nib} on.adjust={drawing.set_pen(Pen { ..@pen, nib: value })}></NibFields>
-    <Slider
-      label="Angle"
-      shown="{@pen.angle}°"
-      at={@pen.angle}
-      limits={angle_limits}
-      on.slide={drawing.set_pen(Pen { ..@pen, angle: value })}
+    <NibHeader
+      chosen={@nib.shape}
+      on.choose={
+        set_nib(Nib { ..@nib, shape: value })
+        studio.commit()
+      }
+    ></NibHeader>
+    <PenSlider setting={:width} at={@nib.width} on.set={set_nib(Nib { ..@nib, width: value })}/>
+    <PenSlider
+      setting={:thickness}
+      at={@nib.thickness}
+      on.set={set_nib(Nib { ..@nib, thickness: value })}
+    />
+    <PenSlider
+      setting={:angle}
+      at={drawing.pen.angle}
+      on.set={drawing.set_pen(Pen { ..drawing.pen, angle: value })}
     />
     <small>"This nib is for the strokes that you draw next."</small>
   </section>
 }
 
+// With no step to cancel, the pen is restored by setting it back.
+view PenSlider(setting: Setting, at: Int, on.set: Int) {
+  <Slider
+    setting={setting}
+    at={at}
+    on.slide={on.set(value)}
+    on.finish={studio.commit()}
+    on.take_back={
+      on.set(value)
+      studio.cancel_drag()
+    }
+  />
+}
+
 view StrokePanel() {
   <section aria-label="Nib">
     if edits.selected_stroke is some(stroke) {
-      <NibFields nib={stroke.nib} on.adjust={edits.preview_nib(nib => nib = value)}>
+      <NibHeader chosen={stroke.nib.shape} on.choose={edits.choose_shape(value)}>
         <IconButton label="Delete stroke" on.click={edits.delete_stroke()}>
           <Icon name={icons.trash_2}/>
         </IconButton>
-      </NibFields>
+      </NibHeader>
+      <SampleSlider setting={:width} at={stroke.nib.width}/>
+      <SampleSlider setting={:thickness} at={stroke.nib.thickness}/>
     } else {
       <h2>"Nib"</h2>
       <small>"Click a stroke to change its nib."</small>
@@ -45,37 +76,16 @@ view StrokePanel() {
   if edits.selected_stroke is some(stroke) { <KnotPanel count={stroke.knots.size}/> }
 }
 
-view NibFields(nib: Nib, children: view(), on.adjust: Nib) {
+view NibHeader(chosen: Shape, children: view(), on.choose: Shape) {
   <header>
     <h2>"Nib"</h2>
     <div class="segmented" role="group" aria-label="Nib shape">
       for shape in Shape.all {
-        <Choice
-          label={shape.label}
-          is_chosen={shape == nib.shape}
-          on.click={
-            on.adjust(Nib { ..nib, shape })
-            studio.commit()
-          }
-        />
+        <Choice label={shape.label} is_chosen={shape == chosen} on.click={on.choose(shape)}/>
       }
     </div>
     children()
   </header>
-  <Slider
-    label="Width"
-    shown="{nib.width} px"
-    at={nib.width}
-    limits={width_limits}
-    on.slide={on.adjust(Nib { ..nib, width: value })}
-  />
-  <Slider
-    label="Thickness"
-    shown="{nib.thickness} px"
-    at={nib.thickness}
-    limits={thickness_limits}
-    on.slide={on.adjust(Nib { ..nib, thickness: value })}
-  />
 }
 
 view KnotPanel(count: Int) {
@@ -108,20 +118,8 @@ view KnotPanel(count: Int) {
 }
 
 view KnotFields(knot: Knot) {
-  <Slider
-    label="Angle"
-    shown="{knot.angle}°"
-    at={knot.angle}
-    limits={angle_limits}
-    on.slide={edits.preview_knot(it => it.angle = value)}
-  />
-  <Slider
-    label="Pressure"
-    shown="{knot.pressure}%"
-    at={knot.pressure}
-    limits={pressure_limits}
-    on.slide={edits.preview_knot(it => it.pressure = value)}
-  />
+  <SampleSlider setting={:angle} at={knot.angle}/>
+  <SampleSlider setting={:pressure} at={knot.pressure}/>
   <div class="spread">
     <label>
       <input type="checkbox" checked={knot.is_corner} on.change={edits.toggle_corner()}/>"Corner"

@@ -1,11 +1,9 @@
 // The outline's figures, and the settings that it's fitted by.
 import ../fit/search { Style }
-import ../geometry/grid { to_pixels }
-import ../ink/ink { tolerance_limits }
 import ../studio
-import ./controls { Choice, Slider }
-
-fn with_unit(steps: Int) -> Text { "{to_pixels(steps).to_fixed(2)} px" }
+import ./controls { Choice }
+import ./sample_slider { SampleSlider }
+import ./setting { pixels_to_two_places }
 
 pub view OutlinePanel() {
   live fit = studio.open_sample.fit
@@ -22,7 +20,8 @@ pub view OutlinePanel() {
     </p>
     <dl class="figures">
       <div>
-        <dt>"Measured deviation"</dt><dd id="deviation">{with_unit(studio.export.deviation)}</dd>
+        <dt>"Measured deviation"</dt>
+        <dd id="deviation">{pixels_to_two_places(studio.export.deviation)}</dd>
       </div>
       <div>
         <dt>"File size"</dt>
@@ -31,14 +30,7 @@ pub view OutlinePanel() {
         </dd>
       </div>
     </dl>
-    <Slider
-      label="Tolerance"
-      shown={with_unit(@fit.tolerance)}
-      at={@fit.tolerance}
-      limits={tolerance_limits}
-      step={5}
-      on.slide={studio.preview(sample => sample.fit.tolerance = value)}
-    />
+    <SampleSlider setting={:tolerance} at={@fit.tolerance}/>
     <div class="segmented" role="group" aria-label="Kind of outline">
       for style in Style.all {
         <Choice

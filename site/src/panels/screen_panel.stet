@@ -1,12 +1,12 @@
 // How the sample fares on a small screen.
 import browser
 import ../geometry/grid { to_pixels }
-import ../ink/hairlines { least_screen_width, letter_size_limits, screen_scale }
+import ../ink/hairlines { least_screen_width, screen_scale }
 import ../outline/outline { bounds }
 import ../outline/svg
 import ../samples/thicken { thickened }
 import ../studio
-import ./controls { Slider }
+import ./sample_slider { SampleSlider }
 
 pub var marks_hairlines = true
 
@@ -19,13 +19,7 @@ pub view ScreenPanel() {
       <label><input type="checkbox" checked={edit @marks_hairlines}/>"Mark hairlines"</label>
     </header>
     <Previews/>
-    <Slider
-      label="x-height"
-      shown="{@size} px"
-      at={@size}
-      limits={letter_size_limits}
-      on.slide={studio.preview(sample => sample.letter_size = value)}
-    />
+    <SampleSlider setting={:letter_size} at={@size}/>
     <Verdict/>
   </section>
 }

@@ -1,6 +1,6 @@
 // The sliders, under a finger and a mouse.
 import test_tabs { BrowserTab, css, open_blank_tab, open_tab, wait }
-import ../helpers { open_desktop, open_phone, text_of }
+import ../helpers { open_desktop, open_phone, saved_strokes, text_of }
 
 with test_tabs
 
@@ -97,4 +97,15 @@ test "a finger on the pen's slider is no step, but it ends a spell of typing" {
   expect tab.is_focused("Label")
   tab.click("Undo")
   expect tab.value("Label") == "" and tab.is_disabled("Undo")
+}
+
+test "a drag is a step, and is saved, when a key takes its slider away" {
+  tab = open_desktop()
+  tab.point_at("Width", 100.0, 12.0)
+  tab.pointer_down()
+  tab.point_at("Width", 150.0, 12.0)
+  width = tab.value("Width")
+  expect width != "40" and tab.is_disabled("Undo")
+  tab.press("d")
+  expect "{saved_strokes(tab)[0].nib.width}" == width and tab.is_enabled("Undo")
 }

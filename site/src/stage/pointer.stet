@@ -5,6 +5,7 @@ import ../pen/stroke { Stroke }
 import ../samples/selection { Selection }
 import ../studio
 import ./camera
+import ./contacts { Contacts }
 import ./drawing
 import ./grip { Aim, Hold, find, pulled }
 import ./replay
@@ -17,22 +18,10 @@ pub type Tool = shape | draw
 data Drag { interruptions: Int, hold: Hold, stroke: Stroke, from: Vector, has_moved: Bool = false }
 
 var drag: Drag? = none
-
-// The pointer that was pressed last. No other can drag or draw.
-var leader = PointerEvent {}
-
-// These pan and zoom, whenever nothing is being dragged.
-var fingers = gestures.Pointers.new()
-var is_panning = false
-
-// The switch "Edit with a finger", which is none until a stylus has pressed on the sheet.
-pub var finger_edits: Bool? = none
-
-// While that's off, touches go here in place of `fingers`. All that they can do is pinch.
-var pinch = gestures.Pointers.new()
-
+var contacts = Contacts()
 var hovered: Hold? = none
 
+pub live finger_edits = @contacts.finger_edits
 pub live is_busy = @drag is not none or drawing.is_under_way
 
 // What the pointer is holding, or would hold if it were pressed.
@@ -49,44 +38,22 @@ fn hold_at(event: PointerEvent) -> Hold? {
   if event.shift and found.grip is :spine(_) { Hold { ..found, grip: :whole } } else { found }
 }
 
-// The hand that holds a stylus often rests on the screen.
-fn is_palm(event: PointerEvent) -> Bool {
-  event.touch and @fingers.count() > 0 and (@leader.pen or only_pinches(event))
-}
-
-fn only_pinches(event: PointerEvent) -> Bool { event.touch and @finger_edits == false }
-
 pub fn let_finger_edit(is_on: Bool) {
-  @finger_edits = is_on
-
-  // A palm may be on the sheet already.
-  if only_pinches(@leader) {
-    abandon()
-    @fingers = gestures.Pointers.new()
-  }
+  if @contacts.let_finger_edit(is_on) { abandon() }
 }
 
 pub fn press(event: PointerEvent) {
-  if event.pen and @finger_edits is none { let_finger_edit(false) }
-  if event.button != 0 or is_palm(event) { return }
-  replay.play.stop()
-  if only_pinches(event) { return @pinch.press(event) }
-  abandon()
-
-  // A palm may have landed first, and doesn't make a pinch with the stylus.
-  @pinch = gestures.Pointers.new()
-  if event.pen { @fingers = gestures.Pointers.new() }
-  @fingers.press(event)
-  @leader = event
-
-  // A second finger makes a pinch, and so the first wasn't meant as a drag.
-  @is_panning = @fingers.count() > 1 or (not drawing.is_chosen and hold_at(event) is none)
-  if @is_panning { return }
+  if @contacts.is_first_stylus(event) { let_finger_edit(false) }
+  if event.button != 0 { return }
+  role = @contacts.press(event)
+  if role != :ignored { replay.play.stop() }
+  if role is :leader | :panner { abandon() }
+  if role != :leader { return }
   if drawing.is_chosen { drawing.extend(event) } else { take_hold(event) }
 }
 
 fn take_hold(event: PointerEvent) {
-  hold = hold_at(event) else return
+  hold = hold_at(event) else return @contacts.start_panning()
   knot = if hold.grip is :spine(_) { none } else { hold.grip.held_knot() }
   studio.select(Selection { stroke: hold.stroke, knot })
   stroke = studio.open_sample.strokes[hold.stroke]
@@ -94,15 +61,15 @@ fn take_hold(event: PointerEvent) {
 }
 
 pub fn move(event: PointerEvent) {
-  if @pinch.move(event) is some(motion) and motion.pointer_count > 1 { camera.follow(motion) }
-  if only_pinches(event) { return }
-  if @fingers.move(event) is some(motion) and @is_panning { return camera.follow(motion) }
+  (role, pan) = @contacts.move(event)
+  if pan is some(motion) { camera.follow(motion) }
+  if role is :palm | :panner { return }
 
   // Something else, such as Undo or another tab, may have changed the stroke that was held.
   if @drag is some(held) and held.interruptions != studio.interruptions { @drag = none }
   if not @is_busy {
     @hovered = hold_at(event)
-  } else if event.id == @leader.id {
+  } else if role == :leader {
     if drawing.is_under_way { drawing.extend(event) } else { pull(event) }
   }
 }
@@ -119,19 +86,16 @@ fn pull(event: PointerEvent) {
 }
 
 pub fn lift(event: PointerEvent) {
-  @pinch.lift(event)
-  if only_pinches(event) { return }
-  if @fingers.lift(event) and @is_panning { studio.select(none) }
-  if event.id != @leader.id { return }
+  (role, is_tap_on_paper) = @contacts.lift(event)
+  if is_tap_on_paper { studio.select(none) }
+  if role != :leader { return }
   drawing.finish()
   if @drag.take() is not none { studio.commit() }
   @hovered = hold_at(event)
 }
 
 pub fn cancel(event: PointerEvent) {
-  @pinch.cancel(event)
-  @fingers.cancel(event)
-  if event.id == @leader.id { abandon() }
+  if @contacts.cancel(event) == :leader { abandon() }
 }
 
 // Until the sheet is zoomed in, a plain turn of the wheel is left to scroll the page.

@@ -1,14 +1,24 @@
 // The shelf's cards. Their pictures are traced in a worker, so that a long shelf holds nothing up.
 import page
 import ./background { in_background }
-import ./samples/pictures { Gallery, Picture, Portrait }
+import ./samples/measures { Measured, Measures, Request }
+import ./samples/pictures { Picture }
 import ./samples/sample { Sample }
 import ./studio
 
-var gallery = Gallery()
+// The set keeps measures of its own, since it wants them only while its list is open.
+var measures = Measures()
 
-// The open sample is among these, so that its picture is ready when she opens another.
-live missing = @gallery.missing(studio.finished_samples)
+// The places of the samples that have no picture yet. The open one is among them, so that its
+// picture is ready when she opens another.
+live missing = {
+  var places = List<Int>()
+  for at, sample in studio.finished_samples {
+    if not @measures.has(sample, none) { places.push(at) }
+  }
+
+  places
+}
 
 task make_pictures {
   loop {
@@ -16,9 +26,10 @@ task make_pictures {
     await next_draw()
     middle = place_in_view()
     at = @missing.min_by(place => (place - middle).abs()) else continue
-    sample = studio.finished_samples[at]
-    portrait = await in_background(() => Portrait(sample))
-    @gallery.add(portrait, studio.finished_samples)
+    request = Request(studio.finished_samples[at], none)
+    measured = await in_background(() => Measured(request))
+    @measures.add(measured)
+    @measures.keep_only(studio.finished_samples, none)
   }
 }
 
@@ -35,7 +46,7 @@ pub view Card(sample: Sample, is_open: Bool, on.open) {
   live picture: Picture? = if is_open {
     Picture(studio.tracing)
   } else {
-    @gallery.picture_of(sample)
+    @measures.figures_of(sample, none)?.picture
   }
 
   <button

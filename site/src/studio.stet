@@ -172,7 +172,7 @@ fn show(take next: Snapshot) {
   save()
 }
 
-fn retrace() { @tracing = @tracing.updated(@now.library.sample()) }
+fn retrace() { @tracing = @tracing.updated(@now.library.sample().drawing()) }
 
 // Saving finds out what another tab has done unheard.
 pub fn catch_up() {

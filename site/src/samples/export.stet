@@ -39,7 +39,7 @@ pub fn Export.new(outlines: [Outline], label: Str) -> Export {
 // What the rules come to for a sample: its file has its label, and each of its strokes, within its
 // tolerance.
 pub proof fn export_is_of_its_sample(sample: Sample, tracing: Tracing) {
-  require tracing.is_of(sample)
+  require tracing.is_of(sample.drawing())
   claim if tracing.outlines() returns outlines {
     if Export(outlines, sample.label) returns export {
       svg.shows(export.file, tracing.inks.map(ink => ink.outline))

@@ -15,6 +15,15 @@ pub data Sample {
 
 pub Sample is Json
 
+// All of a sample that its ink depends on.
+pub data Drawing { strokes: List<Stroke>, fit: Fit }
+
+pub fn Sample.drawing(self) -> Drawing {
+  claim result.strokes == @strokes and result.fit == @fit
+
+  Drawing { strokes: @strokes, fit: @fit }
+}
+
 // The name that cards, rows, ids and file names go by.
 pub fn Sample.shown_name(self) -> Text {
   if @name.is_blank() { "untitled" } else { @name.trim() }

@@ -35,7 +35,7 @@ pub fn thickened(take sample: Sample) -> Sample {
     }
 
     if not has_changed { return sample }
-    tracing = tracing.updated(sample)
+    tracing = tracing.updated(sample.drawing())
   }
 }
 

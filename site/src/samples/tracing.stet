@@ -1,30 +1,36 @@
 // The ink of a sample's strokes. The page takes its drawings, its figures and its file from here.
 import ../ink/ink { Ink }
 import ../outline/outline { Outline }
-import ./sample { Sample }
+import ./sample { Drawing, Sample }
 
 pub type Tracing { pub readonly inks: List<Frozen<Ink>> }
 
 pub fn Tracing.new(sample: Sample) -> Tracing {
-  claim result.is_of(sample)
+  claim result.is_of(sample.drawing())
 
-  Tracing { inks: [] }.updated(sample)
+  Tracing.of(sample.drawing())
+}
+
+pub fn Tracing.of(drawing: Drawing) -> Tracing {
+  claim result.is_of(drawing)
+
+  Tracing { inks: [] }.updated(drawing)
 }
 
 // No ink is left over from an earlier stroke or tolerance.
-pub spec fn Tracing.is_of(self, sample: Sample) -> Bool {
-  @inks.size == sample.strokes.size
-    and every i, ink in @inks { ink.stroke == sample.strokes[i] and ink.fit == sample.fit }
+pub spec fn Tracing.is_of(self, drawing: Drawing) -> Bool {
+  @inks.size == drawing.strokes.size
+    and every i, ink in @inks { ink.stroke == drawing.strokes[i] and ink.fit == drawing.fit }
 }
 
 // Tracing is slow, so the ink of each stroke that hasn't changed is used again.
-pub fn Tracing.updated(self, sample: Sample) -> Tracing {
-  claim result.is_of(sample)
+pub fn Tracing.updated(self, drawing: Drawing) -> Tracing {
+  claim result.is_of(drawing)
 
   var inks = List<Frozen<Ink>>()
-  for stroke in sample.strokes {
-    known = @inks.first_where(ink => ink.stroke == stroke and ink.fit == sample.fit)
-    inks.push(if known is some(ink) { ink } else { Frozen.of(Ink(stroke, sample.fit)) })
+  for stroke in drawing.strokes {
+    known = @inks.first_where(ink => ink.stroke == stroke and ink.fit == drawing.fit)
+    inks.push(if known is some(ink) { ink } else { Frozen.of(Ink(stroke, drawing.fit)) })
   }
 
   Tracing { inks }

@@ -1,9 +1,9 @@
 // Loosens tolerances, a step at a time, until the set's file fits its budget.
 import ../ink/hairlines { LetterSize }
 import ../ink/ink { Fit, Tolerance }
+import ../samples/measures { Figures, Measures, Request }
 import ../samples/sample { Sample }
 import ./listing { Listing }
-import ./measures { Figures, Measures, drawing_of }
 import ./settings { Settings }
 import ./symbol
 
@@ -24,7 +24,7 @@ spec fn is_loosening(sample: Sample, earlier: Sample, size: LetterSize) -> Bool 
 }
 
 spec fn has_hairline(sample: Sample, size: LetterSize) -> Bool {
-  Figures(drawing_of(sample, size)).hairline_count > 0
+  Figures(Request(sample, size)).hairline_count > 0
 }
 
 // Measuring is slow, so the caller does that for each step's `trials`, and then takes the step.

@@ -2,19 +2,19 @@ import ../helpers { bar_named }
 import ../ink/model { Tangle }
 import ../outline/reader { numbers_in, paths_in }
 import ../samples/export { Export }
+import ../samples/measures { Measured }
 import ../samples/starters
 import ../samples/thicken { thickened, thickened_at }
 import ../samples/tracing { Tracing }
-import ./measures { Measured }
 import ./settings { Budget }
 
 fn fitted(shelf: [Sample], settings: Settings) -> Fitting {
   var measures = Measures()
   size = settings.letter_size
-  for drawing in measures.missing(shelf, size) { measures.add(Measured(drawing)) }
+  for request in measures.missing(shelf, size) { measures.add(Measured(request)) }
   var fitting = Fitting(shelf, settings, measures)
   while fitting.next_step() is not none {
-    for drawing in measures.missing(fitting.trials(), size) { measures.add(Measured(drawing)) }
+    for request in measures.missing(fitting.trials(), size) { measures.add(Measured(request)) }
     fitting.take_step(measures)
   }
 

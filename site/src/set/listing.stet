@@ -2,9 +2,9 @@
 import ../ink/hairlines { LetterSize }
 import ../outline/labels { title_element }
 import ../outline/svg { path_data, points_in }
+import ../samples/measures { Figures, Measures, Request }
 import ../samples/sample { Sample }
 import ../samples/tracing { Tracing }
-import ./measures { Figures, Measures, drawing_of }
 import ./settings { Budget, Settings }
 import ./symbol { id_for }
 
@@ -22,7 +22,7 @@ pub type Row {
 }
   claim @id == id_for(@sample.shown_name())
   claim if @figures is some(figures) {
-    figures == Figures(drawing_of(@sample, @size))
+    figures == Figures(Request(@sample, @size))
       and @line == symbol.line(@sample.shown_name(), @sample.label, figures.picture, @size)
   }
   claim points_in(@line) == (@figures?.picture.point_count else 0)
@@ -45,11 +45,11 @@ pub fn Row.has_hairline(self) -> Bool { (@figures?.hairline_count else 0) > 0 }
 
 // What a row's claims come to: its line has its sample's label, and each of its strokes, at its
 // present tolerance.
-pub proof fn line_is_of_its_sample(row: Row, drawing: Sample) {
-  require row.figures is not none, drawing == drawing_of(row.sample, row.size)
-  claim if Figures(drawing) returns figures and Tracing(drawing) returns tracing {
+pub proof fn line_is_of_its_sample(row: Row, request: Request) {
+  require row.figures is not none, request == Request(row.sample, row.size)
+  claim if Figures(request) returns figures and Tracing.of(request.drawing) returns tracing {
     if symbol.line(row.sample.shown_name(), row.sample.label, figures.picture, row.size) returns _ {
-      tracing.is_of(row.sample)
+      tracing.is_of(row.sample.drawing())
         and row.line.contains(title_element(row.sample.label))
         and every ink in tracing.inks {
           row.line.contains("<path d=\"{path_data(ink.outline)}\"/>")

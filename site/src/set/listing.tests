@@ -1,10 +1,10 @@
 import ../helpers { bar_named, points_in_file }
+import ../samples/measures { Measured }
 import ../samples/starters
-import ./measures { Measured }
 
 fn measured(shelf: [Sample], size: LetterSize) -> Measures {
   var measures = Measures()
-  for drawing in measures.missing(shelf, size) { measures.add(Measured(drawing)) }
+  for request in measures.missing(shelf, size) { measures.add(Measured(request)) }
   measures
 }
 

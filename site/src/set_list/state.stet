@@ -4,10 +4,9 @@ import storage
 import widgets/toasts
 import ../background { in_background, workers_at_once }
 import ../ink/hairlines { LetterSize }
-import ../samples/sample { Sample }
+import ../samples/measures { Measured, Measures, Request }
 import ../saving/places { settings_key }
 import ../set/listing { Listing }
-import ../set/measures { Measured, Measures }
 import ../set/settings { Budget, Settings }
 import ../studio
 
@@ -35,8 +34,8 @@ pub fn catch_up() {
   @saved.read_again()
 }
 
-pub fn measure(drawings: [Sample]) -> List<Measured> {
-  await all_of(drawings, drawing => await in_background(() => Measured(drawing)))
+pub fn measure(requests: [Request]) -> List<Measured> {
+  await all_of(requests, request => await in_background(() => Measured(request)))
 }
 
 // Fit has already measured the samples that it leaves.

@@ -1,8 +1,8 @@
 // What is a step to undo, and what isn't.
-import test_tabs { BrowserTab, css }
+import test_tabs { BrowserTab, css, open_tab }
 import ./helpers {
   bar, open_desktop, open_shelf, places, press_keys, press_sheet_keys, pull, save_elsewhere,
-  saved_library, saved_strokes,
+  saved_library, saved_strokes, text_of,
 }
 import ./samples/sample { Sample }
 
@@ -55,4 +55,19 @@ test "a key changes no stroke, if the drag that it ends finds another tab's chan
   tab.pointer_up()
   expect saved_library(tab).samples.size == 2 and tab.count(css(".knot")) == 0
   expect saved_strokes(tab)[0].knots.all(knot => not knot.is_corner)
+}
+
+test "a change can be undone and redone, and outlasts a reload" {
+  tab = open_tab("/")
+  first = text_of(tab, "#point-count")
+  expect tab.is_disabled("Undo")
+  tab.type("Tolerance", "300")
+  second = text_of(tab, "#point-count")
+  tab.click("Undo")
+  expect text_of(tab, "#point-count") == first
+    and first != second
+    and tab.value("Tolerance") == "25"
+  tab.click("Redo")
+  tab.reload()
+  expect text_of(tab, "#point-count") == second
 }

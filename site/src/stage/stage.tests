@@ -1,8 +1,11 @@
 import test_tabs { BrowserTab, css, open_tab }
+import ../geometry/vector { Vector }
 import ../helpers {
   bar, click_at, drag, exported, has_ink, open_desktop, open_with, places, points_in_file, pull,
   saved_strokes, text_of,
 }
+import ../outline/reader { paths_in }
+import ../pen/editing { shifted }
 
 with test_tabs
 
@@ -148,5 +151,20 @@ test "the hint and the cursor say what a press would take hold of" {
     tab.point_at(css("#sheet"), x, y)
     expect text_of(tab, ".hint").starts_with(words)
     expect tab.attribute(css("#sheet"), "style") == "cursor: {arrow};"
+  }
+}
+
+test "the sheet draws every path of the file, at the place and size that the file has it" {
+  tab = open_with([bar(), shifted(bar(), Vector { x: 200.0, y: 100.0 })])
+  paths = paths_in(exported(tab))
+  expect tab.count(css("#sheet .ink")) == 2
+  for path in paths { expect tab.count(css("#sheet .ink[d='{path}']")) == 1 }
+
+  paper = tab.bounding_box(css(".sheet"))
+  scale = 1200.0 / paper.width
+  for i, box in tab.bounding_boxes(css("#sheet .ink")) {
+    expect ((box.x - paper.x) * scale).is_near(380.0 + 200.0 * F64(i), 0.1)
+    expect ((box.y - paper.y) * scale).is_near(195.0 + 100.0 * F64(i), 0.1)
+    expect (box.height * scale).is_near(310.0, 0.1)
   }
 }

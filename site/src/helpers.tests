@@ -108,3 +108,5 @@ pub fn places(stroke: Stroke) -> List<(Int, Int)> {
 }
 
 pub fn bar_named(name: Str) -> Sample { Sample { name, strokes: [bar()] } }
+
+pub fn open_bar() -> BrowserTab { open_shelf([bar_named("bar")]) }

@@ -1,8 +1,8 @@
 // What is a step to undo, and what isn't.
 import test_tabs { BrowserTab, css, open_tab }
 import ./helpers {
-  bar, open_desktop, open_shelf, places, press_keys, press_sheet_keys, pull, save_elsewhere,
-  saved_library, saved_strokes, text_of,
+  bar, open_desktop, open_shelf, open_with, places, press_keys, press_sheet_keys, pull,
+  save_elsewhere, saved_library, saved_strokes, text_of,
 }
 import ./samples/sample { Sample }
 
@@ -70,4 +70,23 @@ test "a change can be undone and redone, and outlasts a reload" {
   tab.click("Redo")
   tab.reload()
   expect text_of(tab, "#point-count") == second
+}
+
+test "adding a sample is a step to undo" {
+  tab = open_with([bar()])
+  tab.click(each("New sample", "Duplicate sample"))
+  expect tab.count(css(".card-title")) == 2
+  tab.click("Undo")
+  expect text_of(tab, ".card-title") == "test" and tab.is_disabled("Undo")
+}
+
+test "Undo goes back to the sample that was changed" {
+  tab = open_tab("/")
+  tab.type("Width", "80")
+  tab.click("Open hello")
+  tab.click("Undo")
+  expect tab.value("Sample name") == "ampersand" and tab.value("Width") == "50"
+  tab.click("Open ink")
+  tab.click("Redo")
+  expect tab.value("Sample name") == "ampersand" and tab.value("Width") == "80"
 }

@@ -1,9 +1,8 @@
-// A sample's label, from its field to its files.
+// A sample's label in its files and in the set. Its field is tested in stage/text_fields.tests.
 import json
-import test_tabs { BrowserTab, css, open_blank_tab, open_tab, wait }
+import test_tabs { css, open_tab, wait }
 import ./helpers {
-  bar_named, exported, open_phone, open_shelf, press_keys, save_elsewhere, saved_library, text_of,
-  wait_for_cards,
+  bar_named, exported, open_bar, open_shelf, save_elsewhere, saved_library, text_of, wait_for_cards,
 }
 import ./outline/reader { title_in }
 import ./samples/library { Library }
@@ -15,8 +14,6 @@ import ./set_list/steps {
 with test_tabs
 
 const bar_path = `<path d="M42000,19500l0,31000l-4000,0l0,-31000z"/>`
-
-fn open_bar() -> BrowserTab { open_shelf([bar_named("bar")]) }
 
 test "a label is the title of the bar's file and of its symbol, less the spaces at its ends" {
   tab = open_bar()
@@ -52,35 +49,6 @@ test "a label of only spaces gives no title" {
   expect exported(tab) == plain and plain.size == 180 and text_of(tab, "#file-size") == "180 bytes"
   open_list(tab)
   expect downloaded(tab).size == 212
-}
-
-test "a spell of typing is one step, and each letter is saved and reaches another tab" {
-  (tab, second) = (open_bar(), open_tab("/"))
-  tab.focus("Label")
-  press_keys(tab, "t a l l space b a r")
-  tab.press("tab")
-  wait(100ms)
-  expect second.value("Label") == "tall bar"
-  tab.click("Undo")
-  expect tab.value("Label") == "" and tab.is_disabled("Undo")
-  tab.click("Redo")
-  expect tab.value("Label") == "tall bar"
-
-  tab.focus("Label")
-  press_keys(tab, "end space t w o")
-  expect tab.is_visible("Knot 1 of 2")
-  tab.reload()
-  expect tab.value("Label") == "tall bar two"
-  expect saved_library(tab).samples == [Sample { ..bar_named("bar"), label: "tall bar two" }]
-}
-
-test "the sheet's keys are only letters in a label" {
-  tab = open_bar()
-  tab.focus("Label")
-  press_keys(tab, "d i w n p a c ? x backspace left delete")
-  expect saved_library(tab).samples == [Sample { ..bar_named("bar"), label: "diwnpac" }]
-  expect tab.attribute("Shape", "aria-pressed") == "true" and tab.is_visible("Knot 1 of 2")
-  expect tab.count(css("dialog")) == 0
 }
 
 test "a duplicate has its original's label, which it can change alone, and a new sample has none" {
@@ -142,12 +110,6 @@ test "markup and commas in a label are read back, and the figures shown are stil
   expect title_in(downloaded(tab)) == label
 }
 
-test "the field drops what no file could hold" {
-  tab = open_bar()
-  tab.type("Label", "a\u{1}b\u{ffff}")
-  expect tab.value("Label") == "ab" and title_in(exported(tab)) == "ab"
-}
-
 test "a label counts against the budget, and Thicken all and Fit keep it" {
   set_time_limit(120s)
   labelled = Library().samples.map(sample => Sample { ..sample, label: "a, b" })
@@ -169,14 +131,4 @@ test "a tab that slept through a new label doesn't download the set without it" 
   tab.click("Download set")
   expect tab.downloads().is_empty()
   expect title_in(downloaded(tab)) == "tall bar"
-}
-
-test "the field is on a phone's first screen, clear of the sheet" {
-  tab = open_phone(320, 568)
-  box = tab.bounding_box(css("#label"))
-  expect box.x >= 0.0 and box.x + box.width <= 320.0 and box.width >= 200.0
-  expect box.y >= 0.0 and box.y + box.height <= tab.bounding_box(css(".stage")).y
-  tab.tap("Label")
-  tab.press("a")
-  expect saved_library(tab).sample().label == "a" and not tab.overflows_horizontally(css("html"))
 }

@@ -12,8 +12,9 @@ fn coats(found: [Edge], place: Vector) -> Int {
   found.sum(edge => winding(edge, Point.nearest(place)))
 }
 
-test "the edges go once around just what the nib touched, and never cross" (tangle: Tangle) {
-  (found, model) = (edges_of(tangle.stroke()), Model(tangle.stroke()))
+// The edges go once around just what the nib touched, and never cross.
+pub fn expect_true_edges(found: [Edge], stroke: Stroke) {
+  model = Model(stroke)
   for place in probes() {
     expect coats(found, place) is 0 | 1
     if model.is_inked(place, 0.2) is some(is_inked) {
@@ -22,6 +23,10 @@ test "the edges go once around just what the nib touched, and never cross" (tang
   }
 
   expect crossings(found.flat_map(edge => lines_of(edge))).is_empty()
+}
+
+test "the edges go once around just what the nib touched, and never cross" (tangle: Tangle) {
+  expect_true_edges(edges_of(tangle.stroke()), tangle.stroke())
 }
 
 test "a figure of eight has an outside and two holes, and is solid where it crosses" {

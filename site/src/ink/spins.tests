@@ -1,22 +1,15 @@
 // The ink's rules, for a nib that turns and spreads on the spot.
-import ../geometry/grid { Point, winding }
-import ../geometry/lines { crossings, lines_of }
+import ../geometry/grid { Point }
 import ../pen/spine { stations }
 import ../pen/stroke { Knot, Nib, Stroke }
 import ./accuracy { expect_edge_near_nib, expect_nib_near_edge }
+import ./folds { expect_true_edges }
 import ./ink { Fit, Ink }
-import ./model { Model, Spin, probes }
+import ./model { Spin }
 import ./edges as swept { swept_edges }
 
-fn expect_true_edges(stroke: Stroke) {
-  (edges, model) = (swept_edges(stroke.nib, stations(stroke)), Model(stroke))
-  expect crossings(edges.flat_map(edge => lines_of(edge))).is_empty()
-  for place in probes() {
-    coats = edges.sum(edge => winding(edge, Point.nearest(place)))
-    expect coats is 0 | 1
-    if model.is_inked(place, 0.2) is some(is_inked) { expect (coats == 1) == is_inked }
-  }
-
+fn expect_true_sweep(stroke: Stroke) {
+  expect_true_edges(swept_edges(stroke.nib, stations(stroke)), stroke)
   expect_nib_near_edge(stroke)
   expect_edge_near_nib(stroke, 24)
 }
@@ -25,7 +18,7 @@ test "a spin's edges go once around just what the nib touched, and keep near its
   spin: Spin,
 ) {
   set_time_limit(120s)
-  expect_true_edges(spin.stroke())
+  expect_true_sweep(spin.stroke())
 }
 
 // Each touch covers that place, so all of the ink can be seen from there.
@@ -57,5 +50,5 @@ test "the nibs with the most tangled tracks keep both of those rules over eight 
   }
 
   expect swept_edges(nib, stations(stroke)).size == 1
-  expect_true_edges(stroke)
+  expect_true_sweep(stroke)
 }

@@ -45,6 +45,7 @@ test "whatever can't be read is told of, and kept through work and reloads until
     if is_from_earlier_release { tab.store(:local, "library", text, is_heard: false) }
     tab.reload()
     expect text_of(tab, ".card-title") == "ampersand|hello|ink|flourish"
+    expect tab.count(css("#sheet .ink")) == 1
     expect_notice(tab, text, "The starter samples")
     press_sheet_keys(tab, "right")
     tab.reload()

@@ -35,7 +35,8 @@ test "if no step fits, nothing changes" {
   expect not fitting.fits() and fitting.byte_count == 212 and fitting.shelf() == [bar_named("bar")]
 }
 
-// This is the ticket's rule, worked from each sample's own export, with nothing kept.
+// A slow model of README.md's rule for Fit to budget. It works from each sample's own export, and
+// keeps nothing.
 data Plain { byte_count: Int, has_hairline: Bool }
 
 fn plainly(sample: Sample, size: LetterSize) -> Plain {
@@ -88,7 +89,7 @@ data Entry { tangle: Tangle, fit: Fit, label: Text, is_ticked: Bool, is_thickene
 type Others = List<Entry> where it.size <= 2
 type Place = Int where 0 <= it < 8
 
-test "Fit agrees with the ticket's rule, at a budget that a step just meets or just misses" (
+test "Fit agrees with the slow model, at a budget that a step just meets or just misses" (
   first: Tangle,
   label: Text,
   others: Others,

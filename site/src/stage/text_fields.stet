@@ -2,7 +2,6 @@
 import browser
 import ../keys
 import ../outline/labels
-import ../samples/sample { Sample }
 import ../studio
 
 pub view NameField() {

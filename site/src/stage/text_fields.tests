@@ -2,6 +2,7 @@
 import test_tabs { BrowserTab, css, open_tab, wait }
 import ../helpers { bar_named, exported, open_bar, open_phone, press_keys, saved_library, text_of }
 import ../outline/reader { title_in }
+import ../samples/sample { Sample }
 
 with test_tabs
 
